@@ -1,0 +1,42 @@
+data Article { score: Int, section: Text, author: Text }
+
+fn article(score: Int, section: Str, author: Str) -> Article { Article { score, section, author } }
+
+fn best_of(offered: [Article], caps: Caps) -> Shortlist {
+  select(offered, (a, b) => a.score > b.score, each => [each.section, each.author], caps)
+}
+
+fn Shortlist.indexes(self) -> List<Size> { @picks.map(pick => pick.index) }
+
+const front_page = Caps { total: 4, per_level: [2, 1] }
+
+// They're in order, so that an index is also a rank.
+const articles: List<Article> = [
+  article(99, "news", "Ann"),
+  article(98, "news", "Ann"),
+  article(97, "news", "Bo"),
+  article(96, "news", "Cy"),
+  article(95, "sport", "Ann"),
+  article(94, "arts", "Di"),
+  article(93, "arts", "Ed"),
+  article(92, "arts", "Di"),
+]
+
+test "an author's cap applies within each section" {
+  expect best_of(articles, front_page).indexes() == [0, 2, 4, 5]
+}
+
+test "the picks are listed best first" {
+  expect best_of(articles.reversed(), front_page).indexes() == [7, 5, 3, 2]
+}
+
+test "an exception can raise a cap, or shut a category out" {
+  caps = Caps { ..front_page, exceptions: Map.of_pairs([(["news", "Ann"], 2), (["sport"], 0)]) }
+  expect best_of(articles, caps).indexes() == [0, 1, 5, 6]
+}
+
+test "the shortlist is short if too few items fit" {
+  expect best_of(articles, Caps { total: 10, per_level: [1] }).indexes() == [0, 4, 5]
+  expect best_of(articles, Caps { total: 0 }).picks.is_empty()
+  expect best_of([], front_page).picks.is_empty()
+}
