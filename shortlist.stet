@@ -6,15 +6,19 @@
 pub module
 
 import ./caps as caps_module
+import ./exclusions { Exclusions }
 import ./walk { Candidate, Walk }
 
 pub type Caps = caps_module.Caps
+pub type Limit = exclusions.Limit
 
 pub data Pick { index: Size }
 
 pub type Shortlist {
   // The items that were chosen, best first.
   pub readonly picks: List<Pick>,
+
+  exclusions: Exclusions,
 }
 
 // Goes through the items from the best downward, and picks each one that fits under the caps.
@@ -32,5 +36,20 @@ pub fn select<T>(
 
   ranked.sort_with((a, b) => is_better(items[a.index], items[b.index]))
   walk = Walk.over(ranked, caps)
-  Shortlist { picks: walk.picks.map(pick => Pick { index: pick.index }) }
+
+  Shortlist {
+    picks: walk.picks.map(pick => Pick { index: pick.index }),
+    exclusions: Exclusions.find(items.size, index => categories(items[index]), walk, caps),
+  }
 }
+
+// Returns the limit that kept an item out, or none if the item was picked. The picks that filled
+// it all come ahead of the item. If several of its categories are full, this is the innermost.
+pub fn Shortlist.excluded_by(self, index: Size) -> read Limit? {
+  require index < @item_count()
+
+  @exclusions.limit_on(index)
+}
+
+// Returns how many items the shortlist was chosen from.
+pub fn Shortlist.item_count(self) -> Size { @exclusions.item_count() }

@@ -40,3 +40,22 @@ test "the shortlist is short if too few items fit" {
   expect best_of(articles, Caps { total: 0 }).picks.is_empty()
   expect best_of([], front_page).picks.is_empty()
 }
+
+test "each item that's left out is told which limit was full, and who filled it" {
+  list = best_of(articles, front_page)
+  expect list.item_count() == 8
+  expect list.excluded_by(0) is none
+  expect list.excluded_by(1) == Limit { category: ["news", "Ann"], cap: 1, filled_by: [0] }
+  expect list.excluded_by(3) == Limit { category: ["news"], cap: 2, filled_by: [0, 2] }
+  expect list.excluded_by(6) == Limit { category: [], cap: 4, filled_by: [0, 2, 4, 5] }
+}
+
+test "of several full limits, the innermost is named" {
+  list = best_of(articles, front_page)
+  expect list.excluded_by(7) == Limit { category: ["arts", "Di"], cap: 1, filled_by: [5] }
+}
+
+test "a cap of 0 is full from the start" {
+  list = best_of(articles, Caps { total: 8, exceptions: Map.of_pairs([(["news"], 0)]) })
+  expect list.excluded_by(0) == Limit { category: ["news"], cap: 0, filled_by: [] }
+}

@@ -1,7 +1,7 @@
 // Compares the package with a slow model that's written from SPEC.md, and shares none of its code.
 
 import random
-import shortlist { Caps, Shortlist }
+import shortlist { Caps, Limit, Shortlist }
 
 // The id is the item's position before any withdrawal.
 data Item { id: Size, score: Int, path: List<Text> }
@@ -64,6 +64,20 @@ fn model_picks(items: [Item], caps: Caps) -> List<Item> {
   picks
 }
 
+// Returns the limits on an item that these picks have filled, outermost first.
+fn full_limits(item: Item, picks: [Item], caps: Caps) -> List<Limit> {
+  var limits = List<Limit>()
+  for depth in 0..=item.path.size {
+    category = item.path[..depth]
+    filled_by = picks.filter(pick => pick.path.starts_with(category)).map(pick => pick.id)
+    if cap_of(caps, category) is some(cap) and filled_by.size == cap {
+      limits.push(Limit { category, cap, filled_by })
+    }
+  }
+
+  limits
+}
+
 fn select(items: [Item], caps: Caps) -> Shortlist {
   shortlist.select(items, (a, b) => a.score > b.score, item => item.path, caps)
 }
@@ -81,5 +95,23 @@ test "the picks are those of a walk down a stable sort" (seed: u32) {
     picks = picked(items, select(items, caps))
     expect not exceeds_a_cap(picks, caps)
     expect picks == model_picks(items, caps)
+  }
+}
+
+test "every other item names its innermost limit that picks ahead of it filled" (seed: u32) {
+  var rng = random.new(seed)
+  for _ in 0..contests_per_seed {
+    Contest { items, caps } = random_contest(edit rng)
+    list = select(items, caps)
+    picks = model_picks(items, caps)
+    var picks_ahead = List<Item>()
+    for item in ranking(items) {
+      if picks.has(item) {
+        expect list.excluded_by(item.id) is none
+        picks_ahead.push(item)
+      } else {
+        expect list.excluded_by(item.id) == try full_limits(item, picks_ahead, caps).last()
+      }
+    }
   }
 }
