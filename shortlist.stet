@@ -12,11 +12,19 @@ import ./walk { Candidate, Walk }
 pub type Caps = caps_module.Caps
 pub type Limit = exclusions.Limit
 
-pub data Pick { index: Size }
+pub data Pick {
+  index: Size,
+
+  // The item that's chosen if this one withdraws, or none if no other item would fit even then.
+  replacement: Size?,
+}
 
 pub type Shortlist {
   // The items that were chosen, best first.
   pub readonly picks: List<Pick>,
+
+  // The picks' replacements, best first. One that would replace several picks is listed once.
+  pub readonly waiting: List<Size>,
 
   exclusions: Exclusions,
 }
@@ -38,7 +46,10 @@ pub fn select<T>(
   walk = Walk.over(ranked, caps)
 
   Shortlist {
-    picks: walk.picks.map(pick => Pick { index: pick.index }),
+    picks: walk.picks.map(pick => {
+      Pick { index: pick.index, replacement: walk.replacements.get(pick.index) }
+    }),
+    waiting: walk.waiting,
     exclusions: Exclusions.find(items.size, index => categories(items[index]), walk, caps),
   }
 }

@@ -59,3 +59,21 @@ test "a cap of 0 is full from the start" {
   list = best_of(articles, Caps { total: 8, exceptions: Map.of_pairs([(["news"], 0)]) })
   expect list.excluded_by(0) == Limit { category: ["news"], cap: 0, filled_by: [] }
 }
+
+test "a pick's replacement is the best item that its withdrawal makes room for" {
+  list = best_of(articles, front_page)
+  expect list.picks == [
+    Pick { index: 0, replacement: 1 },
+    Pick { index: 2, replacement: 3 },
+    Pick { index: 4, replacement: 6 },
+    Pick { index: 5, replacement: 6 },
+  ]
+
+  expect list.waiting == [1, 3, 6]
+}
+
+test "a pick has no replacement if the rest are held back by other limits" {
+  list = best_of(articles[..3], front_page)
+  expect list.picks == [Pick { index: 0, replacement: 1 }, Pick { index: 2, replacement: none }]
+  expect list.waiting == [1]
+}

@@ -1,4 +1,5 @@
-// Goes through candidates from the best downward, and takes each one that fits.
+// Goes through candidates from the best downward, takes each one that fits, and finds who would
+// step in for each pick.
 
 import ./caps { Caps }
 
@@ -11,13 +12,25 @@ pub type Walk {
 
   // The indexes of the picks in each category that has any, best first.
   members: Map<List<Text>, List<Size>> = Map(),
+
+  // For a full category, the index of the best candidate that nothing further in had kept out.
+  runners_up: Map<List<Text>, Size> = Map(),
+
+  // From the index of a pick to that of its replacement, if it has one.
+  pub readonly replacements: Map<Size, Size> = Map(),
+
+  // The indexes of the replacements, best first.
+  pub readonly waiting: List<Size> = [],
 }
 
 // The candidates have to be in order, best first.
 pub fn Walk.over(ranked: [Candidate], caps: Caps) -> Walk {
   var walk = Walk {}
   for candidate in ranked {
-    if walk.innermost_full(candidate.path, caps) is none { walk.pick(candidate) }
+    match walk.innermost_full(candidate.path, caps) {
+      none => walk.pick(candidate)
+      some(depth) => walk.turn_away(candidate.index, candidate.path[..depth])
+    }
   }
 
   walk
@@ -46,4 +59,15 @@ fn Walk.pick(edit self, candidate: Candidate) {
   }
 
   @picks.push(candidate)
+}
+
+// If a pick withdraws from a candidate's innermost full category, that makes room in it and in all
+// those around it. So the candidate can replace any pick in there, and no other.
+fn Walk.turn_away(edit self, index: Size, category: [Text]) {
+  if @runners_up.has(category) { return }
+  @runners_up[category] = index
+
+  uncovered = @picks_in(category).filter(pick => not @replacements.has(pick))
+  for pick in uncovered { @replacements[pick] = index }
+  if not uncovered.is_empty() { @waiting.push(index) }
 }

@@ -115,3 +115,24 @@ test "every other item names its innermost limit that picks ahead of it filled" 
     }
   }
 }
+
+test "when a pick withdraws, its replacement and nobody else steps in" (seed: u32) {
+  var rng = random.new(seed)
+  for _ in 0..contests_per_seed {
+    Contest { items, caps } = random_contest(edit rng)
+    list = select(items, caps)
+    for pick in list.picks {
+      rest = items.filter(item => item.id != pick.index)
+      expected = ranking(rest).filter(item => {
+        pick.replacement == item.id or list.picks.any(other => other.index == item.id)
+      })
+
+      expect model_picks(rest, caps) == expected
+      expect picked(rest, select(rest, caps)) == expected
+      expect expected.size == list.picks.size - Int(pick.replacement is none)
+    }
+
+    waiting = ranking(items).filter(item => list.picks.any(pick => pick.replacement == item.id))
+    expect list.waiting == waiting.map(item => item.id)
+  }
+}
