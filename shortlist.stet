@@ -7,7 +7,7 @@ pub module
 
 import ./caps as caps_module
 import ./exclusions { Exclusions }
-import ./walk { Candidate, Walk }
+import ./pool
 
 pub type Caps = caps_module.Caps
 pub type Limit = exclusions.Limit
@@ -39,11 +39,12 @@ pub fn select<T>(
   categories: pure fn(T) -> List<Text>,
   caps: Caps,
 ) -> Shortlist {
-  var ranked =
-    List.filled_by(items.size, index => { Candidate { index, path: categories(items[index]) } })
-
-  ranked.sort_with((a, b) => is_better(items[a.index], items[b.index]))
-  walk = Walk.over(ranked, caps)
+  walk = pool.walk_best(
+    items.size,
+    (a, b) => is_ahead(items, is_better, a, b),
+    index => categories(items[index]),
+    caps,
+  )
 
   Shortlist {
     picks: walk.picks.map(pick => {
@@ -64,3 +65,8 @@ pub fn Shortlist.excluded_by(self, index: Size) -> read Limit? {
 
 // Returns how many items the shortlist was chosen from.
 pub fn Shortlist.item_count(self) -> Size { @exclusions.item_count() }
+
+// Whether the item at index a comes before the one at b in a stable sort.
+fn is_ahead<T>(items: [T], is_better: pure fn(T, T) -> Bool, a: Size, b: Size) -> Bool {
+  if a < b { not is_better(items[b], items[a]) } else { is_better(items[a], items[b]) }
+}

@@ -14,7 +14,7 @@ pub type Walk {
   members: Map<List<Text>, List<Size>> = Map(),
 
   // For a full category, the index of the best candidate that nothing further in had kept out.
-  runners_up: Map<List<Text>, Size> = Map(),
+  pub readonly runners_up: Map<List<Text>, Size> = Map(),
 
   // From the index of a pick to that of its replacement, if it has one.
   pub readonly replacements: Map<Size, Size> = Map(),
@@ -23,9 +23,11 @@ pub type Walk {
   pub readonly waiting: List<Size> = [],
 }
 
+pub fn Walk.empty() -> Walk { Walk {} }
+
 // The candidates have to be in order, best first.
 pub fn Walk.over(ranked: [Candidate], caps: Caps) -> Walk {
-  var walk = Walk {}
+  var walk = Walk.empty()
   for candidate in ranked {
     match walk.innermost_full(candidate.path, caps) {
       none => walk.pick(candidate)

@@ -1,0 +1,36 @@
+// Offers 2,000 items, and returns the most candidates that the pool held after any of them.
+fn most_held(
+  is_ahead: fn(Size, Size) -> Bool,
+  path_of: fn(Size) -> List<Text>,
+  caps: Caps,
+) -> Size {
+  var pool = Pool {}, most = 0
+  for index in 0..2000 {
+    pool.offer(index, is_ahead, path_of, caps)
+    most = max(most, pool.candidates.size)
+  }
+
+  pool.trim(is_ahead, caps)
+  expect pool.candidates.size == pool.walk.picks.size + pool.walk.waiting.size
+  most
+}
+
+// Each item beats all those before it, so none can be turned away on arrival.
+fn is_later(a: Size, b: Size) -> Bool { a > b }
+
+test "the pool doesn't grow with the number of items or categories" {
+  caps = Caps { total: 10, per_level: [3, 1] }
+  expect most_held(is_later, index => ["{index % 7}", "{index}"], caps) <= 30
+  expect most_held(is_later, index => ["{index}", "{index}"], caps) <= 30
+  expect most_held(is_later, index => ["{index / 100}", "{index % 2}"], caps) <= 30
+}
+
+test "the pool stays small if the inner caps are what limits the shortlist" {
+  caps = Caps { total: 1_000_000, per_level: [2] }
+  expect most_held(is_later, index => ["{index % 3}"], caps) <= 18
+}
+
+test "the pool holds nothing if nothing can be picked" {
+  expect most_held(is_later, _ => [], Caps { total: 0 }) == 0
+  expect most_held(is_later, index => ["{index}"], Caps { total: 5, per_level: [0] }) == 0
+}
