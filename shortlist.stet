@@ -8,9 +8,13 @@ pub module
 import ./caps as caps_module
 import ./exclusions { Exclusions }
 import ./pool
+import ./ties as ties_module { find_deciding }
+import ./walk { Walk }
 
 pub type Caps = caps_module.Caps
 pub type Limit = exclusions.Limit
+pub type Ties = ties_module.Ties
+pub type Tie = ties_module.Tie
 
 pub data Pick {
   index: Size,
@@ -31,20 +35,21 @@ pub type Shortlist {
 
 // Goes through the items from the best downward, and picks each one that fits under the caps.
 //
-// `is_better(a, b)` says whether a beats b, and of two items that tie, the earlier comes first.
-// `categories` lists the categories that an item is in, outermost first.
+// `is_better(a, b)` says whether a beats b, and has to be consistent, as it does for a sort.
+// `categories` lists the categories that an item is in, outermost first. The call can only fail
+// if `ties` is `:refuse`.
 pub fn select<T>(
   items: [T],
   is_better: pure fn(T, T) -> Bool,
   categories: pure fn(T) -> List<Text>,
   caps: Caps,
-) -> Shortlist {
-  walk = pool.walk_best(
-    items.size,
-    (a, b) => is_ahead(items, is_better, a, b),
-    index => categories(items[index]),
-    caps,
-  )
+  ties: Ties = :earlier_wins,
+) -> Shortlist fails Tie {
+  walk = walk_items(items, is_better, categories, caps, ties)
+  if ties is :refuse {
+    other_way = walk_items(items, is_better, categories, caps, :later_wins)
+    if find_deciding(items, is_better, walk, other_way) is some(tie) { fail tie }
+  }
 
   Shortlist {
     picks: walk.picks.map(pick => {
@@ -53,6 +58,21 @@ pub fn select<T>(
     waiting: walk.waiting,
     exclusions: Exclusions.find(items.size, index => categories(items[index]), walk, caps),
   }
+}
+
+fn walk_items<T>(
+  items: [T],
+  is_better: pure fn(T, T) -> Bool,
+  categories: pure fn(T) -> List<Text>,
+  caps: Caps,
+  ties: Ties,
+) -> Walk {
+  pool.walk_best(
+    items.size,
+    (a, b) => ties.is_ahead(items, is_better, a, b),
+    index => categories(items[index]),
+    caps,
+  )
 }
 
 // Returns the limit that kept an item out, or none if the item was picked. The picks that filled
@@ -65,8 +85,3 @@ pub fn Shortlist.excluded_by(self, index: Size) -> read Limit? {
 
 // Returns how many items the shortlist was chosen from.
 pub fn Shortlist.item_count(self) -> Size { @exclusions.item_count() }
-
-// Whether the item at index a comes before the one at b in a stable sort.
-fn is_ahead<T>(items: [T], is_better: pure fn(T, T) -> Bool, a: Size, b: Size) -> Bool {
-  if a < b { not is_better(items[b], items[a]) } else { is_better(items[a], items[b]) }
-}

@@ -77,3 +77,40 @@ test "a pick has no replacement if the rest are held back by other limits" {
   expect list.picks == [Pick { index: 0, replacement: 1 }, Pick { index: 2, replacement: none }]
   expect list.waiting == [1]
 }
+
+fn top(total: Size, scores: [Int], ties: Ties) -> Shortlist {
+  select(scores, (a, b) => a > b, _ => [], Caps { total }, ties)
+}
+
+test "the tie policy says which of two equal items comes first" {
+  expect top(2, [5, 5, 9, 5], :earlier_wins).indexes() == [2, 0]
+  expect top(2, [5, 5, 9, 5], :earlier_wins).waiting == [1]
+  expect top(2, [5, 5, 9, 5], :later_wins).indexes() == [2, 3]
+  expect top(2, [5, 5, 9, 5], :later_wins).waiting == [1]
+}
+
+test "a tie for the last place, or for the waiting list, can be refused" {
+  expect top(2, [5, 9, 5], :refuse) fails Tie { earlier: 0, later: 2 }
+  expect top(1, [5, 9, 5], :refuse) fails Tie { earlier: 0, later: 2 }
+  expect "{Tie { earlier: 0, later: 2 }}" == "items 0 and 2 tie for one place"
+}
+
+test "a tie that decides nothing isn't refused" {
+  expect top(2, [9, 1, 9, 5, 1], :refuse).indexes() == [0, 2]
+}
+
+test "the caps hold and every item gets a reason, even if the comparison makes no sense" (
+  scores: List<u8>,
+) {
+  list = select(scores, (a, b) => (Int(a) + 1) % 3 == b % 3, score => ["{score % 2}"], Caps {
+    total: 3,
+    per_level: [2],
+  })
+
+  expect list.picks.size <= 3
+  side = each(0, 1)
+  expect list.picks.count(pick => scores[pick.index] % 2 == side) <= 2
+  for index in 0..scores.size {
+    expect (list.excluded_by(index) is none) == list.indexes().has(index)
+  }
+}

@@ -1,11 +1,11 @@
 // Compares the package with a slow model that's written from SPEC.md, and shares none of its code.
 
 import random
-import shortlist { Caps, Limit, Shortlist }
+import shortlist { Caps, Limit, Shortlist, Tie, Ties }
 
 // The id is the item's position before any withdrawal.
 data Item { id: Size, score: Int, path: List<Text> }
-data Contest { items: List<Item>, caps: Caps }
+data Contest { items: List<Item>, caps: Caps, ties: Ties }
 
 // There are few names and scores, so that categories fill up and items tie. Paths differ in length.
 fn random_contest(edit rng: random.Rng) -> Contest {
@@ -26,7 +26,8 @@ fn random_contest(edit rng: random.Rng) -> Contest {
     exceptions[random_path(edit rng, names, depth)] = rng.below(4)
   }
 
-  Contest { items, caps: Caps { total: rng.below(9), per_level, exceptions } }
+  caps = Caps { total: rng.below(9), per_level, exceptions }
+  Contest { items, caps, ties: if rng.below(2) == 0 { :earlier_wins } else { :later_wins } }
 }
 
 fn one_of(edit rng: random.Rng, choices: [Int]) -> Int { choices[rng.below(choices.size)] }
@@ -53,11 +54,14 @@ fn exceeds_a_cap(items: [Item], caps: Caps) -> Bool {
   false
 }
 
-fn ranking(items: [Item]) -> List<Item> { items.sorted_by(item => -item.score) }
+fn ranking(items: [Item], ties: Ties) -> List<Item> {
+  in_line = if ties is :later_wins { items.reversed() } else { copy items }
+  in_line.sorted_by(item => -item.score)
+}
 
-fn model_picks(items: [Item], caps: Caps) -> List<Item> {
+fn model_picks(items: [Item], caps: Caps, ties: Ties) -> List<Item> {
   var picks = List<Item>()
-  for item in ranking(items) {
+  for item in ranking(items, ties) {
     if not exceeds_a_cap(picks + [item], caps) { picks.push(item) }
   }
 
@@ -78,8 +82,8 @@ fn full_limits(item: Item, picks: [Item], caps: Caps) -> List<Limit> {
   limits
 }
 
-fn select(items: [Item], caps: Caps) -> Shortlist {
-  shortlist.select(items, (a, b) => a.score > b.score, item => item.path, caps)
+fn select(items: [Item], caps: Caps, ties: Ties) -> Shortlist {
+  shortlist.select(items, (a, b) => a.score > b.score, item => item.path, caps, ties)
 }
 
 fn picked(items: [Item], list: Shortlist) -> List<Item> {
@@ -91,21 +95,21 @@ const contests_per_seed = 10
 test "the picks are those of a walk down a stable sort" (seed: u32) {
   var rng = random.new(seed)
   for _ in 0..contests_per_seed {
-    Contest { items, caps } = random_contest(edit rng)
-    picks = picked(items, select(items, caps))
+    Contest { items, caps, ties } = random_contest(edit rng)
+    picks = picked(items, select(items, caps, ties))
     expect not exceeds_a_cap(picks, caps)
-    expect picks == model_picks(items, caps)
+    expect picks == model_picks(items, caps, ties)
   }
 }
 
 test "every other item names its innermost limit that picks ahead of it filled" (seed: u32) {
   var rng = random.new(seed)
   for _ in 0..contests_per_seed {
-    Contest { items, caps } = random_contest(edit rng)
-    list = select(items, caps)
-    picks = model_picks(items, caps)
+    Contest { items, caps, ties } = random_contest(edit rng)
+    list = select(items, caps, ties)
+    picks = model_picks(items, caps, ties)
     var picks_ahead = List<Item>()
-    for item in ranking(items) {
+    for item in ranking(items, ties) {
       if picks.has(item) {
         expect list.excluded_by(item.id) is none
         picks_ahead.push(item)
@@ -119,20 +123,72 @@ test "every other item names its innermost limit that picks ahead of it filled" 
 test "when a pick withdraws, its replacement and nobody else steps in" (seed: u32) {
   var rng = random.new(seed)
   for _ in 0..contests_per_seed {
-    Contest { items, caps } = random_contest(edit rng)
-    list = select(items, caps)
+    Contest { items, caps, ties } = random_contest(edit rng)
+    list = select(items, caps, ties)
     for pick in list.picks {
       rest = items.filter(item => item.id != pick.index)
-      expected = ranking(rest).filter(item => {
+      expected = ranking(rest, ties).filter(item => {
         pick.replacement == item.id or list.picks.any(other => other.index == item.id)
       })
 
-      expect model_picks(rest, caps) == expected
-      expect picked(rest, select(rest, caps)) == expected
+      expect model_picks(rest, caps, ties) == expected
+      expect picked(rest, select(rest, caps, ties)) == expected
       expect expected.size == list.picks.size - Int(pick.replacement is none)
     }
 
-    waiting = ranking(items).filter(item => list.picks.any(pick => pick.replacement == item.id))
+    waiting =
+      ranking(items, ties).filter(item => list.picks.any(pick => pick.replacement == item.id))
     expect list.waiting == waiting.map(item => item.id)
+  }
+}
+
+test "a comparison that uses >= gives the same answer as one that uses >" (seed: u32) {
+  var rng = random.new(seed)
+  for _ in 0..contests_per_seed {
+    Contest { items, caps, ties } = random_contest(edit rng)
+    list = shortlist.select(items, (a, b) => a.score >= b.score, item => item.path, caps, ties)
+    expect list.picks == select(items, caps, ties).picks
+  }
+}
+
+// Whether another item that's just as good could have had this pick's place.
+fn can_swap(picks: [Item], pick: Item, other: Item, caps: Caps) -> Bool {
+  other.score == pick.score
+    and not picks.has(other)
+    and not exceeds_a_cap(picks.filter(each => each != pick) + [other], caps)
+}
+
+// Returns the pairs of items that tie for a pick's place, or for being its replacement.
+fn deciding_ties(items: [Item], caps: Caps) -> List<Tie> {
+  picks = model_picks(items, caps, :earlier_wins)
+  var found = List<Tie>()
+  for pick in picks {
+    for other in items.filter(item => can_swap(picks, pick, item, caps)) {
+      found.push(Tie { earlier: pick.id, later: other.id })
+    }
+
+    rest = items.filter(item => item != pick)
+    new_picks = model_picks(rest, caps, :earlier_wins)
+    replacement = new_picks.first_where(item => not picks.has(item)) else continue
+    for other in rest.filter(item => can_swap(new_picks, replacement, item, caps)) {
+      found.push(Tie { earlier: replacement.id, later: other.id })
+    }
+  }
+
+  found
+}
+
+test "a refusal comes exactly when a tie decides a pick or a replacement" (seed: u32) {
+  var rng = random.new(seed)
+  for _ in 0..contests_per_seed {
+    Contest { items, caps, .. } = random_contest(edit rng)
+    deciding = deciding_ties(items, caps)
+    list = select(items, caps, :refuse) catch tie {
+      expect deciding.has(tie)
+      continue
+    }
+
+    expect deciding.is_empty()
+    expect list.picks == select(items, caps, :earlier_wins).picks
   }
 }

@@ -1,0 +1,62 @@
+// Turns the caller's comparison into a ranking, and finds the ties that matter.
+
+import ./walk { Walk }
+
+// What to do about items that the comparison can't tell apart.
+pub type Ties =
+  | earlier_wins  // The one that's earlier in the list comes first, as in a stable sort.
+  | later_wins    // The one that's later in the list comes first.
+  | refuse        // Fail if a tie would decide a pick or a replacement. Otherwise as earlier_wins.
+
+// The indexes of two items that tie for one place, either as a pick or as a pick's replacement.
+pub data Tie { earlier: Size, later: Size }
+
+Tie is Shown {
+  fn text(self) -> Text { "items {@earlier} and {@later} tie for one place" }
+}
+
+// Whether a is strictly better than b. Asking both ways lets a comparison use >= as well as >.
+pub fn beats<T>(a: T, b: T, is_better: pure fn(T, T) -> Bool) -> Bool {
+  is_better(a, b) and not is_better(b, a)
+}
+
+// Whether the item at index a ranks above the one at index b.
+pub fn Ties.is_ahead<T>(
+  self,
+  items: [T],
+  is_better: pure fn(T, T) -> Bool,
+  a: Size,
+  b: Size,
+) -> Bool {
+  wins_a_tie = if self is :later_wins { a > b } else { a < b }
+  if wins_a_tie {
+    not beats(items[b], items[a], is_better)
+  } else {
+    beats(items[a], items[b], is_better)
+  }
+}
+
+// Returns a tie that decides a pick or a replacement, if there is one. It takes the walks in which
+// the earlier and the later of two equal items win.
+pub fn find_deciding<T>(
+  items: [T],
+  is_better: pure fn(T, T) -> Bool,
+  earlier_wins: Walk,
+  later_wins: Walk,
+) -> Tie? {
+  // Of all the items that could have had a pick's place, its replacement is the best.
+  for pick, replacement in earlier_wins.replacements {
+    if not beats(items[pick], items[replacement], is_better) {
+      return Tie { earlier: pick, later: replacement }
+    }
+  }
+
+  // So the two walks have the same picks, and each names its own end of a run of equal rivals.
+  for pick, replacement in earlier_wins.replacements {
+    if later_wins.replacements.get(pick) is some(rival) and rival != replacement {
+      return Tie { earlier: replacement, later: rival }
+    }
+  }
+
+  none
+}
