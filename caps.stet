@@ -3,6 +3,8 @@
 // A category is named by its path from the outermost level inward. So ["sport", "Ann"] is Ann
 // within sport, which has nothing to do with ["news", "Ann"], and [] is the whole shortlist.
 
+import ./rules
+
 pub data Caps {
   // The most items that the whole shortlist may have.
   total: Size,
@@ -17,6 +19,8 @@ pub data Caps {
 
 // Returns the most items that a category may have, or none if it has no cap.
 pub fn Caps.cap_on(self, category: [Text]) -> Size? {
+  claim result == rules.cap_of(self, category)
+
   if category.is_empty() { return @total }
   if @exceptions.get(category) is some(cap) { return cap }
   if category.size <= @per_level.size { @per_level[category.size - 1] } else { none }

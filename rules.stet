@@ -1,0 +1,71 @@
+// The rules of SPEC.md as slow, plain definitions. The claims are written in these terms, and none
+// of this is compiled.
+
+import ./caps { Caps }
+import ./walk { Candidate }
+
+// The most items that a category may have, if it has a cap.
+pub spec fn cap_of(caps: Caps, category: [Text]) -> Size? {
+  if category.size == 0 {
+    caps.total
+  } else if caps.exceptions.has(category) {
+    caps.exceptions[category]
+  } else if category.size > caps.per_level.size {
+    none
+  } else {
+    caps.per_level[category.size - 1]
+  }
+}
+
+pub spec fn is_in(candidate: Candidate, category: [Text]) -> Bool {
+  category.is_prefix_of(candidate.path)
+}
+
+pub spec fn count_in(picks: [Candidate], category: [Text]) -> Int {
+  picks.count(pick => is_in(pick, category))
+}
+
+// The indexes of the picks that are in a category, in order.
+pub spec fn indexes_in(picks: [Candidate], category: [Text]) -> [Size] {
+  claim result.size == count_in(picks, category)
+
+  picks.filter(pick => is_in(pick, category)).map(pick => pick.index)
+}
+
+pub spec fn is_full(caps: Caps, picks: [Candidate], category: [Text]) -> Bool {
+  cap_of(caps, category) is some(cap) and count_in(picks, category) >= cap
+}
+
+pub spec fn is_within_cap(caps: Caps, picks: [Candidate], category: [Text]) -> Bool {
+  if cap_of(caps, category) is some(cap) { count_in(picks, category) <= cap } else { true }
+}
+
+// Whether every category that the candidate is in has room for it.
+pub spec fn fits(caps: Caps, picks: [Candidate], candidate: Candidate) -> Bool {
+  every depth in 0..=candidate.path.size { not is_full(caps, picks, candidate.path[..depth]) }
+}
+
+// The picks that come from walking a ranking and taking whatever fits.
+pub spec fn plain_picks(caps: Caps, ranked: [Candidate]) -> [Candidate] {
+  claim every pick in result { ranked.has(pick) }
+
+  last = ranked.last() else return []
+  picks = plain_picks(caps, ranked[..ranked.size - 1])
+  if fits(caps, picks, last) { picks + [last] } else { picks }
+}
+
+pub proof fn caps_hold(caps: Caps, ranked: [Candidate], category: [Text]) {
+  claim is_within_cap(caps, plain_picks(caps, ranked), category)
+
+  if ranked.last() is some(last) {
+    rest = ranked[..ranked.size - 1]
+    picks = plain_picks(caps, rest)
+    caps_hold(caps, rest, category)
+    prove count_in(picks + [last], category)
+      == count_in(picks, category) + Int(is_in(last, category))
+    if is_in(last, category) and fits(caps, picks, last) {
+      prove not is_full(caps, picks, last.path[..category.size])
+      prove not is_full(caps, picks, category)
+    }
+  }
+}
