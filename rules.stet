@@ -1,6 +1,8 @@
 // The rules of SPEC.md as slow, plain definitions. The claims are written in these terms, and none
 // of this is compiled.
 
+part proofs/withdrawal
+
 import ./caps { Caps }
 import ./walk { Candidate }
 
@@ -67,5 +69,51 @@ pub proof fn caps_hold(caps: Caps, ranked: [Candidate], category: [Text]) {
       prove not is_full(caps, picks, last.path[..category.size])
       prove not is_full(caps, picks, category)
     }
+  }
+}
+
+// A ranking after one candidate has withdrawn.
+pub spec fn without(ranked: [Candidate], gone: Candidate) -> [Candidate] {
+  ranked.filter(candidate => candidate != gone)
+}
+
+pub spec fn has_no_repeats(ranked: [Candidate]) -> Bool {
+  every j in 0..ranked.size {
+    every i in 0..j { ranked[i].index != ranked[j].index }
+  }
+}
+
+// Whether a candidate is kept out, but only by categories that this pick is in.
+pub spec fn can_replace(
+  caps: Caps,
+  picks: [Candidate],
+  candidate: Candidate,
+  pick: Candidate,
+) -> Bool {
+  not fits(caps, picks, candidate) and every depth in 0..=candidate.path.size {
+    not is_full(caps, picks, candidate.path[..depth]) or is_in(pick, candidate.path[..depth])
+  }
+}
+
+// The first candidate that can replace a pick. `withdrawal` proves that it really is chosen.
+pub spec fn replacement_of(caps: Caps, ranked: [Candidate], pick: Candidate) -> Candidate? {
+  claim if result is some(found) { ranked.has(found) and plain_picks(caps, ranked).has(pick) }
+
+  last = ranked.last() else return none
+  rest = ranked[..ranked.size - 1]
+  if replacement_of(caps, rest, pick) is some(found) { return found }
+  picks = plain_picks(caps, rest)
+  if picks.has(pick) and can_replace(caps, picks, last, pick) { last } else { none }
+}
+
+pub spec fn index_of(candidate: Candidate?) -> Size? {
+  if candidate is some(found) { found.index } else { none }
+}
+
+// Whether a category is full, and would be after any one withdrawal.
+pub spec fn is_sealed(caps: Caps, ranked: [Candidate], category: [Text]) -> Bool {
+  picks = plain_picks(caps, ranked)
+  is_full(caps, picks, category) and every pick in picks {
+    not is_in(pick, category) or replacement_of(caps, ranked, pick) is not none
   }
 }

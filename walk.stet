@@ -1,8 +1,12 @@
 // Goes through candidates from the best downward, takes each one that fits, and finds who would
 // step in for each pick.
 
+part proofs/walking
+
 import ./caps { Caps }
-import ./rules { fits, indexes_in, is_full, is_in, plain_picks }
+import ./rules {
+  has_no_repeats, indexes_in, is_full, is_in, is_sealed, plain_picks, replacement_of,
+}
 
 // An item's position in the caller's list, and the categories that it's in, outermost first.
 pub data Candidate { index: Size, path: List<Text> }
@@ -29,15 +33,38 @@ pub fn Walk.empty() -> Walk { Walk {} }
 // The candidates have to be in order, best first.
 pub fn Walk.over(ranked: [Candidate], caps: Caps) -> Walk {
   claim result.picks == plain_picks(caps, ranked) and result.knows_members()
+  claim if has_no_repeats(ranked) {
+    result.knows_replacements(ranked, caps)
+      and result.knows_runners_up(ranked, caps)
+      and result.knows_waiting()
+  }
 
   var walk = Walk.empty()
   for done, candidate in ranked {
     invariant walk.picks == plain_picks(caps, ranked[..done]) and walk.knows_members()
-
-    match walk.innermost_full(candidate.path, caps) {
-      none => walk.pick(candidate)
-      some(depth) => walk.turn_away(candidate.index, candidate.path[..depth])
+    invariant if has_no_repeats(ranked) {
+      walk.knows_replacements(ranked[..done], caps) and walk.knows_runners_up(ranked[..done], caps)
     }
+
+    invariant walk.knows_waiting()
+
+    spec before = walk
+    match walk.innermost_full(candidate.path, caps) {
+      none => {
+        walk.pick(candidate)
+        proof if has_no_repeats(ranked) {
+          after_picking(before, walk, ranked[..done], candidate, caps)
+        }
+      }
+      some(depth) => {
+        walk.turn_away(candidate.index, candidate.path[..depth])
+        proof if has_no_repeats(ranked) {
+          after_turning_away(before, walk, ranked[..done], candidate, depth, caps)
+        }
+      }
+    }
+
+    prove ranked[..done] + [candidate] == ranked[..done + 1]
   }
 
   walk
@@ -92,14 +119,51 @@ fn Walk.pick(edit self, candidate: Candidate) {
 // If a pick withdraws from a candidate's innermost full category, that makes room in it and in all
 // those around it. So the candidate can replace any pick in there, and no other.
 fn Walk.turn_away(edit self, index: Size, category: [Text]) {
+  claim has_turned_away(old self, self, index, category)
+  claim if (old self).knows_waiting() { @knows_waiting() }
+
   if @runners_up.has(category) { return }
   @runners_up[category] = index
 
   uncovered = @picks_in(category).filter(pick => not @replacements.has(pick))
-  for pick in uncovered { @replacements[pick] = index }
+  for done, pick in uncovered {
+    invariant every other: Size {
+      @replacements.get(other)
+        == if uncovered[..done].has(other) { some(index) } else { (old @replacements).get(other) }
+    }
+
+    @replacements[pick] = index
+  }
+
   if not uncovered.is_empty() { @waiting.push(index) }
 }
 
 pub spec fn Walk.knows_members(self) -> Bool {
   every category: List<Text> { @picks_in(category) == indexes_in(@picks, category) }
+}
+
+// Each pick has the replacement that the rules give it, and nothing else has one.
+pub spec fn Walk.knows_replacements(self, ranked: [Candidate], caps: Caps) -> Bool {
+  (every candidate in ranked {
+    @replacements.get(candidate.index) == rules.index_of(replacement_of(caps, ranked, candidate))
+  })
+    and every pick, _ in @replacements {
+      any candidate in ranked { candidate.index == pick }
+    }
+}
+
+// Each category that has a runner-up has been sealed since that candidate's turn.
+pub spec fn Walk.knows_runners_up(self, ranked: [Candidate], caps: Caps) -> Bool {
+  every category, runner_up in @runners_up {
+    any at in 0..ranked.size {
+      ranked[at].index == runner_up and is_sealed(caps, ranked[..at + 1], category)
+    }
+  }
+}
+
+pub spec fn Walk.knows_waiting(self) -> Bool {
+  (every _, replacement in @replacements { @waiting.has(replacement) })
+    and every index in @waiting {
+      any _, replacement in @replacements { replacement == index }
+    }
 }
