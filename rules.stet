@@ -1,7 +1,7 @@
 // The rules of SPEC.md as slow, plain definitions. The claims are written in these terms, and none
 // of this is compiled.
 
-part proofs/withdrawal
+part proofs/withdrawal, proofs/dropping
 
 import ./caps { Caps }
 import ./walk { Candidate }
@@ -116,4 +116,15 @@ pub spec fn is_sealed(caps: Caps, ranked: [Candidate], category: [Text]) -> Bool
   is_full(caps, picks, category) and every pick in picks {
     not is_in(pick, category) or replacement_of(caps, ranked, pick) is not none
   }
+}
+
+// Whether a candidate is a pick or a replacement.
+pub spec fn is_needed(caps: Caps, ranked: [Candidate], candidate: Candidate) -> Bool {
+  plain_picks(caps, ranked).has(candidate)
+    or any pick in ranked { replacement_of(caps, ranked, pick) == candidate }
+}
+
+// A ranking with just some of its candidates.
+pub spec fn only(ranked: [Candidate], kept: [Candidate]) -> [Candidate] {
+  ranked.filter(candidate => kept.has(candidate))
 }
