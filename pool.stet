@@ -6,7 +6,12 @@
 // Items are known here by their indexes. `is_ahead(a, b)` says whether a ranks above b, with no
 // ties, and `path_of` gives an item's categories.
 
+part proofs/pooling
+
 import ./caps { Caps }
+import ./rules {
+  has_no_repeats, is_in, is_needed, is_ranking, is_sorted_by, only, plain_picks, replacement_of,
+}
 import ./walk { Candidate, Walk }
 
 // The candidates are those that the latest walk kept, and then those that have come in since.
@@ -19,8 +24,24 @@ pub fn walk_best(
   path_of: fn(Size) -> List<Text>,
   caps: Caps,
 ) -> Walk {
+  claim result.is_sound(caps)
+  claim every pick in result.picks { pick.index < item_count and pick.path == path_of(pick.index) }
+  claim every ranking: List<Candidate> {
+    if is_ranking(ranking, item_count, is_ahead, path_of) { result.agrees_with(ranking, caps) }
+  }
+
   var pool = Pool {}
-  for index in 0..item_count { pool.offer(index, is_ahead, path_of, caps) }
+  for index in 0..item_count {
+    invariant pool.holds_items(index, path_of)
+    invariant every ranking: List<Candidate> {
+      if is_ranking(ranking, item_count, is_ahead, path_of) {
+        pool.misses_nothing(index, ranking, is_ahead, caps)
+      }
+    }
+
+    pool.offer(index, is_ahead, path_of, caps)
+  }
+
   pool.trim(is_ahead, caps)
   pool.walk
 }
@@ -32,6 +53,16 @@ fn Pool.offer(
   path_of: fn(Size) -> List<Text>,
   caps: Caps,
 ) {
+  claim if (old self).holds_items(index, path_of) { @holds_items(index + 1, path_of) }
+  claim every ranking: List<Candidate> {
+    if is_sorted_by(ranking, is_ahead)
+        and has_paths(ranking, index, path_of)
+        and (old self).holds_items(index, path_of)
+        and (old self).misses_nothing(index, ranking, is_ahead, caps) {
+      @misses_nothing(index + 1, ranking, is_ahead, caps)
+    }
+  }
+
   // Most items stop here, before their categories have been worked out.
   if @is_behind_runner_up(index, [], is_ahead) { return }
 
@@ -58,10 +89,61 @@ fn Pool.is_behind_runner_up(
 
 // Walks the candidates, and drops all but the picks and their replacements.
 fn Pool.trim(edit self, is_ahead: fn(Size, Size) -> Bool, caps: Caps) {
+  claim @walk.is_sound(caps)
+  claim every candidate in @candidates + @walk.picks { (old @candidates).has(candidate) }
+  claim if has_no_repeats(old @candidates) { has_no_repeats(@candidates) }
+  claim every ranking: List<Candidate> {
+    if is_sorted_by(ranking, is_ahead) and is_drawn_from(old @candidates, ranking) {
+      @turns_away_safely(ranking, is_ahead, caps)
+        and (every candidate in old @candidates {
+          @candidates.has(candidate) or not is_needed(caps, ranking, candidate)
+        })
+        and if has_all_needed(old @candidates, ranking, caps) { @walk.agrees_with(ranking, caps) }
+    }
+  }
+
   @candidates.sort_with((a, b) => is_ahead(a.index, b.index))
   @walk = Walk.over(@candidates, caps)
+  spec ranked = @candidates
+  prove if has_no_repeats(old @candidates) { has_no_repeats(ranked) }
 
   var needed = Set.of(@walk.waiting)
-  for pick in @walk.picks { needed.add(pick.index) }
+  for done, pick in @walk.picks {
+    invariant every index in @walk.waiting { needed.has(index) }
+    invariant every earlier in @walk.picks[..done] { needed.has(earlier.index) }
+
+    needed.add(pick.index)
+  }
+
   @candidates.retain(candidate => needed.has(candidate.index))
+
+  prove if has_no_repeats(ranked) {
+    every candidate in ranked {
+      @candidates.has(candidate) or not is_needed(caps, ranked, candidate)
+    }
+  }
+
+  prove every ranking: List<Candidate> {
+    if is_sorted_by(ranking, is_ahead) and is_drawn_from(old @candidates, ranking) {
+      @turns_away_safely(ranking, is_ahead, caps)
+        and (every candidate in old @candidates {
+          @candidates.has(candidate) or not is_needed(caps, ranking, candidate)
+        })
+        and if has_all_needed(old @candidates, ranking, caps) { @walk.agrees_with(ranking, caps) }
+    }
+  } by {
+    can_be_sorted(old @candidates, ranking, is_ahead)
+    prove is_drawn_from(ranked, ranking)
+    prove ranked.sorted((a, b) => is_ahead(a.index, b.index))
+    sort_is_strict(ranked, ranking, is_ahead)
+    is_part_of(ranked, ranking, is_ahead)
+    runners_up_are_safe(self, ranked, ranking, is_ahead, caps)
+    prove every candidate in ranked {
+      if is_needed(caps, ranking, candidate) { is_needed(caps, ranked, candidate) }
+    } by {
+      rules.stays_needed(caps, ranking, ranked, candidate)
+    }
+
+    if has_all_needed(old @candidates, ranking, caps) { walk_agrees(@walk, ranked, ranking, caps) }
+  }
 }

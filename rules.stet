@@ -128,3 +128,33 @@ pub spec fn is_needed(caps: Caps, ranked: [Candidate], candidate: Candidate) -> 
 pub spec fn only(ranked: [Candidate], kept: [Candidate]) -> [Candidate] {
   ranked.filter(candidate => kept.has(candidate))
 }
+
+// Whether a list has each of the items once, in the order that `is_ahead` gives.
+pub spec fn is_ranking(
+  ranking: [Candidate],
+  item_count: Size,
+  is_ahead: fn(Size, Size) -> Bool,
+  path_of: fn(Size) -> List<Text>,
+) -> Bool {
+  is_sorted_by(ranking, is_ahead)
+    and (every candidate in ranking {
+      candidate.index < item_count and candidate.path == path_of(candidate.index)
+    })
+    and every index in 0..item_count {
+      any candidate in ranking { candidate.index == index }
+    }
+}
+
+pub spec fn is_sorted_by(ranked: [Candidate], is_ahead: fn(Size, Size) -> Bool) -> Bool {
+  every i in 0..ranked.size {
+    every j in 0..ranked.size {
+      is_before(ranked[i], ranked[j], is_ahead) returns _
+        and is_ahead(ranked[i].index, ranked[j].index) == (i < j)
+    }
+  }
+}
+
+// A claim can't say that a closure returns, but it can say so of a function that calls it.
+fn is_before(a: Candidate, b: Candidate, is_ahead: fn(Size, Size) -> Bool) -> Bool {
+  is_ahead(a.index, b.index)
+}

@@ -32,11 +32,9 @@ pub fn Walk.empty() -> Walk { Walk {} }
 
 // The candidates have to be in order, best first.
 pub fn Walk.over(ranked: [Candidate], caps: Caps) -> Walk {
-  claim result.picks == plain_picks(caps, ranked) and result.knows_members()
+  claim result.picks == plain_picks(caps, ranked) and result.is_sound(caps)
   claim if has_no_repeats(ranked) {
-    result.knows_replacements(ranked, caps)
-      and result.knows_runners_up(ranked, caps)
-      and result.knows_waiting()
+    result.knows_replacements(ranked, caps) and result.knows_runners_up(ranked, caps)
   }
 
   var walk = Walk.empty()
@@ -65,6 +63,10 @@ pub fn Walk.over(ranked: [Candidate], caps: Caps) -> Walk {
     }
 
     prove ranked[..done] + [candidate] == ranked[..done + 1]
+  }
+
+  prove every category: List<Text> { rules.is_within_cap(caps, walk.picks, category) } by {
+    rules.caps_hold(caps, ranked, category)
   }
 
   walk
@@ -166,4 +168,16 @@ pub spec fn Walk.knows_waiting(self) -> Bool {
     and every index in @waiting {
       any _, replacement in @replacements { replacement == index }
     }
+}
+
+// What holds however the candidates were ranked.
+pub spec fn Walk.is_sound(self, caps: Caps) -> Bool {
+  @knows_members()
+    and @knows_waiting()
+    and every category: List<Text> { rules.is_within_cap(caps, @picks, category) }
+}
+
+// Whether this has the picks and the replacements of the plain walk down a ranking.
+pub spec fn Walk.agrees_with(self, ranking: [Candidate], caps: Caps) -> Bool {
+  @picks == plain_picks(caps, ranking) and @knows_replacements(ranking, caps)
 }

@@ -1,0 +1,167 @@
+// What a Pool keeps true, compared with a ranking of all the items, even those still to come.
+
+part of pool
+
+// The candidates are distinct items, from those that have been offered.
+spec fn Pool.holds_items(self, offered: Int, path_of: fn(Size) -> List<Text>) -> Bool {
+  has_no_repeats(@candidates) and every candidate in @candidates {
+    candidate.index < offered and candidate.path == path_of(candidate.index)
+  }
+}
+
+// The pool has every item so far that will be needed in the end, and won't turn one away later.
+spec fn Pool.misses_nothing(
+  self,
+  offered: Int,
+  ranking: [Candidate],
+  is_ahead: fn(Size, Size) -> Bool,
+  caps: Caps,
+) -> Bool {
+  is_drawn_from(@candidates, ranking)
+    and @turns_away_safely(ranking, is_ahead, caps)
+    and every candidate in ranking {
+      candidate.index >= offered
+        or @candidates.has(candidate)
+        or not is_needed(caps, ranking, candidate)
+    }
+}
+
+spec fn Pool.turns_away_safely(
+  self,
+  ranking: [Candidate],
+  is_ahead: fn(Size, Size) -> Bool,
+  caps: Caps,
+) -> Bool {
+  every category, runner_up in @walk.runners_up {
+    every candidate in ranking {
+      if is_in(candidate, category) and is_ahead(runner_up, candidate.index) {
+        not is_needed(caps, ranking, candidate)
+      }
+    }
+  }
+}
+
+// The ranking has the item at this index, under its own path.
+spec fn has_paths(ranking: [Candidate], index: Size, path_of: fn(Size) -> List<Text>) -> Bool {
+  (any candidate in ranking { candidate.index == index })
+    and every candidate in ranking { candidate.path == path_of(candidate.index) }
+}
+
+spec fn is_drawn_from(candidates: [Candidate], ranking: [Candidate]) -> Bool {
+  has_no_repeats(candidates) and every candidate in candidates { ranking.has(candidate) }
+}
+
+spec fn has_all_needed(candidates: [Candidate], ranking: [Candidate], caps: Caps) -> Bool {
+  every candidate in ranking {
+    candidates.has(candidate) or not is_needed(caps, ranking, candidate)
+  }
+}
+
+proof fn can_be_sorted(
+  candidates: [Candidate],
+  ranking: [Candidate],
+  is_ahead: fn(Size, Size) -> Bool,
+) {
+  require is_sorted_by(ranking, is_ahead), is_drawn_from(candidates, ranking)
+
+  claim is_strict_weak_order(candidates, (a, b) => is_ahead(a.index, b.index))
+
+  prove is_strict_weak_order(ranking, (a, b) => is_ahead(a.index, b.index))
+}
+
+proof fn sort_is_strict(
+  ranked: [Candidate],
+  ranking: [Candidate],
+  is_ahead: fn(Size, Size) -> Bool,
+) {
+  require is_sorted_by(ranking, is_ahead), is_drawn_from(ranked, ranking)
+  require ranked.sorted((a, b) => is_ahead(a.index, b.index))
+
+  claim is_sorted_by(ranked, is_ahead)
+}
+
+proof fn is_part_of(part: [Candidate], ranking: [Candidate], is_ahead: fn(Size, Size) -> Bool) {
+  require is_sorted_by(ranking, is_ahead), is_sorted_by(part, is_ahead)
+  require every candidate in part { ranking.has(candidate) }
+
+  claim identical(only(ranking, part), part) and has_no_repeats(ranking)
+
+  prove is_sorted_by(only(ranking, part), is_ahead)
+
+  same_members_sorted(only(ranking, part), part, (a, b) => is_ahead(a.index, b.index))
+}
+
+proof fn runners_up_are_safe(
+  pool: Pool,
+  ranked: [Candidate],
+  ranking: [Candidate],
+  is_ahead: fn(Size, Size) -> Bool,
+  caps: Caps,
+) {
+  require is_sorted_by(ranking, is_ahead),
+    is_sorted_by(ranked, is_ahead),
+    is_drawn_from(ranked, ranking)
+  require pool.walk.knows_runners_up(ranked, caps)
+
+  claim pool.turns_away_safely(ranking, is_ahead, caps)
+
+  prove every category, runner_up in pool.walk.runners_up {
+    every at in 0..ranked.size {
+      every candidate in ranking {
+        if ranked[at].index == runner_up
+            and rules.is_sealed(caps, ranked[..at + 1], category)
+            and is_in(candidate, category)
+            and is_ahead(runner_up, candidate.index) {
+          not is_needed(caps, ranking, candidate)
+        }
+      }
+    }
+  } by {
+    behind_a_seal(ranked[..at + 1], candidate, category, ranking, is_ahead, caps)
+  }
+}
+
+proof fn behind_a_seal(
+  ahead: [Candidate],
+  next: Candidate,
+  category: [Text],
+  ranking: [Candidate],
+  is_ahead: fn(Size, Size) -> Bool,
+  caps: Caps,
+) {
+  require is_sorted_by(ranking, is_ahead), is_sorted_by(ahead, is_ahead)
+  require ranking.has(next), every candidate in ahead { ranking.has(candidate) }
+  require ahead.size > 0, is_ahead(ahead[ahead.size - 1].index, next.index)
+  require rules.is_sealed(caps, ahead, category), is_in(next, category)
+
+  claim not is_needed(caps, ranking, next)
+
+  prove every candidate in ahead {
+    is_ahead(candidate.index, next.index) and not is_ahead(next.index, candidate.index)
+  }
+
+  prove is_sorted_by(ahead + [next], is_ahead)
+
+  is_part_of(ahead + [next], ranking, is_ahead)
+  rules.sealed_shuts_out(caps, ahead, next, category)
+  if is_needed(caps, ranking, next) { rules.stays_needed(caps, ranking, ahead + [next], next) }
+}
+
+proof fn walk_agrees(walk: Walk, ranked: [Candidate], ranking: [Candidate], caps: Caps) {
+  require identical(only(ranking, ranked), ranked),
+    has_no_repeats(ranking),
+    has_all_needed(ranked, ranking, caps)
+  require walk.agrees_with(ranked, caps)
+
+  claim walk.agrees_with(ranking, caps)
+
+  if ranking.size > 0 { rules.needed_are_enough(caps, ranking, ranked, ranking[0]) }
+  prove every candidate in ranked { ranking.has(candidate) }
+  prove every candidate in ranking {
+    walk.replacements.get(candidate.index)
+      == rules.index_of(replacement_of(caps, ranking, candidate))
+  } by {
+    rules.needed_are_enough(caps, ranking, ranked, candidate)
+    prove every other in ranked { other.index != candidate.index or other == candidate }
+  }
+}
