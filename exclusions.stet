@@ -1,6 +1,7 @@
 // Finds the limit that kept each item off a finished shortlist.
 
 import ./caps { Caps }
+import ./rules { is_full }
 import ./walk { Walk }
 
 // A category that's full, and so has kept items out.
@@ -25,11 +26,43 @@ pub fn Exclusions.find(
   walk: Walk,
   caps: Caps,
 ) -> Exclusions {
+  claim result.item_count() == item_count
+  claim every index in 0..item_count {
+    if result.limit_on(index) is some(limit) {
+      not walk.picks.any(pick => pick.index == index)
+        and if walk.knows_members() {
+          is_innermost(limit, path_of(index), walk, caps) and describes(limit, walk)
+        }
+    } else {
+      walk.picks.any(pick => pick.index == index)
+    }
+  }
+
   var is_picked = List.filled(item_count, false)
-  for pick in walk.picks { is_picked[pick.index] = true }
+  for done, pick in walk.picks {
+    invariant is_picked.size == item_count
+    invariant every index in 0..item_count {
+      is_picked[index] == walk.picks[..done].any(each => each.index == index)
+    }
+
+    is_picked[pick.index] = true
+  }
 
   var limits = Map<List<Text>, Limit>(), positions = List<Size?>()
   for index in 0..item_count {
+    invariant positions.size == index and are_described(limits, walk)
+    invariant every earlier in 0..index {
+      if positions[earlier] is some(position) {
+        not is_picked[earlier]
+          and position < limits.size
+          and if walk.knows_members() {
+            is_innermost(limits.value_at(position), path_of(earlier), walk, caps)
+          }
+      } else {
+        is_picked[earlier]
+      }
+    }
+
     if is_picked[index] {
       positions.push(none)
       continue
@@ -45,6 +78,15 @@ pub fn Exclusions.find(
 
 // Returns the position of a full category's limit, which is added if it's new.
 fn position_of(edit limits: Map<List<Text>, Limit>, category: [Text], walk: Walk) -> Size {
+  claim result < limits.size and (old limits).size <= limits.size
+  claim every position in 0..(old limits).size {
+    limits.value_at(position) == (old limits).value_at(position)
+  }
+
+  claim if are_described(old limits, walk) {
+    are_described(limits, walk) and limits.value_at(result).category == category
+  }
+
   if limits.position(category) is some(position) { return position }
   filled_by = walk.picks_in(category)
   limits.position_or_insert(category, Limit { category, cap: filled_by.size, filled_by })
@@ -54,4 +96,21 @@ pub fn Exclusions.item_count(self) -> Size { @positions.size }
 
 pub fn Exclusions.limit_on(self, index: Size) -> read Limit? {
   @limits.value_at(try @positions[index])
+}
+
+// Whether a limit is on the innermost of the categories on a path that are full.
+pub spec fn is_innermost(limit: Limit, path: [Text], walk: Walk, caps: Caps) -> Bool {
+  limit.category.is_prefix_of(path)
+    and is_full(caps, walk.picks, limit.category)
+    and every depth in limit.category.size + 1..=path.size {
+      not is_full(caps, walk.picks, path[..depth])
+    }
+}
+
+pub spec fn describes(limit: Limit, walk: Walk) -> Bool {
+  limit.filled_by == walk.picks_in(limit.category) and limit.cap == limit.filled_by.size
+}
+
+spec fn are_described(limits: Map<List<Text>, Limit>, walk: Walk) -> Bool {
+  every category, limit in limits { limit.category == category and describes(limit, walk) }
 }

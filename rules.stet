@@ -1,7 +1,7 @@
 // The rules of SPEC.md as slow, plain definitions. The claims are written in these terms, and none
 // of this is compiled.
 
-part proofs/withdrawal, proofs/dropping
+part proofs/withdrawal, proofs/dropping, proofs/filling
 
 import ./caps { Caps }
 import ./walk { Candidate }

@@ -1,0 +1,62 @@
+// Why the limit that kept a candidate out can be read from the finished shortlist.
+
+part of rules
+
+// Nothing is picked from a category once it, or one around it, is full.
+proof fn full_is_final(caps: Caps, ranked: [Candidate], turn: Int, full: [Text], inner: [Text]) {
+  require 0 <= turn <= ranked.size, full.is_prefix_of(inner)
+  require is_full(caps, plain_picks(caps, ranked[..turn]), full)
+
+  claim is_full(caps, plain_picks(caps, ranked), full)
+  claim indexes_in(plain_picks(caps, ranked), inner)
+    == indexes_in(plain_picks(caps, ranked[..turn]), inner)
+
+  if turn < ranked.size {
+    rest = ranked[..ranked.size - 1]
+    last = ranked[ranked.size - 1]
+    prove identical(rest[..turn], ranked[..turn])
+    full_is_final(caps, rest, turn, full, inner)
+    full_category_blocks(caps, plain_picks(caps, rest), last, full)
+    prove if is_in(last, inner) { is_in(last, full) }
+  }
+}
+
+proof fn fitting_is_picked(caps: Caps, ranked: [Candidate], turn: Int) {
+  require 0 <= turn < ranked.size, fits(caps, plain_picks(caps, ranked[..turn]), ranked[turn])
+
+  claim plain_picks(caps, ranked).has(ranked[turn])
+
+  if turn < ranked.size - 1 {
+    prove identical(ranked[..ranked.size - 1][..turn], ranked[..turn])
+    fitting_is_picked(caps, ranked[..ranked.size - 1], turn)
+  }
+}
+
+// A candidate that's left out is in a full category, and the innermost of those has had the same
+// picks since the candidate's turn.
+pub proof fn innermost_was_full(caps: Caps, ranked: [Candidate], turn: Int, depth: Int) {
+  require 0 <= turn < ranked.size, 0 <= depth <= ranked[turn].path.size
+
+  spec picks = plain_picks(caps, ranked)
+  spec path = ranked[turn].path
+
+  require not picks.has(ranked[turn])
+  require every inner in depth + 1..=path.size { not is_full(caps, picks, path[..inner]) }
+
+  claim not fits(caps, picks, ranked[turn])
+  claim indexes_in(picks, path[..depth])
+    == indexes_in(plain_picks(caps, ranked[..turn]), path[..depth])
+
+  earlier = plain_picks(caps, ranked[..turn])
+  if fits(caps, earlier, ranked[turn]) { fitting_is_picked(caps, ranked, turn) }
+  prove every outer in 0..=path.size {
+    if is_full(caps, earlier, path[..outer]) {
+      is_full(caps, picks, path[..outer])
+        and indexes_in(picks, path[..depth]) == indexes_in(earlier, path[..depth])
+    }
+  } by {
+    full_is_final(caps, ranked, turn, path[..outer], path[..outer])
+    prove outer <= depth
+    full_is_final(caps, ranked, turn, path[..outer], path[..depth])
+  }
+}
