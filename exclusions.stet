@@ -16,6 +16,9 @@ pub data Limit {
 
 // Many items share a limit, so each limit is stored once, and an item has its position.
 pub type Exclusions { limits: Map<List<Text>, Limit>, positions: List<Size?> }
+  claim every position in @positions {
+    if position is some(at) { at < @limits.size }
+  }
 
 // No items need to be compared. Nothing is picked from a category once it's full, so the innermost
 // of an item's categories that's full in the end was already full when the item's turn came. That

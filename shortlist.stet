@@ -5,11 +5,14 @@
 
 pub module
 
+part promises, proofs/selecting
+
 import ./caps as caps_module
 import ./exclusions { Exclusions }
 import ./pool
+import ./rules { cap_of, indexes_in, is_in, plain_picks, without }
 import ./ties as ties_module { find_deciding }
-import ./walk { Walk }
+import ./walk { Candidate, Walk }
 
 pub type Caps = caps_module.Caps
 pub type Limit = exclusions.Limit
@@ -45,19 +48,49 @@ pub fn select<T>(
   caps: Caps,
   ties: Ties = :earlier_wins,
 ) -> Shortlist fails Tie {
+  claim if ties is not :refuse { succeeds }
+  claim if succeeds {
+    result.item_count() == items.size and result.keeps_caps(items, categories, caps)
+  }
+
+  claim if succeeds {
+    every ranking: List<Candidate> {
+      if is_stable_sort(ranking, items, is_better, categories, ties) {
+        result.has_plain_picks(ranking, caps)
+          and result.has_true_replacements(ranking, caps)
+          and result.has_true_reasons(ranking, caps)
+      }
+    }
+  }
+
   walk = walk_items(items, is_better, categories, caps, ties)
   if ties is :refuse {
     other_way = walk_items(items, is_better, categories, caps, :later_wins)
     if find_deciding(items, is_better, walk, other_way) is some(tie) { fail tie }
   }
 
-  Shortlist {
+  spec final = walk
+  list = Shortlist {
     picks: walk.picks.map(pick => {
       Pick { index: pick.index, replacement: walk.replacements.get(pick.index) }
     }),
     waiting: walk.waiting,
     exclusions: Exclusions.find(items.size, index => categories(items[index]), walk, caps),
   }
+
+  proof caps_are_kept(list, final, items, categories, caps)
+  prove every ranking: List<Candidate> {
+    if is_stable_sort(ranking, items, is_better, categories, ties) {
+      list.has_plain_picks(ranking, caps)
+        and list.has_true_replacements(ranking, caps)
+        and list.has_true_reasons(ranking, caps)
+    }
+  } by {
+    replacements_are_true(list, final, ranking, caps)
+    reasons_are_true(list, final, ranking, caps)
+  }
+
+  list
 }
 
 fn walk_items<T>(
@@ -67,6 +100,17 @@ fn walk_items<T>(
   caps: Caps,
   ties: Ties,
 ) -> Walk {
+  claim result.is_sound(caps)
+  claim every pick in result.picks {
+    pick.index < items.size and pick.path == categories(items[pick.index])
+  }
+
+  claim every ranking: List<Candidate> {
+    if is_stable_sort(ranking, items, is_better, categories, ties) {
+      rules.has_no_repeats(ranking) and result.agrees_with(ranking, caps)
+    }
+  }
+
   pool.walk_best(
     items.size,
     (a, b) => ties.is_ahead(items, is_better, a, b),

@@ -255,3 +255,16 @@ pub proof fn stays_sealed(caps: Caps, ranked: [Candidate], size: Int, category: 
     full_category_blocks(caps, plain_picks(caps, rest), last, category)
   }
 }
+
+pub proof fn replacement_is_new(caps: Caps, ranked: [Candidate], pick: Candidate) {
+  require has_no_repeats(ranked)
+
+  claim if replacement_of(caps, ranked, pick) is some(found) {
+    not plain_picks(caps, ranked).has(found)
+  }
+
+  if ranked.last() is some(last) {
+    replacement_is_new(caps, ranked[..ranked.size - 1], pick)
+    prove not ranked[..ranked.size - 1].has(last)
+  }
+}
