@@ -111,6 +111,15 @@ fn walk_items<T>(
     }
   }
 
+  // Every other item is in a full category, so the search for its limit can't come up empty.
+  claim every ranking: List<Candidate> {
+    if is_stable_sort(ranking, items, is_better, categories, ties) {
+      result.explains(ranking, caps)
+    }
+  } by {
+    if result.agrees_with(ranking, caps) { rejections_are_explained(result, ranking, caps) }
+  }
+
   pool.walk_best(
     items.size,
     (a, b) => ties.is_ahead(items, is_better, a, b),

@@ -181,3 +181,9 @@ pub spec fn Walk.is_sound(self, caps: Caps) -> Bool {
 pub spec fn Walk.agrees_with(self, ranking: [Candidate], caps: Caps) -> Bool {
   @picks == plain_picks(caps, ranking) and @knows_replacements(ranking, caps)
 }
+
+pub spec fn Walk.explains(self, ranking: [Candidate], caps: Caps) -> Bool {
+  every item in ranking {
+    @picks.has(item) or @innermost_full(item.path, caps) is not none
+  }
+}
