@@ -43,7 +43,6 @@ pub fn Exclusions.find(
 
   var is_picked = List.filled(item_count, false)
   for done, pick in walk.picks {
-    invariant is_picked.size == item_count
     invariant every index in 0..item_count {
       is_picked[index] == walk.picks[..done].any(each => each.index == index)
     }
@@ -53,7 +52,6 @@ pub fn Exclusions.find(
 
   var limits = Map<List<Text>, Limit>(), positions = List<Size?>()
   for index in 0..item_count {
-    invariant positions.size == index and are_described(limits, walk)
     invariant every earlier in 0..index {
       if positions[earlier] is some(position) {
         not is_picked[earlier]

@@ -67,7 +67,6 @@ pub proof fn caps_hold(caps: Caps, ranked: [Candidate], category: [Text]) {
       == count_in(picks, category) + Int(is_in(last, category))
     if is_in(last, category) and fits(caps, picks, last) {
       prove not is_full(caps, picks, last.path[..category.size])
-      prove not is_full(caps, picks, category)
     }
   }
 }

@@ -14,8 +14,6 @@ proof fn stays_picked(caps: Caps, ranked: [Candidate], kept: [Candidate], pick: 
     filters_commute(ranked, kept, gone)
     prove without(ranked, gone).size < ranked.size
     stays_picked(caps, without(ranked, gone), kept, pick)
-  } else {
-    prove only(ranked, kept) == ranked
   }
 }
 
@@ -71,19 +69,11 @@ pub proof fn needed_are_enough(
 
   if ranked.last() is some(last) {
     rest = ranked[..ranked.size - 1]
-    prove every candidate in rest {
-      kept.has(candidate) or not is_needed(caps, rest, candidate)
-    } by {
-      prove every other in rest { ranked.has(other) }
-    }
 
     needed_are_enough(caps, rest, kept, pick)
     if kept.has(last) {
       prove only(ranked, kept) == only(rest, kept) + [last]
-      replacement_step(caps, only(rest, kept), last, pick)
     } else {
-      prove only(ranked, kept) == only(rest, kept)
-      prove not is_needed(caps, ranked, last)
       prove replacement_of(caps, ranked, pick) != last
     }
   }

@@ -26,10 +26,7 @@ proof fn fitting_is_picked(caps: Caps, ranked: [Candidate], turn: Int) {
 
   claim plain_picks(caps, ranked).has(ranked[turn])
 
-  if turn < ranked.size - 1 {
-    prove identical(ranked[..ranked.size - 1][..turn], ranked[..turn])
-    fitting_is_picked(caps, ranked[..ranked.size - 1], turn)
-  }
+  if turn < ranked.size - 1 { fitting_is_picked(caps, ranked[..ranked.size - 1], turn) }
 }
 
 // A candidate that's left out is in a full category, and the innermost of those has had the same
@@ -56,7 +53,6 @@ pub proof fn innermost_was_full(caps: Caps, ranked: [Candidate], turn: Int, dept
     }
   } by {
     full_is_final(caps, ranked, turn, path[..outer], path[..outer])
-    prove outer <= depth
     full_is_final(caps, ranked, turn, path[..outer], path[..depth])
   }
 }

@@ -65,8 +65,6 @@ proof fn can_be_sorted(
   require is_sorted_by(ranking, is_ahead), is_drawn_from(candidates, ranking)
 
   claim is_strict_weak_order(candidates, (a, b) => is_ahead(a.index, b.index))
-
-  prove is_strict_weak_order(ranking, (a, b) => is_ahead(a.index, b.index))
 }
 
 proof fn sort_is_strict(
@@ -162,6 +160,5 @@ proof fn walk_agrees(walk: Walk, ranked: [Candidate], ranking: [Candidate], caps
       == rules.index_of(replacement_of(caps, ranking, candidate))
   } by {
     rules.needed_are_enough(caps, ranking, ranked, candidate)
-    prove every other in ranked { other.index != candidate.index or other == candidate }
   }
 }

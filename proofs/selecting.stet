@@ -22,37 +22,6 @@ proof fn caps_are_kept<T>(
   }
 
   claim list.keeps_caps(items, categories, caps)
-
-  prove every category: List<Text> {
-    list.picks.count(
-      pick => items.get(pick.index) is some(item) and category.is_prefix_of(categories(item))
-    ) == rules.count_in(walk.picks, category)
-  } by {
-    counts_match(
-      list.picks,
-      walk.picks,
-      pick => items.get(pick.index) is some(item) and category.is_prefix_of(categories(item)),
-      category,
-    )
-  }
-}
-
-proof fn counts_match(
-  picks: [Pick],
-  candidates: [Candidate],
-  is_counted: fn(Pick) -> Bool,
-  category: [Text],
-) {
-  require picks.size == candidates.size
-  require every place in 0..picks.size {
-    is_counted(picks[place]) == is_in(candidates[place], category)
-  }
-
-  claim picks.count(is_counted) == rules.count_in(candidates, category)
-
-  if picks.size > 0 {
-    counts_match(picks[..picks.size - 1], candidates[..picks.size - 1], is_counted, category)
-  }
 }
 
 proof fn replacements_are_true(list: Shortlist, walk: Walk, ranking: [Candidate], caps: Caps) {
@@ -62,9 +31,6 @@ proof fn replacements_are_true(list: Shortlist, walk: Walk, ranking: [Candidate]
   claim list.has_true_replacements(ranking, caps)
 
   picks = plain_picks(caps, ranking)
-  prove every a in ranking {
-    every b in ranking { a.index != b.index or a == b }
-  }
 
   prove every pick in list.picks {
     every gone in ranking {
@@ -75,7 +41,6 @@ proof fn replacements_are_true(list: Shortlist, walk: Walk, ranking: [Candidate]
       }
     }
   } by {
-    prove pick.replacement == rules.index_of(rules.replacement_of(caps, ranking, gone))
     rules.withdrawal(caps, ranking, gone)
   }
 
@@ -89,8 +54,6 @@ proof fn replacements_are_true(list: Shortlist, walk: Walk, ranking: [Candidate]
           and any other in ranking { other.index == index and not picks.has(other) }
       }
     } by {
-      prove rules.replacement_of(caps, ranking, candidate) is not none
-      prove walk.picks.has(candidate)
       rules.replacement_is_new(caps, ranking, candidate)
     }
   }
@@ -111,10 +74,6 @@ proof fn reasons_are_true(list: Shortlist, walk: Walk, ranking: [Candidate], cap
 
   claim list.has_true_reasons(ranking, caps)
 
-  prove every a in ranking {
-    every b in ranking { a.index != b.index or a == b }
-  }
-
   prove every turn, item in ranking {
     if list.exclusions.limit_on(item.index) is some(limit) {
       cap_of(caps, limit.category) == limit.cap
@@ -122,9 +81,6 @@ proof fn reasons_are_true(list: Shortlist, walk: Walk, ranking: [Candidate], cap
     }
   } by {
     if list.exclusions.limit_on(item.index) is some(found) {
-      prove item.path[..found.category.size] == found.category
-      prove rules.is_within_cap(caps, walk.picks, found.category)
-      prove walk.picks_in(found.category) == indexes_in(walk.picks, found.category)
       rules.innermost_was_full(caps, ranking, turn, found.category.size)
     }
   }

@@ -31,26 +31,13 @@ proof fn after_picking(before: Walk, after: Walk, done: [Candidate], next: Candi
   claim after.knows_replacements(done + [next], caps)
     and after.knows_runners_up(done + [next], caps)
 
-  prove every candidate in done { candidate.index != next.index }
-  prove every candidate in done + [next] {
-    replacement_of(caps, done + [next], candidate) == replacement_of(caps, done, candidate)
-  } by {
-    rules.replacement_step(caps, done, next, candidate)
-  }
-
   prove replacement_of(caps, done, next) is none
-
-  runners_up_last(before, done, next, caps)
 }
 
 proof fn runners_up_last(walk: Walk, done: [Candidate], next: Candidate, caps: Caps) {
   require walk.knows_runners_up(done, caps)
 
   claim walk.knows_runners_up(done + [next], caps)
-
-  prove every at in 0..done.size {
-    identical((done + [next])[..at + 1], done[..at + 1]) and (done + [next])[at] == done[at]
-  }
 }
 
 proof fn after_turning_away(

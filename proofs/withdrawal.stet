@@ -28,14 +28,13 @@ pub proof fn withdrawal(caps: Caps, ranked: [Candidate], gone: Candidate) {
     others = plain_picks(caps, without(rest, gone))
     withdrawal(caps, rest, gone)
     prove not rest.has(last)
-    prove not picks.has(last)
     without_last(caps, ranked, gone)
     counts_grow(picks, last)
     counts_grow(others, last)
     if last == gone {
-      prove after == picks
+      prove after == picks  // Nobody comes after it to take its place.
     } else if not picks.has(gone) {
-      prove after == before
+      prove after == before  // It never had a place.
     } else if replacement_of(caps, rest, gone) is some(added) {
       swap_changes_nothing(caps, picks, others, gone, added, last)
       if fits(caps, picks, last) { swap_lasts(caps, picks, others, gone, added, last) }
@@ -82,9 +81,6 @@ proof fn without_last(caps: Caps, ranked: [Candidate], gone: Candidate) {
 
   claim plain_picks(caps, without(ranked, gone))
     == if last != gone and fits(caps, others, last) { others + [last] } else { others }
-
-  prove without(ranked, gone)
-    == without(ranked[..ranked.size - 1], gone) + if last != gone { [last] } else { [] }
 }
 
 proof fn counts_grow(picks: [Candidate], added: Candidate) {
@@ -102,8 +98,6 @@ pub proof fn full_category_blocks(
   claim if is_in(candidate, category) and is_full(caps, picks, category) {
     not fits(caps, picks, candidate)
   }
-
-  if is_in(candidate, category) { prove candidate.path[..category.size] == category }
 }
 
 pub proof fn one_short_makes_room(
@@ -118,13 +112,6 @@ pub proof fn one_short_makes_room(
 
   claim fits(caps, after, next)
     == (fits(caps, before, next) or can_replace(caps, before, next, gone))
-
-  prove every depth in 0..=next.path.size {
-    is_full(caps, after, next.path[..depth])
-      == (is_full(caps, before, next.path[..depth]) and not is_in(gone, next.path[..depth]))
-  } by {
-    prove is_within_cap(caps, before, next.path[..depth])
-  }
 }
 
 proof fn swap_begins(
@@ -137,8 +124,6 @@ proof fn swap_begins(
   require is_one_short(before, after, gone), can_replace(caps, before, added, gone)
 
   claim is_swap(caps, before, after + [added], gone, added)
-
-  counts_grow(after, added)
 }
 
 proof fn swap_lasts(
@@ -152,9 +137,6 @@ proof fn swap_lasts(
   require is_swap(caps, before, after, gone, added)
 
   claim is_swap(caps, before + [next], after + [next], gone, added)
-
-  counts_grow(before, next)
-  counts_grow(after, next)
 }
 
 // This is where the nesting matters. Only categories inside the full one have changed their counts,
@@ -177,8 +159,8 @@ pub proof fn swap_changes_nothing(
     }
   } by {
     full = added.path[..depth]
-    prove is_in(added, full)
     if is_in(next, full) {
+      // It's kept out both before and after.
       full_category_blocks(caps, before, next, full)
       full_category_blocks(caps, after, next, full)
     } else {
@@ -203,8 +185,6 @@ pub proof fn categories_nest(
   require is_in(a, inner), is_in(b, inner), not is_in(outsider, inner), is_in(outsider, outer)
 
   claim if is_in(a, outer) { is_in(b, outer) }
-
-  cases outer.size <= inner.size
 }
 
 pub proof fn replacement_step(caps: Caps, done: [Candidate], next: Candidate, pick: Candidate) {
@@ -218,8 +198,6 @@ pub proof fn replacement_step(caps: Caps, done: [Candidate], next: Candidate, pi
         } else {
           replacement_of(caps, done, pick)
         }
-
-  prove identical((done + [next])[..done.size], done)
 }
 
 // A candidate can replace just the picks in its innermost full category.
@@ -236,10 +214,6 @@ pub proof fn innermost_decides(
   }
 
   claim can_replace(caps, picks, candidate, pick) == is_in(pick, candidate.path[..depth])
-
-  if is_in(pick, candidate.path[..depth]) {
-    prove every outer in 0..=depth { is_in(pick, candidate.path[..outer]) }
-  }
 }
 
 pub proof fn stays_sealed(caps: Caps, ranked: [Candidate], size: Int, category: [Text]) {
@@ -250,7 +224,6 @@ pub proof fn stays_sealed(caps: Caps, ranked: [Candidate], size: Int, category: 
   if size < ranked.size {
     rest = ranked[..ranked.size - 1]
     last = ranked[ranked.size - 1]
-    prove identical(rest[..size], ranked[..size])
     stays_sealed(caps, rest, size, category)
     full_category_blocks(caps, plain_picks(caps, rest), last, category)
   }
@@ -263,8 +236,5 @@ pub proof fn replacement_is_new(caps: Caps, ranked: [Candidate], pick: Candidate
     not plain_picks(caps, ranked).has(found)
   }
 
-  if ranked.last() is some(last) {
-    replacement_is_new(caps, ranked[..ranked.size - 1], pick)
-    prove not ranked[..ranked.size - 1].has(last)
-  }
+  if ranked.last() is some(last) { replacement_is_new(caps, ranked[..ranked.size - 1], pick) }
 }
