@@ -93,13 +93,7 @@ fn Pool.trim(edit self, is_ahead: fn(Size, Size) -> Bool, caps: Caps) {
   claim every candidate in @candidates + @walk.picks { (old @candidates).has(candidate) }
   claim if has_no_repeats(old @candidates) { has_no_repeats(@candidates) }
   claim every ranking: List<Candidate> {
-    if is_sorted_by(ranking, is_ahead) and is_drawn_from(old @candidates, ranking) {
-      @turns_away_safely(ranking, is_ahead, caps)
-        and (every candidate in old @candidates {
-          @candidates.has(candidate) or not is_needed(caps, ranking, candidate)
-        })
-        and if has_all_needed(old @candidates, ranking, caps) { @walk.agrees_with(ranking, caps) }
-    }
+    @is_safe_trim_of(old @candidates, ranking, is_ahead, caps)
   }
 
   @candidates.sort_with((a, b) => is_ahead(a.index, b.index))
@@ -117,33 +111,13 @@ fn Pool.trim(edit self, is_ahead: fn(Size, Size) -> Bool, caps: Caps) {
 
   @candidates.retain(candidate => needed.has(candidate.index))
 
-  prove if has_no_repeats(ranked) {
-    every candidate in ranked {
-      @candidates.has(candidate) or not is_needed(caps, ranked, candidate)
-    }
-  }
-
+  prove if has_no_repeats(ranked) { has_all_needed(@candidates, ranked, caps) }
   prove every ranking: List<Candidate> {
-    if is_sorted_by(ranking, is_ahead) and is_drawn_from(old @candidates, ranking) {
-      @turns_away_safely(ranking, is_ahead, caps)
-        and (every candidate in old @candidates {
-          @candidates.has(candidate) or not is_needed(caps, ranking, candidate)
-        })
-        and if has_all_needed(old @candidates, ranking, caps) { @walk.agrees_with(ranking, caps) }
-    }
+    @is_safe_trim_of(old @candidates, ranking, is_ahead, caps)
   } by {
-    can_be_sorted(old @candidates, ranking, is_ahead)
-    prove is_drawn_from(ranked, ranking)
-    prove ranked.sorted((a, b) => is_ahead(a.index, b.index))
-    sort_is_strict(ranked, ranking, is_ahead)
-    is_part_of(ranked, ranking, is_ahead)
-    runners_up_are_safe(self, ranked, ranking, is_ahead, caps)
-    prove every candidate in ranked {
-      if is_needed(caps, ranking, candidate) { is_needed(caps, ranked, candidate) }
-    } by {
-      rules.stays_needed(caps, ranking, ranked, candidate)
+    if is_sorted_by(ranking, is_ahead) and is_drawn_from(old @candidates, ranking) {
+      can_be_sorted(old @candidates, ranking, is_ahead)
+      trim_is_safe(self, old @candidates, ranked, ranking, is_ahead, caps)
     }
-
-    if has_all_needed(old @candidates, ranking, caps) { walk_agrees(@walk, ranked, ranking, caps) }
   }
 }

@@ -18,7 +18,7 @@ pub type Walk {
   // The indexes of the picks in each category that has any, best first.
   members: Map<List<Text>, List<Size>> = Map(),
 
-  // For a full category, the index of the best candidate that nothing further in had kept out.
+  // For a full category, the index of the best candidate whose innermost full category it was.
   pub readonly runners_up: Map<List<Text>, Size> = Map(),
 
   // From the index of a pick to that of its replacement, if it has one.
@@ -140,6 +140,9 @@ fn Walk.turn_away(edit self, index: Size, category: [Text]) {
   if not uncovered.is_empty() { @waiting.push(index) }
 }
 
+// The rest of this file defines the terms of the claims above, and isn't compiled.
+
+// Each category lists just the picks that are in it.
 pub spec fn Walk.knows_members(self) -> Bool {
   every category: List<Text> { @picks_in(category) == indexes_in(@picks, category) }
 }
@@ -163,6 +166,7 @@ pub spec fn Walk.knows_runners_up(self, ranked: [Candidate], caps: Caps) -> Bool
   }
 }
 
+// The waiting list has just the replacements.
 pub spec fn Walk.knows_waiting(self) -> Bool {
   (every _, replacement in @replacements { @waiting.has(replacement) })
     and every index in @waiting {
@@ -182,6 +186,7 @@ pub spec fn Walk.agrees_with(self, ranking: [Candidate], caps: Caps) -> Bool {
   @picks == plain_picks(caps, ranking) and @knows_replacements(ranking, caps)
 }
 
+// Each item is a pick, or is in a category that's full.
 pub spec fn Walk.explains(self, ranking: [Candidate], caps: Caps) -> Bool {
   every item in ranking {
     @picks.has(item) or @innermost_full(item.path, caps) is not none

@@ -41,6 +41,23 @@ spec fn Pool.turns_away_safely(
   }
 }
 
+// The pool has kept each of these candidates that will be needed in the end. And if no other item
+// will be, its walk is the final one.
+spec fn Pool.is_safe_trim_of(
+  self,
+  before: [Candidate],
+  ranking: [Candidate],
+  is_ahead: fn(Size, Size) -> Bool,
+  caps: Caps,
+) -> Bool {
+  if not is_sorted_by(ranking, is_ahead) or not is_drawn_from(before, ranking) { return true }
+  @turns_away_safely(ranking, is_ahead, caps)
+    and (every candidate in before {
+      @candidates.has(candidate) or not is_needed(caps, ranking, candidate)
+    })
+    and (not has_all_needed(before, ranking, caps) or @walk.agrees_with(ranking, caps))
+}
+
 // The ranking has the item at this index, under its own path.
 spec fn has_paths(ranking: [Candidate], index: Size, path_of: fn(Size) -> List<Text>) -> Bool {
   (any candidate in ranking { candidate.index == index })
@@ -55,6 +72,35 @@ spec fn has_all_needed(candidates: [Candidate], ranking: [Candidate], caps: Caps
   every candidate in ranking {
     candidates.has(candidate) or not is_needed(caps, ranking, candidate)
   }
+}
+
+// `ranked` is what the sort made of the candidates in `before`.
+proof fn trim_is_safe(
+  pool: Pool,
+  before: [Candidate],
+  ranked: [Candidate],
+  ranking: [Candidate],
+  is_ahead: fn(Size, Size) -> Bool,
+  caps: Caps,
+) {
+  require is_sorted_by(ranking, is_ahead), is_drawn_from(ranked, ranking)
+  require every candidate in before { ranked.has(candidate) }
+  require ranked.sorted((a, b) => is_ahead(a.index, b.index))
+  require pool.walk.agrees_with(ranked, caps), pool.walk.knows_runners_up(ranked, caps)
+  require has_all_needed(pool.candidates, ranked, caps)
+
+  claim pool.is_safe_trim_of(before, ranking, is_ahead, caps)
+
+  sort_is_strict(ranked, ranking, is_ahead)
+  is_part_of(ranked, ranking, is_ahead)
+  runners_up_are_safe(pool, ranked, ranking, is_ahead, caps)
+  prove every candidate in ranked {
+    if is_needed(caps, ranking, candidate) { is_needed(caps, ranked, candidate) }
+  } by {
+    rules.stays_needed(caps, ranking, ranked, candidate)
+  }
+
+  if has_all_needed(before, ranking, caps) { walk_agrees(pool.walk, ranked, ranking, caps) }
 }
 
 proof fn can_be_sorted(
