@@ -51,6 +51,7 @@ pub fn Exclusions.find(
   }
 
   var limits = Map<List<Text>, Limit>(), positions = List<Size?>()
+  positions.reserve(item_count)
   for index in 0..item_count {
     invariant every earlier in 0..index {
       if positions[earlier] is some(position) {
