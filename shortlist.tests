@@ -99,6 +99,18 @@ test "a tie that decides nothing isn't refused" {
   expect top(2, [9, 1, 9, 5, 1], :refuse).indexes() == [0, 2]
 }
 
+test "an item doesn't beat its equal just because the comparison uses >=" {
+  expect select([5, 9, 5], (a, b) => a >= b, _ => [], Caps { total: 2 }, :refuse) fails Tie {
+    earlier: 0,
+    later: 2,
+  }
+}
+
+test "a withdrawal can bring up a tie that decided nothing before" {
+  expect top(1, [9, 7, 5, 5], :refuse).picks == [Pick { index: 0, replacement: 1 }]
+  expect top(1, [7, 5, 5], :refuse) fails Tie { earlier: 1, later: 2 }
+}
+
 test "the caps hold and every item gets a reason, even if the comparison makes no sense" (
   scores: List<u8>,
 ) {

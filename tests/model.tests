@@ -142,12 +142,30 @@ test "when a pick withdraws, its replacement and nobody else steps in" (seed: u3
   }
 }
 
-test "a comparison that uses >= gives the same answer as one that uses >" (seed: u32) {
+fn select_with_at_least(items: [Item], caps: Caps, ties: Ties) -> Shortlist {
+  shortlist.select(items, (a, b) => a.score >= b.score, item => item.path, caps, ties)
+}
+
+fn expect_same(list: Shortlist, expected: Shortlist) {
+  expect list.picks == expected.picks
+  expect list.waiting == expected.waiting
+  for index in 0..expected.item_count() {
+    expect list.excluded_by(index) == expected.excluded_by(index)
+  }
+}
+
+test "a comparison that uses >= gives the same answer or refusal as one that uses >" (seed: u32) {
   var rng = random.new(seed)
   for _ in 0..contests_per_seed {
-    Contest { items, caps, ties } = random_contest(edit rng)
-    list = shortlist.select(items, (a, b) => a.score >= b.score, item => item.path, caps, ties)
-    expect list.picks == select(items, caps, ties).picks
+    Contest { items, caps, .. } = random_contest(edit rng)
+    for ties in Ties.all {
+      expected = select(items, caps, ties) catch Tie { earlier, later } {
+        expect select_with_at_least(items, caps, ties) fails Tie { earlier, later }
+        continue
+      }
+
+      expect_same(select_with_at_least(items, caps, ties), expected)
+    }
   }
 }
 
@@ -189,6 +207,30 @@ test "a refusal comes exactly when a tie decides a pick or a replacement" (seed:
     }
 
     expect deciding.is_empty()
-    expect list.picks == select(items, caps, :earlier_wins).picks
+    expect_same(list, select(items, caps, :earlier_wins))
+  }
+}
+
+test "after a withdrawal, :refuse takes the replacement or refuses over the next one" (seed: u32) {
+  var rng = random.new(seed)
+  for _ in 0..contests_per_seed {
+    Contest { items, caps, .. } = random_contest(edit rng)
+    list = select(items, caps, :refuse) catch _ { continue }
+    for pick in list.picks {
+      rest = items.filter(item => item.id != pick.index)
+      expected = ranking(rest, :earlier_wins).filter(item => {
+        pick.replacement == item.id or list.picks.any(other => other.index == item.id)
+      })
+
+      again = select(rest, caps, :refuse) catch tie {
+        earlier = rest[tie.earlier]
+        later = rest[tie.later]
+        expect deciding_ties(rest, caps).has(Tie { earlier: earlier.id, later: later.id })
+        expect not expected.has(earlier) and not expected.has(later)
+        continue
+      }
+
+      expect picked(rest, again) == expected
+    }
   }
 }
