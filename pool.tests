@@ -1,3 +1,6 @@
+import random
+import ./tests/contests { Contest, random_contest }
+
 // Offers 2,000 items, and returns the most candidates that the pool held after any of them.
 fn most_held(
   is_ahead: fn(Size, Size) -> Bool,
@@ -33,4 +36,24 @@ test "the pool stays small if the inner caps are what limits the shortlist" {
 test "the pool holds nothing if nothing can be picked" {
   expect most_held(is_later, _ => [], Caps { total: 0 }) == 0
   expect most_held(is_later, index => ["{index}"], Caps { total: 5, per_level: [0] }) == 0
+}
+
+test "the pool holds at most three candidates for each pick, in any order of arrival" (seed: u32) {
+  var rng = random.new(seed)
+  Contest { items, caps, .. } = random_contest(edit rng, size_limit: 600)
+  paths = items.map(item => item.path)
+  expect_few_held(paths, caps, (a, b) => (items[a].score, a) > (items[b].score, b))
+  expect_few_held(paths, caps, is_later)
+  expect_few_held(paths, caps, (a, b) => a < b)
+  expect_few_held(paths, caps, (a, b) => (a + 1) % 3 == b % 3)  // This one is inconsistent.
+}
+
+fn expect_few_held(paths: [List<Text>], caps: Caps, is_ahead: fn(Size, Size) -> Bool) {
+  pick_count = walk_best(paths.size, is_ahead, index => paths[index], caps).picks.size
+  var pool = Pool {}
+  for index in 0..paths.size {
+    pool.offer(index, is_ahead, at => paths[at], caps)
+    expect pool.candidates.size <= 3 * pick_count
+    expect pool.walk.runners_up.size <= 3 * pick_count + 1
+  }
 }

@@ -2,39 +2,7 @@
 
 import random
 import shortlist { Caps, Limit, Shortlist, Tie, Ties }
-
-// The id is the item's position before any withdrawal.
-data Item { id: Size, score: Int, path: List<Text> }
-data Contest { items: List<Item>, caps: Caps, ties: Ties }
-
-// There are few names and scores, so that categories fill up and items tie. Paths differ in length.
-fn random_contest(edit rng: random.Rng) -> Contest {
-  names = 1 + rng.below(4)
-  scores = 1 + rng.below(one_of(edit rng, [4, 60]))
-  size = rng.below(one_of(edit rng, [8, 50]))
-  items = List.filled_by(size, id => {
-    Item { id, score: rng.below(scores), path: random_path(edit rng, names, rng.below(4)) }
-  })
-
-  var per_level = List<Size?>(), exceptions = Map<List<Text>, Size>()
-  for _ in 0..rng.below(4) {
-    per_level.push(if rng.below(4) == 0 { none } else { 1 + rng.below(3) })
-  }
-
-  for _ in 0..rng.below(4) {
-    depth = 1 + rng.below(3)
-    exceptions[random_path(edit rng, names, depth)] = rng.below(4)
-  }
-
-  caps = Caps { total: rng.below(9), per_level, exceptions }
-  Contest { items, caps, ties: if rng.below(2) == 0 { :earlier_wins } else { :later_wins } }
-}
-
-fn one_of(edit rng: random.Rng, choices: [Int]) -> Int { choices[rng.below(choices.size)] }
-
-fn random_path(edit rng: random.Rng, names: Int, depth: Int) -> List<Text> {
-  List.filled_by(depth, _ => "c{rng.below(names)}")
-}
+import ./contests { Contest, Item, random_contest }
 
 fn cap_of(caps: Caps, category: [Text]) -> Size? {
   by_depth: List<Size?> = [some(caps.total)] + caps.per_level
@@ -231,6 +199,35 @@ test "after a withdrawal, :refuse takes the replacement or refuses over the next
       }
 
       expect picked(rest, again) == expected
+    }
+  }
+}
+
+test "with a comparison that answers at random, the caps hold and every limit is full" (seed: u32) {
+  var rng = random.new(seed)
+  for _ in 0..contests_per_seed {
+    Contest { items, caps, .. } = random_contest(edit rng)
+    wins = items.map(_ => items.map(_ => rng.below(2) == 0))
+    for ties in Ties.all {
+      list = shortlist.select(
+        items,
+        (a, b) => wins[a.id][b.id],
+        item => item.path,
+        caps,
+        ties,
+      ) catch _ {
+        expect ties is :refuse
+        continue
+      }
+
+      picks = picked(items, list)
+      expect not exceeds_a_cap(picks, caps)
+      for item in items {
+        expect picks.count(pick => pick == item) == Int(list.excluded_by(item.id) is none)
+        if not picks.has(item) {
+          expect list.excluded_by(item.id) == try full_limits(item, picks, caps).last()
+        }
+      }
     }
   }
 }
