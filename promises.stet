@@ -77,7 +77,7 @@ internal spec fn Shortlist.has_true_replacements(self, ranking: [Candidate], cap
 }
 
 // A pick has no limit. Any other item's is on a category that it's in, and lists the picks in there
-// that rank above it, which are as many as the cap.
+// that rank above it, which are as many as the cap. None of its categories further in ever fills.
 internal spec fn Shortlist.has_true_reasons(self, ranking: [Candidate], caps: Caps) -> Bool {
   every turn, item in ranking {
     item.index < @item_count()
@@ -87,6 +87,9 @@ internal spec fn Shortlist.has_true_reasons(self, ranking: [Candidate], caps: Ca
           and cap_of(caps, limit.category) == limit.cap
           and limit.filled_by.size == limit.cap
           and limit.filled_by == indexes_in(plain_picks(caps, ranking[..turn]), limit.category)
+          and every depth in limit.category.size + 1..=item.path.size {
+            not is_full(caps, plain_picks(caps, ranking), item.path[..depth])
+          }
       } else {
         plain_picks(caps, ranking).has(item)
       }
