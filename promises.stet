@@ -56,7 +56,8 @@ internal spec fn Shortlist.has_plain_picks(self, ranking: [Candidate], caps: Cap
 }
 
 // If a pick withdraws, the plain walk takes the other picks and its replacement, and nothing else.
-// A replacement isn't a pick already, and the waiting list has just the replacements.
+// A replacement isn't a pick already. The waiting list has just the replacements, best first, and
+// each of them once.
 internal spec fn Shortlist.has_true_replacements(self, ranking: [Candidate], caps: Caps) -> Bool {
   picks = plain_picks(caps, ranking)
   (every pick in @picks {
@@ -71,6 +72,7 @@ internal spec fn Shortlist.has_true_replacements(self, ranking: [Candidate], cap
     and (every index: Size {
       @waiting.has(index) == any pick in @picks { pick.replacement == index }
     })
+    and follows_order(@waiting, ranking)
     and every index in @waiting {
       any other in ranking { other.index == index and not picks.has(other) }
     }

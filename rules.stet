@@ -82,6 +82,22 @@ pub spec fn has_no_repeats(ranked: [Candidate]) -> Bool {
   }
 }
 
+// Whether these are the indexes of some of the candidates, each once, in the ranking's order.
+pub spec fn follows_order(indexes: [Size], ranked: [Candidate]) -> Bool {
+  (every index in indexes {
+    any candidate in ranked { candidate.index == index }
+  })
+    and every j in 0..indexes.size {
+      every i in 0..j {
+        every a in 0..ranked.size {
+          every b in 0..ranked.size {
+            if ranked[a].index == indexes[i] and ranked[b].index == indexes[j] { a < b }
+          }
+        }
+      }
+    }
+}
+
 // Whether a candidate is kept out, but only by categories that this pick is in.
 pub spec fn can_replace(
   caps: Caps,

@@ -10,7 +10,7 @@ part promises, proofs/selecting
 import ./caps as caps_module
 import ./exclusions { Exclusions }
 import ./pool
-import ./rules { cap_of, indexes_in, is_full, is_in, plain_picks, without }
+import ./rules { cap_of, follows_order, indexes_in, is_full, is_in, plain_picks, without }
 import ./ties as ties_module { find_deciding }
 import ./walk { Candidate, Walk }
 

@@ -5,7 +5,7 @@ part proofs/walking
 
 import ./caps { Caps }
 import ./rules {
-  has_no_repeats, indexes_in, is_full, is_in, is_sealed, plain_picks, replacement_of,
+  follows_order, has_no_repeats, indexes_in, is_full, is_in, is_sealed, plain_picks, replacement_of,
 }
 
 // An item's position in the caller's list, and the categories that it's in, outermost first.
@@ -37,6 +37,8 @@ pub fn Walk.over(ranked: [Candidate], caps: Caps) -> Walk {
     result.knows_replacements(ranked, caps) and result.knows_runners_up(ranked, caps)
   }
 
+  claim if has_no_repeats(ranked) { follows_order(result.waiting, ranked) }
+
   var walk = Walk.empty()
   for done, candidate in ranked {
     invariant walk.picks == plain_picks(caps, ranked[..done]) and walk.knows_members()
@@ -45,6 +47,7 @@ pub fn Walk.over(ranked: [Candidate], caps: Caps) -> Walk {
     }
 
     invariant walk.knows_waiting()
+    invariant if has_no_repeats(ranked) { follows_order(walk.waiting, ranked[..done]) }
 
     spec before = walk
     match walk.innermost_full(candidate.path, caps) {
@@ -60,6 +63,10 @@ pub fn Walk.over(ranked: [Candidate], caps: Caps) -> Walk {
           after_turning_away(before, walk, ranked[..done], candidate, depth, caps)
         }
       }
+    }
+
+    proof if has_no_repeats(ranked) {
+      waiting_stays_in_order(before.waiting, walk.waiting, ranked[..done], candidate)
     }
 
     prove ranked[..done] + [candidate] == ranked[..done + 1]
@@ -122,6 +129,7 @@ fn Walk.pick(edit self, candidate: Candidate) {
 // those around it. So the candidate can replace any pick in there, and no other.
 fn Walk.turn_away(edit self, index: Size, category: [Text]) {
   claim has_turned_away(old self, self, index, category)
+  claim @waiting == old @waiting or @waiting == old @waiting + [index]
   claim if (old self).knows_waiting() { @knows_waiting() }
 
   if @runners_up.has(category) { return }
@@ -181,9 +189,12 @@ pub spec fn Walk.is_sound(self, caps: Caps) -> Bool {
     and every category: List<Text> { rules.is_within_cap(caps, @picks, category) }
 }
 
-// Whether this has the picks and the replacements of the plain walk down a ranking.
+// Whether this has the picks, the replacements and the waiting list of the plain walk down a
+// ranking.
 pub spec fn Walk.agrees_with(self, ranking: [Candidate], caps: Caps) -> Bool {
-  @picks == plain_picks(caps, ranking) and @knows_replacements(ranking, caps)
+  @picks == plain_picks(caps, ranking)
+    and @knows_replacements(ranking, caps)
+    and follows_order(@waiting, ranking)
 }
 
 // Each item is a pick, or is in a category that's full.

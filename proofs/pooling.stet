@@ -100,6 +100,7 @@ proof fn trim_is_safe(
     rules.stays_needed(caps, ranking, ranked, candidate)
   }
 
+  order_carries_over(pool.walk.waiting, ranked, ranking, is_ahead)
   if has_all_needed(before, ranking, caps) { walk_agrees(pool.walk, ranked, ranking, caps) }
 }
 
@@ -195,7 +196,7 @@ proof fn walk_agrees(walk: Walk, ranked: [Candidate], ranking: [Candidate], caps
   require identical(only(ranking, ranked), ranked),
     has_no_repeats(ranking),
     has_all_needed(ranked, ranking, caps)
-  require walk.agrees_with(ranked, caps)
+  require walk.agrees_with(ranked, caps), rules.follows_order(walk.waiting, ranking)
 
   claim walk.agrees_with(ranking, caps)
 
@@ -206,5 +207,21 @@ proof fn walk_agrees(walk: Walk, ranked: [Candidate], ranking: [Candidate], caps
       == rules.index_of(replacement_of(caps, ranking, candidate))
   } by {
     rules.needed_are_enough(caps, ranking, ranked, candidate)
+  }
+}
+
+proof fn order_carries_over(
+  indexes: [Size],
+  part: [Candidate],
+  ranking: [Candidate],
+  is_ahead: fn(Size, Size) -> Bool,
+) {
+  require is_sorted_by(ranking, is_ahead), is_sorted_by(part, is_ahead)
+  require rules.follows_order(indexes, part), every candidate in part { ranking.has(candidate) }
+
+  claim rules.follows_order(indexes, ranking)
+
+  prove every j in 0..indexes.size {
+    every i in 0..j { is_ahead(indexes[i], indexes[j]) }
   }
 }

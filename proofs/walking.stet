@@ -105,3 +105,13 @@ proof fn after_turning_away(
   prove ranked[done.size] == next and identical(ranked[..done.size + 1], ranked)
   runners_up_last(before, done, next, caps)
 }
+
+proof fn waiting_stays_in_order(before: [Size], after: [Size], done: [Candidate], next: Candidate) {
+  require has_no_repeats(done + [next]), follows_order(before, done)
+  require after == before or after == before + [next.index]
+
+  claim follows_order(after, done + [next])
+
+  prove every candidate in done { candidate.index != next.index }
+  prove every index in before { index != next.index }
+}
