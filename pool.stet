@@ -10,7 +10,8 @@ part proofs/pooling
 
 import ./caps { Caps }
 import ./rules {
-  has_no_repeats, is_in, is_needed, is_ranking, is_sorted_by, only, plain_picks, replacement_of,
+  has_no_repeats, is_blocked, is_complete, is_in, is_needed, is_ranking, is_sorted_by, only,
+  plain_picks, replacement_of,
 }
 import ./walk { Candidate, Walk }
 
@@ -24,7 +25,8 @@ pub fn walk_best(
   path_of: fn(Size) -> List<Text>,
   caps: Caps,
 ) -> Walk {
-  claim result.is_sound(caps)
+  claim result.is_sound(caps) and has_no_repeats(result.picks)
+  claim result.explains(item_count, path_of, caps)
   claim every pick in result.picks { pick.index < item_count and pick.path == path_of(pick.index) }
   claim every ranking: List<Candidate> {
     if is_ranking(ranking, item_count, is_ahead, path_of) { result.agrees_with(ranking, caps) }
@@ -32,7 +34,8 @@ pub fn walk_best(
 
   var pool = Pool {}
   for index in 0..item_count {
-    invariant pool.holds_items(index, path_of)
+    invariant pool.is_sound(caps) and pool.holds_items(index, path_of)
+    invariant pool.accounts_for(index, path_of, caps)
     invariant every ranking: List<Candidate> {
       if is_ranking(ranking, item_count, is_ahead, path_of) {
         pool.misses_nothing(index, ranking, is_ahead, caps)
@@ -53,11 +56,13 @@ fn Pool.offer(
   path_of: fn(Size) -> List<Text>,
   caps: Caps,
 ) {
-  claim if (old self).holds_items(index, path_of) { @holds_items(index + 1, path_of) }
+  proved require @is_sound(caps), @holds_items(index, path_of), @accounts_for(index, path_of, caps)
+
+  claim @is_sound(caps) and @holds_items(index + 1, path_of)
+  claim @accounts_for(index + 1, path_of, caps)
   claim every ranking: List<Candidate> {
     if is_sorted_by(ranking, is_ahead)
         and has_paths(ranking, index, path_of)
-        and (old self).holds_items(index, path_of)
         and (old self).misses_nothing(index, ranking, is_ahead, caps) {
       @misses_nothing(index + 1, ranking, is_ahead, caps)
     }
@@ -89,9 +94,14 @@ fn Pool.is_behind_runner_up(
 
 // Walks the candidates, and drops all but the picks and their replacements.
 fn Pool.trim(edit self, is_ahead: fn(Size, Size) -> Bool, caps: Caps) {
-  claim @walk.is_sound(caps)
+  proved require @is_sound(caps)
+
+  claim @is_sound(caps) and is_complete(caps, @walk.picks, old @candidates)
+  claim every path: List<Text> {
+    if is_blocked(caps, old @walk.picks, path) { is_blocked(caps, @walk.picks, path) }
+  }
+
   claim every candidate in @candidates + @walk.picks { (old @candidates).has(candidate) }
-  claim if has_no_repeats(old @candidates) { has_no_repeats(@candidates) }
   claim every ranking: List<Candidate> {
     @is_safe_trim_of(old @candidates, ranking, is_ahead, caps)
   }
@@ -99,7 +109,10 @@ fn Pool.trim(edit self, is_ahead: fn(Size, Size) -> Bool, caps: Caps) {
   @candidates.sort_with((a, b) => is_ahead(a.index, b.index))
   @walk = Walk.over(@candidates, caps)
   spec ranked = @candidates
-  prove if has_no_repeats(old @candidates) { has_no_repeats(ranked) }
+  prove has_no_repeats(ranked)
+  proof rules.walk_is_complete(caps, ranked)
+  prove is_complete(caps, @walk.picks, old @candidates)
+  proof rules.no_room_is_freed(caps, old @walk.picks, @walk.picks)
 
   var needed = Set.of(@walk.waiting)
   for done, pick in @walk.picks {
@@ -111,7 +124,7 @@ fn Pool.trim(edit self, is_ahead: fn(Size, Size) -> Bool, caps: Caps) {
 
   @candidates.retain(candidate => needed.has(candidate.index))
 
-  prove if has_no_repeats(ranked) { has_all_needed(@candidates, ranked, caps) }
+  prove has_all_needed(@candidates, ranked, caps)
   prove every ranking: List<Candidate> {
     @is_safe_trim_of(old @candidates, ranking, is_ahead, caps)
   } by {

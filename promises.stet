@@ -49,6 +49,27 @@ internal spec fn Shortlist.keeps_caps<T>(
   }
 }
 
+// Each item is picked once, or else has a limit on a category that it's in, which picks have
+// filled.
+internal spec fn Shortlist.accounts_for<T>(
+  self,
+  items: [T],
+  categories: pure fn(T) -> List<Text>,
+  caps: Caps,
+) -> Bool {
+  @picks.all_distinct(pick => pick.index) and every index, item in items {
+    index < @item_count()
+      and if @excluded_by(index) is some(limit) {
+        not @picks.any(pick => pick.index == index)
+          and limit.category.is_prefix_of(categories(item))
+          and cap_of(caps, limit.category) == limit.cap
+          and limit.filled_by.size == limit.cap
+      } else {
+        @picks.any(pick => pick.index == index)
+      }
+  }
+}
+
 // The picks are those of the plain walk, in the same order.
 internal spec fn Shortlist.has_plain_picks(self, ranking: [Candidate], caps: Caps) -> Bool {
   picks = plain_picks(caps, ranking)

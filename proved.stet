@@ -38,3 +38,16 @@ fn sorted_by_score(items: [Item], ties: Ties) -> List<Candidate> {
   ranking.sort_with((a, b) => items[a.index].score > items[b.index].score)
   ranking
 }
+
+// Listing whom each item beats can express any comparison at all, even one that goes in circles.
+pub data Rival { id: Int, beats: List<Int>, path: List<Text> }
+
+pub fn select_by_any_comparison(rivals: [Rival], caps: Caps, ties: Ties) -> Shortlist {
+  claim if ties is not :refuse { succeeds }
+  claim if succeeds {
+    result.keeps_caps(rivals, rival => rival.path, caps)
+      and result.accounts_for(rivals, rival => rival.path, caps)
+  }
+
+  shortlist.select(rivals, (a, b) => a.beats.has(b.id), rival => rival.path, caps, ties)
+}

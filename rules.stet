@@ -1,7 +1,7 @@
 // The rules of SPEC.md as slow, plain definitions. The claims are written in these terms, and none
 // of this is compiled.
 
-part proofs/withdrawal, proofs/dropping, proofs/filling
+part proofs/withdrawal, proofs/dropping, proofs/filling, proofs/exchange
 
 import ./caps { Caps }
 import ./walk { Candidate }
@@ -45,6 +45,18 @@ pub spec fn is_within_cap(caps: Caps, picks: [Candidate], category: [Text]) -> B
 // Whether every category that the candidate is in has room for it.
 pub spec fn fits(caps: Caps, picks: [Candidate], candidate: Candidate) -> Bool {
   every depth in 0..=candidate.path.size { not is_full(caps, picks, candidate.path[..depth]) }
+}
+
+// Whether any category on a path is full.
+pub spec fn is_blocked(caps: Caps, picks: [Candidate], path: [Text]) -> Bool {
+  any depth in 0..=path.size { is_full(caps, picks, path[..depth]) }
+}
+
+// Whether the picks leave no room for any of these candidates that they lack.
+pub spec fn is_complete(caps: Caps, picks: [Candidate], candidates: [Candidate]) -> Bool {
+  every candidate in candidates {
+    picks.has(candidate) or is_blocked(caps, picks, candidate.path)
+  }
 }
 
 // The picks that come from walking a ranking and taking whatever fits.

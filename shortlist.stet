@@ -50,7 +50,9 @@ pub fn select<T>(
 ) -> Shortlist fails Tie {
   claim if ties is not :refuse { succeeds }
   claim if succeeds {
-    result.item_count() == items.size and result.keeps_caps(items, categories, caps)
+    result.item_count() == items.size
+      and result.keeps_caps(items, categories, caps)
+      and result.accounts_for(items, categories, caps)
   }
 
   claim if succeeds {
@@ -100,7 +102,8 @@ fn walk_items<T>(
   caps: Caps,
   ties: Ties,
 ) -> Walk {
-  claim result.is_sound(caps)
+  claim result.is_sound(caps) and rules.has_no_repeats(result.picks)
+  claim result.explains(items.size, index => categories(items[index]), caps)
   claim every pick in result.picks {
     pick.index < items.size and pick.path == categories(items[pick.index])
   }
@@ -109,15 +112,6 @@ fn walk_items<T>(
     if is_stable_sort(ranking, items, is_better, categories, ties) {
       rules.has_no_repeats(ranking) and result.agrees_with(ranking, caps)
     }
-  }
-
-  // Every other item is in a full category, so the search for its limit can't come up empty.
-  claim every ranking: List<Candidate> {
-    if is_stable_sort(ranking, items, is_better, categories, ties) {
-      result.explains(ranking, caps)
-    }
-  } by {
-    if result.agrees_with(ranking, caps) { rejections_are_explained(result, ranking, caps) }
   }
 
   pool.walk_best(

@@ -46,7 +46,7 @@ pub fn Walk.over(ranked: [Candidate], caps: Caps) -> Walk {
       walk.knows_replacements(ranked[..done], caps) and walk.knows_runners_up(ranked[..done], caps)
     }
 
-    invariant walk.knows_waiting()
+    invariant walk.knows_waiting() and walk.has_runners_up_only_where_full(caps)
     invariant if has_no_repeats(ranked) { follows_order(walk.waiting, ranked[..done]) }
 
     spec before = walk
@@ -182,10 +182,15 @@ pub spec fn Walk.knows_waiting(self) -> Bool {
     }
 }
 
+pub spec fn Walk.has_runners_up_only_where_full(self, caps: Caps) -> Bool {
+  every category, _ in @runners_up { is_full(caps, @picks, category) }
+}
+
 // What holds however the candidates were ranked.
 pub spec fn Walk.is_sound(self, caps: Caps) -> Bool {
   @knows_members()
     and @knows_waiting()
+    and @has_runners_up_only_where_full(caps)
     and every category: List<Text> { rules.is_within_cap(caps, @picks, category) }
 }
 
@@ -198,8 +203,13 @@ pub spec fn Walk.agrees_with(self, ranking: [Candidate], caps: Caps) -> Bool {
 }
 
 // Each item is a pick, or is in a category that's full.
-pub spec fn Walk.explains(self, ranking: [Candidate], caps: Caps) -> Bool {
-  every item in ranking {
-    @picks.has(item) or @innermost_full(item.path, caps) is not none
+pub spec fn Walk.explains(
+  self,
+  item_count: Int,
+  path_of: fn(Size) -> List<Text>,
+  caps: Caps,
+) -> Bool {
+  every index in 0..item_count {
+    @picks.any(pick => pick.index == index) or rules.is_blocked(caps, @picks, path_of(index))
   }
 }

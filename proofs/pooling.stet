@@ -1,11 +1,28 @@
-// What a Pool keeps true, compared with a ranking of all the items, even those still to come.
+// What a Pool keeps true, with any comparison. If that's consistent, the pool can also be compared
+// with a ranking of all the items, even those still to come.
 
 part of pool
 
-// The candidates are distinct items, from those that have been offered.
+// No item is held twice, and the latest walk's picks are all still held.
+spec fn Pool.is_sound(self, caps: Caps) -> Bool {
+  @walk.is_sound(caps)
+    and has_no_repeats(@candidates)
+    and has_no_repeats(@walk.picks)
+    and every pick in @walk.picks { @candidates.has(pick) }
+}
+
+// The candidates are items that have been offered.
 spec fn Pool.holds_items(self, offered: Int, path_of: fn(Size) -> List<Text>) -> Bool {
-  has_no_repeats(@candidates) and every candidate in @candidates {
+  every candidate in @candidates {
     candidate.index < offered and candidate.path == path_of(candidate.index)
+  }
+}
+
+// Each item so far is still held, or is in a category that's full.
+spec fn Pool.accounts_for(self, offered: Int, path_of: fn(Size) -> List<Text>, caps: Caps) -> Bool {
+  every index in 0..offered {
+    @candidates.any(candidate => candidate.index == index)
+      or is_blocked(caps, @walk.picks, path_of(index))
   }
 }
 

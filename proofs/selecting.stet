@@ -85,15 +85,3 @@ proof fn reasons_are_true(list: Shortlist, walk: Walk, ranking: [Candidate], cap
     }
   }
 }
-
-proof fn rejections_are_explained(walk: Walk, ranking: [Candidate], caps: Caps) {
-  require walk.knows_members(), walk.agrees_with(ranking, caps)
-
-  claim walk.explains(ranking, caps)
-
-  prove every turn, item in ranking {
-    walk.picks.has(item) or not rules.fits(caps, walk.picks, item)
-  } by {
-    rules.innermost_was_full(caps, ranking, turn, item.path.size)
-  }
-}

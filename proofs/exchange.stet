@@ -1,0 +1,158 @@
+// How two sets of picks under the same caps compare. None of this depends on how they were ranked,
+// so it holds even if the caller's comparison is inconsistent.
+
+part of rules
+
+// If one list has more in a category than another, it has an extra candidate in there, each of
+// whose categories from there inward it also has more of.
+pub proof fn exchange(more: [Candidate], fewer: [Candidate], category: [Text]) {
+  require has_no_repeats(more), count_in(fewer, category) < count_in(more, category)
+  decreases fewer.size
+
+  claim any extra in more { is_extra(extra, more, fewer, category) }
+
+  prove any candidate in more { is_in(candidate, category) }
+
+  if fewer.last() is some(last) {
+    rest = fewer[..fewer.size - 1]
+    counts_grow(rest, last)
+    prove fewer == rest + [last]
+    if is_in(last, category) {
+      // Pair it off with the most similar candidate in the other list.
+      partner = if more.has(last) { last } else { closest(more, last.path, last.path.size) }
+      prove is_in(partner, last.path[..category.size])
+      counts_shrink(more, partner)
+      exchange(without(more, partner), rest, category)
+      prove every extra in without(more, partner) {
+        if is_extra(extra, without(more, partner), rest, category) {
+          is_extra(extra, more, fewer, category)
+        }
+      } by {
+        prove every depth in category.size..=extra.path.size {
+          if is_in(last, extra.path[..depth]) { is_in(partner, extra.path[..depth]) }
+        } by {
+          prove extra.path[..depth] == last.path[..depth]
+        }
+      }
+    } else {
+      exchange(more, rest, category)
+      prove every extra in more {
+        if is_extra(extra, more, rest, category) { is_extra(extra, more, fewer, category) }
+      }
+    }
+  }
+}
+
+pub spec fn is_extra(
+  extra: Candidate,
+  more: [Candidate],
+  fewer: [Candidate],
+  category: [Text],
+) -> Bool {
+  is_in(extra, category)
+    and not fewer.has(extra)
+    and every depth in category.size..=extra.path.size {
+      count_in(fewer, extra.path[..depth]) < count_in(more, extra.path[..depth])
+    }
+}
+
+// A candidate that's in as many of a path's categories as any is, down to this depth.
+spec fn closest(candidates: [Candidate], path: [Text], depth: Int) -> Candidate {
+  require candidates.size > 0, 0 <= depth <= path.size
+
+  claim candidates.has(result)
+  claim every shared in 0..=depth {
+    every other in candidates {
+      if is_in(other, path[..shared]) { is_in(result, path[..shared]) }
+    }
+  }
+
+  if depth == 0 { return candidates[0] }
+  candidates.first_where(each => is_in(each, path[..depth]))
+    else closest(candidates, path, depth - 1)
+}
+
+pub proof fn counts_shrink(picks: [Candidate], gone: Candidate) {
+  require has_no_repeats(picks)
+
+  claim has_no_repeats(without(picks, gone))
+  claim if picks.has(gone) {
+    is_one_short(picks, without(picks, gone), gone)
+  } else {
+    without(picks, gone) == picks
+  }
+
+  if picks.last() is some(last) {
+    rest = picks[..picks.size - 1]
+    counts_shrink(rest, gone)
+    prove not rest.has(last) and picks == rest + [last]
+    counts_grow(rest, last)
+    counts_grow(without(rest, gone), last)
+    prove without(picks, gone) == if last == gone { rest } else { without(rest, gone) + [last] }
+  }
+}
+
+// A walk leaves out only what no longer fits when it ends, and picks nothing twice.
+pub proof fn walk_is_complete(caps: Caps, ranked: [Candidate]) {
+  claim is_complete(caps, plain_picks(caps, ranked), ranked)
+  claim if has_no_repeats(ranked) { has_no_repeats(plain_picks(caps, ranked)) }
+
+  if ranked.last() is some(last) {
+    rest = ranked[..ranked.size - 1]
+    walk_is_complete(caps, rest)
+    counts_grow(plain_picks(caps, rest), last)
+    prove if has_no_repeats(ranked) {
+      every pick in plain_picks(caps, rest) { pick.index != last.index }
+    }
+  }
+}
+
+// If new picks leave no room for any old pick that they lack, they're at least as many, and they
+// shut out whatever the old ones did.
+pub proof fn no_room_is_freed(caps: Caps, before: [Candidate], after: [Candidate]) {
+  require has_no_repeats(before), is_complete(caps, after, before)
+  require every category: List<Text> { is_within_cap(caps, before, category) }
+
+  claim before.size <= after.size
+  claim every path: List<Text> {
+    if is_blocked(caps, before, path) { is_blocked(caps, after, path) }
+  }
+
+  category_is_refilled(caps, before, after, [])
+  prove count_in(before, []) == before.size and count_in(after, []) == after.size
+  prove every path: List<Text> {
+    every depth in 0..=path.size {
+      if is_full(caps, before, path[..depth]) { is_blocked(caps, after, path) }
+    }
+  } by {
+    category_is_refilled(caps, before, after, path[..depth])
+  }
+}
+
+proof fn category_is_refilled(
+  caps: Caps,
+  before: [Candidate],
+  after: [Candidate],
+  category: [Text],
+) {
+  require has_no_repeats(before), is_complete(caps, after, before)
+  require every each: List<Text> { is_within_cap(caps, before, each) }
+
+  claim count_in(before, category) <= count_in(after, category)
+    or any depth in 0..category.size { is_full(caps, after, category[..depth]) }
+
+  if count_in(after, category) < count_in(before, category) {
+    exchange(before, after, category)
+    prove every extra in before {
+      if is_extra(extra, before, after, category) {
+        any depth in 0..category.size { is_full(caps, after, category[..depth]) }
+      }
+    } by {
+      prove every depth in category.size..=extra.path.size {
+        not is_full(caps, after, extra.path[..depth])
+      }
+
+      prove every depth in 0..category.size { extra.path[..depth] == category[..depth] }
+    }
+  }
+}
