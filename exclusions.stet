@@ -29,14 +29,13 @@ pub fn Exclusions.find(
   walk: Walk,
   caps: Caps,
 ) -> Exclusions {
-  proved require walk.knows_members(), walk.explains(item_count, path_of, caps)
-
   claim result.item_count() == item_count
   claim every index in 0..item_count {
     if result.limit_on(index) is some(limit) {
       not walk.picks.any(pick => pick.index == index)
-        and is_innermost(limit, path_of(index), walk, caps)
-        and describes(limit, walk)
+        and if walk.knows_members() {
+          is_innermost(limit, path_of(index), walk, caps) and describes(limit, walk)
+        }
     } else {
       walk.picks.any(pick => pick.index == index)
     }
@@ -58,7 +57,9 @@ pub fn Exclusions.find(
       if positions[earlier] is some(position) {
         not is_picked[earlier]
           and position < limits.size
-          and is_innermost(limits.value_at(position), path_of(earlier), walk, caps)
+          and if walk.knows_members() {
+            is_innermost(limits.value_at(position), path_of(earlier), walk, caps)
+          }
       } else {
         is_picked[earlier]
       }

@@ -1,0 +1,24 @@
+#!/bin/sh
+# Adds the package to a new program, and runs the README's example there.
+set -eu
+
+package=$PWD
+folder=$(mktemp -d)
+trap 'rm -rf "$folder"' EXIT
+cd "$folder"
+
+stet new . tool empty
+stet add "$package" editors/shortlist
+rm -f src/main.tests
+sed -n '/^```stet$/,/^```$/p' "$package/README.md" | grep -v '^```' > src/main.stet
+
+stet run src/main.stet > printed
+printf 'Mayor resigns\nCup final\nnews/Ann has room for 1\n' | diff - printed
+
+# A program with no claims shouldn't have to prove ours. A `proved require` on any `pub fn` here,
+# even in a private module, would make it do so, which takes minutes and may fail.
+stet prove --time-limit 60 > verdict
+if grep '^Proved' verdict; then
+  echo "the importer had to prove the package's claims" >&2
+  exit 1
+fi
