@@ -26,7 +26,7 @@ pub fn walk_best(
   caps: Caps,
 ) -> Walk {
   claim result.is_sound(caps) and has_no_repeats(result.picks)
-  claim result.explains(item_count, path_of, caps)
+  claim result.is_in_range(item_count) and result.explains(item_count, path_of, caps)
   claim every pick in result.picks { pick.index < item_count and pick.path == path_of(pick.index) }
   claim every ranking: List<Candidate> {
     if is_ranking(ranking, item_count, is_ahead, path_of) { result.agrees_with(ranking, caps) }
@@ -101,6 +101,7 @@ fn Pool.trim(edit self, is_ahead: fn(Size, Size) -> Bool, caps: Caps) {
     if is_blocked(caps, old @walk.picks, path) { is_blocked(caps, @walk.picks, path) }
   }
 
+  claim @walk.names_only(old @candidates)
   claim every candidate in @candidates + @walk.picks { (old @candidates).has(candidate) }
   claim every ranking: List<Candidate> {
     @is_safe_trim_of(old @candidates, ranking, is_ahead, caps)

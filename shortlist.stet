@@ -103,6 +103,7 @@ fn walk_items<T>(
   ties: Ties,
 ) -> Walk {
   claim result.is_sound(caps) and rules.has_no_repeats(result.picks)
+  claim result.is_in_range(items.size)
   claim result.explains(items.size, index => categories(items[index]), caps)
   claim every pick in result.picks {
     pick.index < items.size and pick.path == categories(items[pick.index])

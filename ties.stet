@@ -28,6 +28,8 @@ pub fn Ties.is_ahead<T>(
   a: Size,
   b: Size,
 ) -> Bool {
+  require a < items.size, b < items.size
+
   wins_a_tie = if self is :later_wins { a > b } else { a < b }
   if wins_a_tie {
     not beats(items[b], items[a], is_better)
@@ -38,12 +40,14 @@ pub fn Ties.is_ahead<T>(
 
 // Returns a tie that decides a pick or a replacement, if there is one. It takes the walks in which
 // the earlier and the later of two equal items win.
-pub fn find_deciding<T>(
+internal fn find_deciding<T>(
   items: [T],
   is_better: pure fn(T, T) -> Bool,
   earlier_wins: Walk,
   later_wins: Walk,
 ) -> Tie? {
+  proved require earlier_wins.is_in_range(items.size)
+
   // Of all the items that could have had a pick's place, its replacement is the best.
   for pick, replacement in earlier_wins.replacements {
     if not beats(items[pick], items[replacement], is_better) {

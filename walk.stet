@@ -37,6 +37,7 @@ pub fn Walk.over(ranked: [Candidate], caps: Caps) -> Walk {
     result.knows_replacements(ranked, caps) and result.knows_runners_up(ranked, caps)
   }
 
+  claim result.names_only(ranked)
   claim if has_no_repeats(ranked) { follows_order(result.waiting, ranked) }
 
   var walk = Walk.empty()
@@ -47,6 +48,7 @@ pub fn Walk.over(ranked: [Candidate], caps: Caps) -> Walk {
     }
 
     invariant walk.knows_waiting() and walk.has_runners_up_only_where_full(caps)
+    invariant walk.names_only(ranked)
     invariant if has_no_repeats(ranked) { follows_order(walk.waiting, ranked[..done]) }
 
     spec before = walk
@@ -180,6 +182,21 @@ pub spec fn Walk.knows_waiting(self) -> Bool {
     and every index in @waiting {
       any _, replacement in @replacements { replacement == index }
     }
+}
+
+// Only picks have replacements, and each replacement and runner-up is one of these candidates.
+pub spec fn Walk.names_only(self, candidates: [Candidate]) -> Bool {
+  (every _, runner_up in @runners_up { candidates.any(each => each.index == runner_up) })
+    and every pick, replacement in @replacements {
+      @picks.any(each => each.index == pick) and candidates.any(each => each.index == replacement)
+    }
+}
+
+// Every index that the walk has is that of an item.
+pub spec fn Walk.is_in_range(self, item_count: Int) -> Bool {
+  (every pick in @picks { pick.index < item_count })
+    and (every _, runner_up in @runners_up { runner_up < item_count })
+    and every pick, replacement in @replacements { pick < item_count and replacement < item_count }
 }
 
 pub spec fn Walk.has_runners_up_only_where_full(self, caps: Caps) -> Bool {

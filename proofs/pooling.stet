@@ -11,9 +11,9 @@ spec fn Pool.is_sound(self, caps: Caps) -> Bool {
     and every pick in @walk.picks { @candidates.has(pick) }
 }
 
-// The candidates are items that have been offered.
+// The candidates, and all that the walk names, are items that have been offered.
 spec fn Pool.holds_items(self, offered: Int, path_of: fn(Size) -> List<Text>) -> Bool {
-  every candidate in @candidates {
+  @walk.is_in_range(offered) and every candidate in @candidates {
     candidate.index < offered and candidate.path == path_of(candidate.index)
   }
 }
