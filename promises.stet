@@ -2,6 +2,20 @@
 
 part of shortlist
 
+// Whether a ranking has every item, under its own categories, and nothing else.
+internal spec fn lists_the_items<T>(
+  ranking: [Candidate],
+  items: [T],
+  categories: pure fn(T) -> List<Text>,
+) -> Bool {
+  (every each in ranking {
+    each.index < items.size and each.path == categories(items[each.index])
+  })
+    and (every index in 0..items.size {
+      any each in ranking { each.index == index }
+    })
+}
+
 // Whether a ranking has each item once, with better items first and ties in the policy's order.
 internal spec fn is_stable_sort<T>(
   ranking: [Candidate],
@@ -10,25 +24,19 @@ internal spec fn is_stable_sort<T>(
   categories: pure fn(T) -> List<Text>,
   ties: Ties,
 ) -> Bool {
-  (every each in ranking {
-    each.index < items.size and each.path == categories(items[each.index])
-  })
-    and (every index in 0..items.size {
-      any each in ranking { each.index == index }
-    })
-    and every j in 0..ranking.size {
-      every i in 0..j {
-        first = ranking[i].index
-        second = ranking[j].index
-        if is_better(items[first], items[second]) != is_better(items[second], items[first]) {
-          is_better(items[first], items[second])
-        } else if ties is :later_wins {
-          first > second
-        } else {
-          first < second
-        }
+  lists_the_items(ranking, items, categories) and every j in 0..ranking.size {
+    every i in 0..j {
+      first = ranking[i].index
+      second = ranking[j].index
+      if is_better(items[first], items[second]) != is_better(items[second], items[first]) {
+        is_better(items[first], items[second])
+      } else if ties is :later_wins {
+        first > second
+      } else {
+        first < second
       }
     }
+  }
 }
 
 // No category has more picks than its cap.
@@ -117,4 +125,68 @@ internal spec fn Shortlist.has_true_reasons(self, ranking: [Candidate], caps: Ca
         plain_picks(caps, ranking).has(item)
       }
   }
+}
+
+// Whether the comparison is consistent, and these are the stable sorts in which the earlier and the
+// later of two equal items win.
+internal spec fn are_both_stable_sorts<T>(
+  first: [Candidate],
+  last: [Candidate],
+  items: [T],
+  is_better: pure fn(T, T) -> Bool,
+  categories: pure fn(T) -> List<Text>,
+) -> Bool {
+  is_strict_weak_order(first, (a, b) => is_above(a.index, b.index, items, is_better))
+    and is_stable_sort(first, items, is_better, categories, :earlier_wins)
+    and is_stable_sort(last, items, is_better, categories, :later_wins)
+}
+
+// Whether an order has each item once, with better items first and ties in any order.
+internal spec fn is_any_sort<T>(
+  order: [Candidate],
+  items: [T],
+  is_better: pure fn(T, T) -> Bool,
+  categories: pure fn(T) -> List<Text>,
+) -> Bool {
+  lists_the_items(order, items, categories)
+    and rules.has_no_repeats(order)
+    and every j in 0..order.size {
+      every i in 0..j {
+        not is_above(order[j].index, order[i].index, items, is_better)
+      }
+    }
+}
+
+// However its ties were broken, a ranking would lead to the same picks and replacements.
+internal spec fn no_tie_matters<T>(
+  ranking: [Candidate],
+  items: [T],
+  is_better: pure fn(T, T) -> Bool,
+  categories: pure fn(T) -> List<Text>,
+  caps: Caps,
+) -> Bool {
+  every order: List<Candidate> {
+    if is_any_sort(order, items, is_better, categories) { have_same_outcome(caps, ranking, order) }
+  }
+}
+
+// The two items are equal. The earlier is a pick or its replacement, and the later was left out
+// but would fit in that pick's place.
+internal spec fn is_deciding<T>(
+  tie: Tie,
+  ranking: [Candidate],
+  items: [T],
+  is_better: pure fn(T, T) -> Bool,
+  caps: Caps,
+) -> Bool {
+  tie.earlier < tie.later < items.size
+    and is_better(items[tie.earlier], items[tie.later])
+      == is_better(items[tie.later], items[tie.earlier])
+    and any pick in ranking {
+      (pick.index == tie.earlier
+          or rules.index_of(replacement_of(caps, ranking, pick)) == tie.earlier)
+        and any rival in ranking {
+          rival.index == tie.later and is_rival(caps, ranking, rival, pick)
+        }
+    }
 }

@@ -1,6 +1,7 @@
 // A generic function is proved for the types and closures that it's given. Any consistent
 // comparison ranks a list as some scores would, so the items here have any score and any path.
 
+import ./rules { have_same_outcome }
 import ./shortlist { Caps, Shortlist, Ties, is_stable_sort }
 import ./walk { Candidate }
 
@@ -17,6 +18,12 @@ pub fn select_by_score(items: [Item], caps: Caps, ties: Ties) -> Shortlist {
     result.has_plain_picks(ranking, caps)
       and result.has_true_replacements(ranking, caps)
       and result.has_true_reasons(ranking, caps)
+  }
+
+  claim if ties is :refuse
+      and sorted_by_score(items, :earlier_wins) returns first
+      and sorted_by_score(items, :later_wins) returns last {
+    fails == not have_same_outcome(caps, first, last)
   }
 
   shortlist.select(items, has_higher_score, path_of, caps, ties)

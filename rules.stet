@@ -1,7 +1,7 @@
 // The rules of SPEC.md as slow, plain definitions. The claims are written in these terms, and none
 // of this is compiled.
 
-part proofs/withdrawal, proofs/dropping, proofs/filling, proofs/exchange
+part proofs/withdrawal, proofs/dropping, proofs/filling, proofs/exchange, proofs/reordering
 
 import ./caps { Caps }
 import ./walk { Candidate }
@@ -133,6 +133,42 @@ pub spec fn replacement_of(caps: Caps, ranked: [Candidate], pick: Candidate) -> 
   if picks.has(pick) and can_replace(caps, picks, last, pick) { last } else { none }
 }
 
+// Whether a candidate that's left out would fit in place of a pick.
+pub spec fn is_rival(caps: Caps, ranked: [Candidate], other: Candidate, pick: Candidate) -> Bool {
+  picks = plain_picks(caps, ranked)
+  picks.has(pick)
+    and ranked.has(other)
+    and not picks.has(other)
+    and can_replace(caps, picks, other, pick)
+}
+
+pub spec fn precedes(ranked: [Candidate], a: Candidate, b: Candidate) -> Bool {
+  any j in 0..ranked.size {
+    ranked[j] == b and any i in 0..j { ranked[i] == a }
+  }
+}
+
+// Whether two lists have the same candidates, each once.
+pub spec fn is_reordering(one: [Candidate], two: [Candidate]) -> Bool {
+  has_no_repeats(one)
+    and has_no_repeats(two)
+    and (every candidate in one { two.has(candidate) })
+    and every candidate in two { one.has(candidate) }
+}
+
+pub spec fn have_same_picks(caps: Caps, one: [Candidate], two: [Candidate]) -> Bool {
+  every each: Candidate {
+    plain_picks(caps, one).has(each) == plain_picks(caps, two).has(each)
+  }
+}
+
+// Whether two orders lead to the same picks, each with the same replacement.
+pub spec fn have_same_outcome(caps: Caps, one: [Candidate], two: [Candidate]) -> Bool {
+  have_same_picks(caps, one, two) and every pick in one {
+    replacement_of(caps, one, pick) == replacement_of(caps, two, pick)
+  }
+}
+
 pub spec fn index_of(candidate: Candidate?) -> Size? {
   if candidate is some(found) { found.index } else { none }
 }
@@ -154,6 +190,14 @@ pub spec fn is_needed(caps: Caps, ranked: [Candidate], candidate: Candidate) -> 
 // A ranking with just some of its candidates.
 pub spec fn only(ranked: [Candidate], kept: [Candidate]) -> [Candidate] {
   ranked.filter(candidate => kept.has(candidate))
+}
+
+// Whether the item at index a is strictly better than the one at index b.
+pub spec fn is_above<T>(a: Int, b: Int, items: [T], is_better: pure fn(T, T) -> Bool) -> Bool {
+  0 <= a < items.size
+    and 0 <= b < items.size
+    and is_better(items[a], items[b])
+    and not is_better(items[b], items[a])
 }
 
 // Whether a list has each of the items once, in the order that `is_ahead` gives.

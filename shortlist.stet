@@ -5,12 +5,15 @@
 
 pub module
 
-part promises, proofs/selecting
+part promises, proofs/selecting, proofs/refusing
 
 import ./caps as caps_module
 import ./exclusions { Exclusions }
 import ./pool
-import ./rules { cap_of, follows_order, indexes_in, is_full, is_in, plain_picks, without }
+import ./rules {
+  cap_of, follows_order, have_same_outcome, indexes_in, is_above, is_full, is_in, is_rival,
+  plain_picks, precedes, replacement_of, without,
+}
 import ./ties as ties_module { find_deciding }
 import ./walk { Candidate, Walk }
 
@@ -65,10 +68,23 @@ pub fn select<T>(
     }
   }
 
+  // A refusal names a tie that really changes the outcome. Otherwise no way of breaking ties would.
+  claim every first: List<Candidate> {
+    every last: List<Candidate> {
+      if ties is :refuse and are_both_stable_sorts(first, last, items, is_better, categories) {
+        if fails Tie { earlier, later } {
+          is_deciding(Tie { earlier, later }, first, items, is_better, caps)
+            and not have_same_outcome(caps, first, last)
+        } else {
+          no_tie_matters(first, items, is_better, categories, caps)
+        }
+      }
+    }
+  }
+
   walk = walk_items(items, is_better, categories, caps, ties)
   if ties is :refuse {
-    other_way = walk_items(items, is_better, categories, caps, :later_wins)
-    if find_deciding(items, is_better, walk, other_way) is some(tie) { fail tie }
+    refuse_deciding_tie(walk, items, is_better, categories, caps)
   }
 
   spec final = walk
@@ -93,6 +109,36 @@ pub fn select<T>(
   }
 
   list
+}
+
+// Fails if a tie decided any of this walk's picks or replacements.
+fn refuse_deciding_tie<T>(
+  walk: Walk,
+  items: [T],
+  is_better: pure fn(T, T) -> Bool,
+  categories: pure fn(T) -> List<Text>,
+  caps: Caps,
+) fails Tie {
+  proved require walk.is_in_range(items.size)
+
+  claim every first: List<Candidate> {
+    every last: List<Candidate> {
+      if are_both_stable_sorts(first, last, items, is_better, categories)
+          and walk.agrees_with(first, caps) {
+        if fails Tie { earlier, later } {
+          is_deciding(Tie { earlier, later }, first, items, is_better, caps)
+            and not have_same_outcome(caps, first, last)
+        } else {
+          no_tie_matters(first, items, is_better, categories, caps)
+        }
+      }
+    }
+  }
+
+  other_way = walk_items(items, is_better, categories, caps, :later_wins)
+  deciding = find_deciding(items, is_better, walk, other_way)
+  proof verdict_is_true(deciding, walk, other_way, items, is_better, categories, caps)
+  if deciding is some(tie) { fail tie }
 }
 
 fn walk_items<T>(

@@ -1,5 +1,6 @@
 // Turns the caller's comparison into a ranking, and finds the ties that matter.
 
+import ./rules { is_above }
 import ./walk { Walk }
 
 // What to do about items that the comparison can't tell apart.
@@ -48,6 +49,12 @@ internal fn find_deciding<T>(
 ) -> Tie? {
   proved require earlier_wins.is_in_range(items.size)
 
+  claim if result is some(tie) {
+    is_contested(tie, items, is_better, earlier_wins, later_wins)
+  } else {
+    is_uncontested(items, is_better, earlier_wins, later_wins)
+  }
+
   // Of all the items that could have had a pick's place, its replacement is the best.
   for pick, replacement in earlier_wins.replacements {
     if not beats(items[pick], items[replacement], is_better) {
@@ -63,4 +70,40 @@ internal fn find_deciding<T>(
   }
 
   none
+}
+
+// The rest of this file defines the terms of the claim above, and isn't compiled.
+
+// Each pick beats its replacement.
+pub spec fn has_clear_leads<T>(items: [T], is_better: pure fn(T, T) -> Bool, walk: Walk) -> Bool {
+  every pick, replacement in walk.replacements { is_above(pick, replacement, items, is_better) }
+}
+
+// The tie is of a pick and its replacement, or else of the replacements that the two walks name.
+pub spec fn is_contested<T>(
+  tie: Tie,
+  items: [T],
+  is_better: pure fn(T, T) -> Bool,
+  earlier_wins: Walk,
+  later_wins: Walk,
+) -> Bool {
+  (earlier_wins.replacements.get(tie.earlier) == tie.later
+      and not is_above(tie.earlier, tie.later, items, is_better))
+    or (has_clear_leads(items, is_better, earlier_wins)
+      and tie.earlier != tie.later
+      and any pick, replacement in earlier_wins.replacements {
+        replacement == tie.earlier and later_wins.replacements.get(pick) == tie.later
+      })
+}
+
+pub spec fn is_uncontested<T>(
+  items: [T],
+  is_better: pure fn(T, T) -> Bool,
+  earlier_wins: Walk,
+  later_wins: Walk,
+) -> Bool {
+  has_clear_leads(items, is_better, earlier_wins)
+    and every pick, replacement in earlier_wins.replacements {
+      (later_wins.replacements.get(pick) else replacement) == replacement
+    }
 }

@@ -91,5 +91,9 @@ pub proof fn sealed_shuts_out(caps: Caps, ahead: [Candidate], next: Candidate, c
   prove next.path[..category.size] == category
   prove every pick in ahead + [next] { replacement_of(caps, ahead + [next], pick) != next } by {
     replacement_step(caps, ahead, next, pick)
+
+    // The category is full, so it could only replace a pick in there, and each of those is covered.
+    prove if can_replace(caps, picks, next, pick) { is_in(pick, category) }
+    prove replacement_of(caps, ahead, pick) != next
   }
 }
