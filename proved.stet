@@ -1,7 +1,9 @@
 // A generic function is proved for the types and closures that it's given. Any consistent
 // comparison ranks a list as some scores would, so the items here have any score and any path.
 
-import ./rules { have_same_outcome }
+part proofs/renumbering
+
+import ./rules { count_in, have_same_outcome, plain_picks, without }
 import ./shortlist { Caps, Shortlist, Ties, is_stable_sort }
 import ./walk { Candidate }
 
@@ -11,8 +13,8 @@ fn has_higher_score(a: Item, b: Item) -> Bool { a.score > b.score }
 fn path_of(item: Item) -> List<Text> { item.path }
 
 // The claims on `select` are about any ranking that's a stable sort. This shows that there always
-// is one, by making it with the standard library's sort.
-pub fn select_by_score(items: [Item], caps: Caps, ties: Ties) -> Shortlist {
+// is one, by making it with the standard library's sort. The comparison may use > or >=.
+pub fn select_by_score(items: [Item], caps: Caps, ties: Ties, or_equal: Bool) -> Shortlist {
   claim if ties is not :refuse { succeeds }
   claim if succeeds and sorted_by_score(items, ties) returns ranking {
     result.has_plain_picks(ranking, caps)
@@ -26,7 +28,64 @@ pub fn select_by_score(items: [Item], caps: Caps, ties: Ties) -> Shortlist {
     fails == not have_same_outcome(caps, first, last)
   }
 
-  shortlist.select(items, has_higher_score, path_of, caps, ties)
+  claim every ranking: List<Candidate> {
+    if succeeds and is_stable_sort(ranking, items, has_higher_score, path_of, ties) {
+      result.has_plain_picks(ranking, caps) and result.has_true_replacements(ranking, caps)
+    }
+  }
+
+  shortlist.select(
+    items,
+    (a, b) => if or_equal { a.score >= b.score } else { a.score > b.score },
+    path_of,
+    caps,
+    ties,
+  )
+}
+
+// Makes a real second call after an item withdraws, in which the later items have moved down by
+// one. If it was a pick, that call takes the other picks and its replacement, and nothing else.
+pub fn select_twice(
+  items: [Item],
+  caps: Caps,
+  ties: Ties,
+  or_equal: Bool,
+  gone: Size,
+) -> (Shortlist, Shortlist) {
+  require gone < items.size
+
+  claim if ties is not :refuse { succeeds }
+  claim if succeeds { is_handed_over(result.0, result.1, gone, items.size) }
+
+  var rest = copy items
+  rest.remove(gone)
+  before = select_by_score(items, caps, ties, or_equal)
+  after = select_by_score(rest, caps, ties, or_equal)
+
+  ranking = sorted_by_score(items, ties)
+  spec withdrawn = Candidate { index: gone, path: items[gone].path }
+  spec remaining = renumbered(without(ranking, withdrawn), gone)
+  proof stays_sorted(ranking, items, rest, withdrawn, ties)
+  prove after.has_plain_picks(remaining, caps)
+  proof hands_over(before, after, ranking, items, withdrawn, caps, ties)
+
+  (before, after)
+}
+
+spec fn is_handed_over(before: Shortlist, after: Shortlist, gone: Int, item_count: Int) -> Bool {
+  every withdrawn in before.picks {
+    every index in 0..item_count {
+      if withdrawn.index == gone and index != gone {
+        after.picks.any(pick => pick.index == moved(index, gone))
+          == (before.picks.any(pick => pick.index == index) or withdrawn.replacement == index)
+      }
+    }
+  }
+}
+
+// An item's index after the one at `gone` has been removed.
+spec fn moved(index: Int, gone: Int) -> Int {
+  if index > gone { index - 1 } else { index }
 }
 
 fn sorted_by_score(items: [Item], ties: Ties) -> List<Candidate> {
