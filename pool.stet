@@ -32,10 +32,15 @@ pub fn walk_best(
     if is_ranking(ranking, item_count, is_ahead, path_of) { result.agrees_with(ranking, caps) }
   }
 
+  // The pool only shrinks when it's walked, so the longest walk is the most that it ever holds.
+  claim before Walk.over(held, _) { held.size <= 3 * caps.total + 1 }
+  claim every Walk.over(held, _) returned _ { held.size <= 3 * result.picks.size + 1 }
+
   var pool = Pool {}
   for index in 0..item_count {
-    invariant pool.is_sound(caps) and pool.holds_items(index, path_of)
+    invariant pool.is_small() and pool.is_sound(caps) and pool.holds_items(index, path_of)
     invariant pool.accounts_for(index, path_of, caps)
+    invariant every Walk.over(held, _) returned _ { held.size <= 3 * pool.walk.picks.size + 1 }
     invariant every ranking: List<Candidate> {
       if is_ranking(ranking, item_count, is_ahead, path_of) {
         pool.misses_nothing(index, ranking, is_ahead, caps)
@@ -56,10 +61,13 @@ fn Pool.offer(
   path_of: fn(Size) -> List<Text>,
   caps: Caps,
 ) {
+  proved require @is_small()
   proved require @is_sound(caps), @holds_items(index, path_of), @accounts_for(index, path_of, caps)
 
-  claim @is_sound(caps) and @holds_items(index + 1, path_of)
+  claim @is_small() and @is_sound(caps) and @holds_items(index + 1, path_of)
   claim @accounts_for(index + 1, path_of, caps)
+  claim old @walk.picks.size <= @walk.picks.size
+  claim before Walk.over(held, _) { held.size <= 3 * old @walk.picks.size + 1 }
   claim every ranking: List<Candidate> {
     if is_sorted_by(ranking, is_ahead)
         and has_paths(ranking, index, path_of)
@@ -101,6 +109,8 @@ fn Pool.trim(edit self, is_ahead: fn(Size, Size) -> Bool, caps: Caps) {
     if is_blocked(caps, old @walk.picks, path) { is_blocked(caps, @walk.picks, path) }
   }
 
+  claim @candidates.size <= 2 * @walk.picks.size and old @walk.picks.size <= @walk.picks.size
+  claim before Walk.over(held, _) { held.size == old @candidates.size }
   claim @walk.names_only(old @candidates)
   claim every candidate in @candidates + @walk.picks { (old @candidates).has(candidate) }
   claim every ranking: List<Candidate> {
@@ -119,12 +129,16 @@ fn Pool.trim(edit self, is_ahead: fn(Size, Size) -> Bool, caps: Caps) {
   for done, pick in @walk.picks {
     invariant every index in @walk.waiting { needed.has(index) }
     invariant every earlier in @walk.picks[..done] { needed.has(earlier.index) }
+    invariant every index in needed {
+      @walk.waiting.has(index) or @walk.picks.any(each => each.index == index)
+    }
 
     needed.add(pick.index)
   }
 
   @candidates.retain(candidate => needed.has(candidate.index))
 
+  proof few_are_kept(@candidates, @walk)
   prove has_all_needed(@candidates, ranked, caps)
   prove every ranking: List<Candidate> {
     @is_safe_trim_of(old @candidates, ranking, is_ahead, caps)

@@ -82,6 +82,12 @@ pub fn select<T>(
     }
   }
 
+  // The candidates that are held at any one time are never many more than the picks.
+  claim before Walk.over(held, _) { held.size <= 3 * caps.total + 1 }
+  claim if succeeds and ties is not :refuse {
+    every Walk.over(held, _) returned _ { held.size <= 3 * result.picks.size + 1 }
+  }
+
   walk = walk_items(items, is_better, categories, caps, ties)
   if ties is :refuse {
     refuse_deciding_tie(walk, items, is_better, categories, caps)
@@ -121,6 +127,7 @@ fn refuse_deciding_tie<T>(
 ) fails Tie {
   proved require walk.is_in_range(items.size)
 
+  claim before Walk.over(held, _) { held.size <= 3 * caps.total + 1 }
   claim every first: List<Candidate> {
     every last: List<Candidate> {
       if are_both_stable_sorts(first, last, items, is_better, categories)
@@ -150,6 +157,8 @@ fn walk_items<T>(
 ) -> Walk {
   claim result.is_sound(caps) and rules.has_no_repeats(result.picks)
   claim result.is_in_range(items.size)
+  claim before Walk.over(held, _) { held.size <= 3 * caps.total + 1 }
+  claim every Walk.over(held, _) returned _ { held.size <= 3 * result.picks.size + 1 }
   claim result.explains(items.size, index => categories(items[index]), caps)
   claim every pick in result.picks {
     pick.index < items.size and pick.path == categories(items[pick.index])

@@ -38,6 +38,7 @@ pub fn Walk.over(ranked: [Candidate], caps: Caps) -> Walk {
   }
 
   claim result.names_only(ranked)
+  claim result.waiting.size <= result.picks.size and result.runners_up.size <= ranked.size
   claim if has_no_repeats(ranked) { follows_order(result.waiting, ranked) }
 
   var walk = Walk.empty()
@@ -49,6 +50,7 @@ pub fn Walk.over(ranked: [Candidate], caps: Caps) -> Walk {
 
     invariant walk.knows_waiting() and walk.has_runners_up_only_where_full(caps)
     invariant walk.names_only(ranked)
+    invariant walk.waiting.size <= walk.replacements.size and walk.runners_up.size <= done
     invariant if has_no_repeats(ranked) { follows_order(walk.waiting, ranked[..done]) }
 
     spec before = walk
@@ -77,6 +79,9 @@ pub fn Walk.over(ranked: [Candidate], caps: Caps) -> Walk {
   prove every category: List<Text> { rules.is_within_cap(caps, walk.picks, category) } by {
     rules.caps_hold(caps, ranked, category)
   }
+
+  proof rules.caps_hold(caps, ranked, [])
+  proof pigeonhole(walk.replacements.keys(), pick => pick, walk.picks.map(pick => pick.index))
 
   walk
 }
@@ -132,6 +137,8 @@ fn Walk.pick(edit self, candidate: Candidate) {
 fn Walk.turn_away(edit self, index: Size, category: [Text]) {
   claim has_turned_away(old self, self, index, category)
   claim @waiting == old @waiting or @waiting == old @waiting + [index]
+  claim @waiting.size - old @waiting.size <= @replacements.size - old @replacements.size
+  claim @runners_up.size <= old @runners_up.size + 1
   claim if (old self).knows_waiting() { @knows_waiting() }
 
   if @runners_up.has(category) { return }
@@ -143,6 +150,8 @@ fn Walk.turn_away(edit self, index: Size, category: [Text]) {
       @replacements.get(other)
         == if uncovered[..done].has(other) { some(index) } else { (old @replacements).get(other) }
     }
+
+    invariant @replacements.size >= old @replacements.size + Int(done > 0)
 
     @replacements[pick] = index
   }
@@ -206,6 +215,7 @@ pub spec fn Walk.has_runners_up_only_where_full(self, caps: Caps) -> Bool {
 // What holds however the candidates were ranked.
 pub spec fn Walk.is_sound(self, caps: Caps) -> Bool {
   @knows_members()
+    and @picks.size <= caps.total
     and @knows_waiting()
     and @has_runners_up_only_where_full(caps)
     and every category: List<Text> { rules.is_within_cap(caps, @picks, category) }

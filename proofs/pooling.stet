@@ -3,6 +3,9 @@
 
 part of pool
 
+// Between offers, there are at most three candidates for each of the latest walk's picks.
+spec fn Pool.is_small(self) -> Bool { @candidates.size <= 3 * @walk.picks.size }
+
 // No item is held twice, and the latest walk's picks are all still held.
 spec fn Pool.is_sound(self, caps: Caps) -> Bool {
   @walk.is_sound(caps)
@@ -89,6 +92,17 @@ spec fn has_all_needed(candidates: [Candidate], ranking: [Candidate], caps: Caps
   every candidate in ranking {
     candidates.has(candidate) or not is_needed(caps, ranking, candidate)
   }
+}
+
+proof fn few_are_kept(kept: [Candidate], walk: Walk) {
+  require has_no_repeats(kept)
+  require every candidate in kept {
+    walk.waiting.has(candidate.index) or walk.picks.any(pick => pick.index == candidate.index)
+  }
+
+  claim kept.size <= walk.picks.size + walk.waiting.size
+
+  pigeonhole(kept, each => each.index, walk.picks.map(pick => pick.index) + walk.waiting)
 }
 
 // `ranked` is what the sort made of the candidates in `before`.
