@@ -23,22 +23,19 @@ pub type Exclusions { limits: Map<List<Text>, Limit>, positions: List<Size?> }
 // No items need to be compared. Nothing is picked from a category once it's full, so the innermost
 // of an item's categories that's full in the end was already full when the item's turn came. That
 // isn't so of the outer ones, which worse items may have filled later.
-internal fn Exclusions.find(
+pub fn Exclusions.find(
   item_count: Size,
   path_of: fn(Size) -> List<Text>,
   walk: Walk,
   caps: Caps,
 ) -> Exclusions {
-  // This function can't be `pub`, or every importer would have to prove these.
-  proved require walk.knows_members(), walk.is_in_range(item_count)
-  proved require walk.explains(item_count, path_of, caps)
-
   claim result.item_count() == item_count
   claim every index in 0..item_count {
     if result.limit_on(index) is some(limit) {
       not walk.picks.any(pick => pick.index == index)
-        and is_innermost(limit, path_of(index), walk, caps)
-        and describes(limit, walk)
+        and if walk.knows_members() {
+          is_innermost(limit, path_of(index), walk, caps) and describes(limit, walk)
+        }
     } else {
       walk.picks.any(pick => pick.index == index)
     }
@@ -60,7 +57,9 @@ internal fn Exclusions.find(
       if positions[earlier] is some(position) {
         not is_picked[earlier]
           and position < limits.size
-          and is_innermost(limits.value_at(position), path_of(earlier), walk, caps)
+          and if walk.knows_members() {
+            is_innermost(limits.value_at(position), path_of(earlier), walk, caps)
+          }
       } else {
         is_picked[earlier]
       }

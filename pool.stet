@@ -38,8 +38,7 @@ pub fn walk_best(
 
   var pool = Pool {}
   for index in 0..item_count {
-    invariant pool.is_small() and pool.is_sound(caps) and pool.holds_items(index, path_of)
-    invariant pool.accounts_for(index, path_of, caps)
+    invariant pool.is_ready(index, path_of, caps)
     invariant every Walk.over(held, _) returned _ { held.size <= 3 * pool.walk.picks.size + 1 }
     invariant every ranking: List<Candidate> {
       if is_ranking(ranking, item_count, is_ahead, path_of) {
@@ -61,15 +60,16 @@ fn Pool.offer(
   path_of: fn(Size) -> List<Text>,
   caps: Caps,
 ) {
-  proved require @is_small()
-  proved require @is_sound(caps), @holds_items(index, path_of), @accounts_for(index, path_of, caps)
+  spec was_ready = (old self).is_ready(index, path_of, caps)
 
-  claim @is_small() and @is_sound(caps) and @holds_items(index + 1, path_of)
-  claim @accounts_for(index + 1, path_of, caps)
-  claim old @walk.picks.size <= @walk.picks.size
-  claim before Walk.over(held, _) { held.size <= 3 * old @walk.picks.size + 1 }
+  claim if was_ready {
+    @is_ready(index + 1, path_of, caps) and old @walk.picks.size <= @walk.picks.size
+  }
+
+  claim before Walk.over(held, _) { held.size <= old @candidates.size + 1 }
   claim every ranking: List<Candidate> {
-    if is_sorted_by(ranking, is_ahead)
+    if was_ready
+        and is_sorted_by(ranking, is_ahead)
         and has_paths(ranking, index, path_of)
         and (old self).misses_nothing(index, ranking, is_ahead, caps) {
       @misses_nothing(index + 1, ranking, is_ahead, caps)
@@ -87,7 +87,13 @@ fn Pool.offer(
   // A trim leaves at most two candidates for each pick. Waiting for a third spreads its cost over
   // enough newcomers that each pays for only a few steps of the sort.
   @candidates.push(Candidate { index, path })
-  if @candidates.size > 3 * @walk.picks.size { @trim(is_ahead, caps) }
+  if @candidates.size > 3 * @walk.picks.size {
+    spec untrimmed = self
+    @trim(is_ahead, caps)
+    proof if was_ready {
+      trim_loses_no_item(untrimmed, self, index + 1, path_of, caps)
+    }
+  }
 }
 
 // If so, the category would be full before the item's turn even after a withdrawal.
@@ -102,14 +108,18 @@ fn Pool.is_behind_runner_up(
 
 // Walks the candidates, and drops all but the picks and their replacements.
 fn Pool.trim(edit self, is_ahead: fn(Size, Size) -> Bool, caps: Caps) {
-  proved require @is_sound(caps)
+  spec was_sound = (old self).is_sound(caps)
 
-  claim @is_sound(caps) and is_complete(caps, @walk.picks, old @candidates)
-  claim every path: List<Text> {
-    if is_blocked(caps, old @walk.picks, path) { is_blocked(caps, @walk.picks, path) }
+  claim if was_sound {
+    @is_sound(caps)
+      and @candidates.size <= 2 * @walk.picks.size
+      and old @walk.picks.size <= @walk.picks.size
+      and is_complete(caps, @walk.picks, old @candidates)
+      and every path: List<Text> {
+        if is_blocked(caps, old @walk.picks, path) { is_blocked(caps, @walk.picks, path) }
+      }
   }
 
-  claim @candidates.size <= 2 * @walk.picks.size and old @walk.picks.size <= @walk.picks.size
   claim before Walk.over(held, _) { held.size == old @candidates.size }
   claim @walk.names_only(old @candidates)
   claim every candidate in @candidates + @walk.picks { (old @candidates).has(candidate) }
@@ -120,10 +130,10 @@ fn Pool.trim(edit self, is_ahead: fn(Size, Size) -> Bool, caps: Caps) {
   @candidates.sort_with((a, b) => is_ahead(a.index, b.index))
   @walk = Walk.over(@candidates, caps)
   spec ranked = @candidates
-  prove has_no_repeats(ranked)
+  prove if has_no_repeats(old @candidates) { has_no_repeats(ranked) }
   proof rules.walk_is_complete(caps, ranked)
   prove is_complete(caps, @walk.picks, old @candidates)
-  proof rules.no_room_is_freed(caps, old @walk.picks, @walk.picks)
+  proof if was_sound { rules.no_room_is_freed(caps, old @walk.picks, @walk.picks) }
 
   var needed = Set.of(@walk.waiting)
   for done, pick in @walk.picks {
@@ -138,8 +148,8 @@ fn Pool.trim(edit self, is_ahead: fn(Size, Size) -> Bool, caps: Caps) {
 
   @candidates.retain(candidate => needed.has(candidate.index))
 
-  proof few_are_kept(@candidates, @walk)
-  prove has_all_needed(@candidates, ranked, caps)
+  proof if was_sound { few_are_kept(@candidates, @walk) }
+  prove if has_no_repeats(ranked) { has_all_needed(@candidates, ranked, caps) }
   prove every ranking: List<Candidate> {
     @is_safe_trim_of(old @candidates, ranking, is_ahead, caps)
   } by {

@@ -7,11 +7,16 @@ import ./caps { Caps }
 import ./walk { Candidate }
 
 // The most items that a category may have, if it has a cap.
+//
+// This searches the entries, because a Map can only look up a list of limited size. Every term
+// that's built on this one would inherit that limit, and then the proofs fail in an importer's
+// program.
 pub spec fn cap_of(caps: Caps, category: [Text]) -> Size? {
+  exceptions = SpecMap.of(caps.exceptions).entry_list()
   if category.size == 0 {
     caps.total
-  } else if caps.exceptions.has(category) {
-    caps.exceptions[category]
+  } else if exceptions.first_where(entry => entry.key == category) is some(exception) {
+    exception.value
   } else if category.size > caps.per_level.size {
     none
   } else {

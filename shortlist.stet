@@ -125,8 +125,6 @@ fn refuse_deciding_tie<T>(
   categories: pure fn(T) -> List<Text>,
   caps: Caps,
 ) fails Tie {
-  proved require walk.is_in_range(items.size)
-
   claim before Walk.over(held, _) { held.size <= 3 * caps.total + 1 }
   claim every first: List<Candidate> {
     every last: List<Candidate> {

@@ -41,14 +41,12 @@ pub fn Ties.is_ahead<T>(
 
 // Returns a tie that decides a pick or a replacement, if there is one. It takes the walks in which
 // the earlier and the later of two equal items win.
-internal fn find_deciding<T>(
+pub fn find_deciding<T>(
   items: [T],
   is_better: pure fn(T, T) -> Bool,
   earlier_wins: Walk,
   later_wins: Walk,
 ) -> Tie? {
-  proved require earlier_wins.is_in_range(items.size)
-
   claim if result is some(tie) {
     is_contested(tie, items, is_better, earlier_wins, later_wins)
   } else {

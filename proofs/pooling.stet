@@ -3,8 +3,13 @@
 
 part of pool
 
-// Between offers, there are at most three candidates for each of the latest walk's picks.
-spec fn Pool.is_small(self) -> Bool { @candidates.size <= 3 * @walk.picks.size }
+// What holds between offers, when there are at most three candidates for each pick so far.
+spec fn Pool.is_ready(self, offered: Size, path_of: fn(Size) -> List<Text>, caps: Caps) -> Bool {
+  @candidates.size <= 3 * @walk.picks.size
+    and @is_sound(caps)
+    and @holds_items(offered, path_of)
+    and @accounts_for(offered, path_of, caps)
+}
 
 // No item is held twice, and the latest walk's picks are all still held.
 spec fn Pool.is_sound(self, caps: Caps) -> Bool {
@@ -15,14 +20,19 @@ spec fn Pool.is_sound(self, caps: Caps) -> Bool {
 }
 
 // The candidates, and all that the walk names, are items that have been offered.
-spec fn Pool.holds_items(self, offered: Int, path_of: fn(Size) -> List<Text>) -> Bool {
+spec fn Pool.holds_items(self, offered: Size, path_of: fn(Size) -> List<Text>) -> Bool {
   @walk.is_in_range(offered) and every candidate in @candidates {
     candidate.index < offered and candidate.path == path_of(candidate.index)
   }
 }
 
 // Each item so far is still held, or is in a category that's full.
-spec fn Pool.accounts_for(self, offered: Int, path_of: fn(Size) -> List<Text>, caps: Caps) -> Bool {
+spec fn Pool.accounts_for(
+  self,
+  offered: Size,
+  path_of: fn(Size) -> List<Text>,
+  caps: Caps,
+) -> Bool {
   every index in 0..offered {
     @candidates.any(candidate => candidate.index == index)
       or is_blocked(caps, @walk.picks, path_of(index))
@@ -32,7 +42,7 @@ spec fn Pool.accounts_for(self, offered: Int, path_of: fn(Size) -> List<Text>, c
 // The pool has every item so far that will be needed in the end, and won't turn one away later.
 spec fn Pool.misses_nothing(
   self,
-  offered: Int,
+  offered: Size,
   ranking: [Candidate],
   is_ahead: fn(Size, Size) -> Bool,
   caps: Caps,
@@ -92,6 +102,22 @@ spec fn has_all_needed(candidates: [Candidate], ranking: [Candidate], caps: Caps
   every candidate in ranking {
     candidates.has(candidate) or not is_needed(caps, ranking, candidate)
   }
+}
+
+proof fn trim_loses_no_item(
+  before: Pool,
+  after: Pool,
+  offered: Size,
+  path_of: fn(Size) -> List<Text>,
+  caps: Caps,
+) {
+  require before.holds_items(offered, path_of), before.accounts_for(offered, path_of, caps)
+  require after.is_sound(caps), is_complete(caps, after.walk.picks, before.candidates)
+  require every path: List<Text> {
+    if is_blocked(caps, before.walk.picks, path) { is_blocked(caps, after.walk.picks, path) }
+  }
+
+  claim after.accounts_for(offered, path_of, caps)
 }
 
 proof fn few_are_kept(kept: [Candidate], walk: Walk) {
