@@ -23,21 +23,28 @@ pub type Exclusions { limits: Map<List<Text>, Limit>, positions: List<Size?> }
 // No items need to be compared. Nothing is picked from a category once it's full, so the innermost
 // of an item's categories that's full in the end was already full when the item's turn came. That
 // isn't so of the outer ones, which worse items may have filled later.
+//
+// Returns none if the walk left out an item that would fit.
 pub fn Exclusions.find(
   item_count: Size,
   path_of: fn(Size) -> List<Text>,
   walk: Walk,
   caps: Caps,
-) -> Exclusions {
-  claim result.item_count() == item_count
-  claim every index in 0..item_count {
-    if result.limit_on(index) is some(limit) {
-      not walk.picks.any(pick => pick.index == index)
-        and if walk.knows_members() {
-          is_innermost(limit, path_of(index), walk, caps) and describes(limit, walk)
-        }
-    } else {
-      walk.picks.any(pick => pick.index == index)
+) -> Exclusions? {
+  require walk.picks.all(pick => pick.index < item_count)
+
+  claim if walk.knows_members() and walk.explains(item_count, path_of, caps) { result is not none }
+  claim if result is some(found) { found.item_count() == item_count }
+  claim if result is some(found) {
+    every index in 0..item_count {
+      if found.limit_on(index) is some(limit) {
+        not walk.picks.any(pick => pick.index == index)
+          and if walk.knows_members() {
+            is_innermost(limit, path_of(index), walk, caps) and describes(limit, walk)
+          }
+      } else {
+        walk.picks.any(pick => pick.index == index)
+      }
     }
   }
 
@@ -71,7 +78,7 @@ pub fn Exclusions.find(
     }
 
     path = path_of(index)
-    depth = walk.innermost_full(path, caps) else panic("an item that fits was left out")
+    depth = try walk.innermost_full(path, caps)
     positions.push(position_of(edit limits, path[..depth], walk))
   }
 

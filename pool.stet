@@ -38,6 +38,8 @@ pub fn walk_best(
 
   var pool = Pool {}
   for index in 0..item_count {
+    // This follows from the next one, but the proof that no comparison panics needs it spelled out.
+    invariant pool.walk.is_in_range(index) and every each in pool.candidates { each.index < index }
     invariant pool.is_ready(index, path_of, caps)
     invariant every Walk.over(held, _) returned _ { held.size <= 3 * pool.walk.picks.size + 1 }
     invariant every ranking: List<Candidate> {

@@ -89,9 +89,18 @@ pub fn select<T>(
   }
 
   walk = walk_items(items, is_better, categories, caps, ties)
+
+  // So the `require` clauses of the calls below can't fail.
+  prove walk.picks.all(pick => pick.index < items.size)
+    and walk.replacements.all((pick, replacement) => max(pick, replacement) < items.size)
+
   if ties is :refuse {
     refuse_deciding_tie(walk, items, is_better, categories, caps)
   }
+
+  found = Exclusions.find(items.size, index => categories(items[index]), walk, caps)
+  prove found is not none  // So the panic can't be reached.
+  limits = found else panic("an item that fits was left out")
 
   spec final = walk
   list = Shortlist {
@@ -99,7 +108,7 @@ pub fn select<T>(
       Pick { index: pick.index, replacement: walk.replacements.get(pick.index) }
     }),
     waiting: walk.waiting,
-    exclusions: Exclusions.find(items.size, index => categories(items[index]), walk, caps),
+    exclusions: limits,
   }
 
   proof caps_are_kept(list, final, items, categories, caps)
@@ -125,6 +134,8 @@ fn refuse_deciding_tie<T>(
   categories: pure fn(T) -> List<Text>,
   caps: Caps,
 ) fails Tie {
+  require walk.replacements.all((pick, replacement) => max(pick, replacement) < items.size)
+
   claim before Walk.over(held, _) { held.size <= 3 * caps.total + 1 }
   claim every first: List<Candidate> {
     every last: List<Candidate> {

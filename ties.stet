@@ -47,6 +47,8 @@ pub fn find_deciding<T>(
   earlier_wins: Walk,
   later_wins: Walk,
 ) -> Tie? {
+  require earlier_wins.replacements.all((pick, replacement) => max(pick, replacement) < items.size)
+
   claim if result is some(tie) {
     is_contested(tie, items, is_better, earlier_wins, later_wins)
   } else {
