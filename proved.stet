@@ -64,9 +64,7 @@ pub fn select_twice(
 
   ranking = sorted_by_score(items, ties)
   spec withdrawn = Candidate { index: gone, path: items[gone].path }
-  spec remaining = renumbered(without(ranking, withdrawn), gone)
   proof stays_sorted(ranking, items, rest, withdrawn, ties)
-  prove after.has_plain_picks(remaining, caps)
   proof hands_over(before, after, ranking, items, withdrawn, caps, ties)
 
   (before, after)

@@ -80,8 +80,6 @@ pub proof fn caps_hold(caps: Caps, ranked: [Candidate], category: [Text]) {
     rest = ranked[..ranked.size - 1]
     picks = plain_picks(caps, rest)
     caps_hold(caps, rest, category)
-    prove count_in(picks + [last], category)
-      == count_in(picks, category) + Int(is_in(last, category))
     if is_in(last, category) and fits(caps, picks, last) {
       prove not is_full(caps, picks, last.path[..category.size])
     }

@@ -38,6 +38,7 @@ pub proof fn stays_needed(
   claim is_needed(caps, only(ranked, kept), candidate)
 
   if plain_picks(caps, ranked).has(candidate) {
+    // A pick stays a pick. So does a replacement, once the pick that it replaces has gone.
     stays_picked(caps, ranked, kept, candidate)
   } else {
     prove every gone in ranked {
@@ -71,11 +72,7 @@ pub proof fn needed_are_enough(
     rest = ranked[..ranked.size - 1]
 
     needed_are_enough(caps, rest, kept, pick)
-    if kept.has(last) {
-      prove only(ranked, kept) == only(rest, kept) + [last]
-    } else {
-      prove replacement_of(caps, ranked, pick) != last
-    }
+    if not kept.has(last) { prove replacement_of(caps, ranked, pick) != last }
   }
 }
 
@@ -86,14 +83,10 @@ pub proof fn sealed_shuts_out(caps: Caps, ahead: [Candidate], next: Candidate, c
   claim not is_needed(caps, ahead + [next], next)
 
   picks = plain_picks(caps, ahead)
-  full_category_blocks(caps, picks, next, category)
   prove identical((ahead + [next])[..ahead.size], ahead)
   prove next.path[..category.size] == category
   prove every pick in ahead + [next] { replacement_of(caps, ahead + [next], pick) != next } by {
-    replacement_step(caps, ahead, next, pick)
-
     // The category is full, so it could only replace a pick in there, and each of those is covered.
     prove if can_replace(caps, picks, next, pick) { is_in(pick, category) }
-    prove replacement_of(caps, ahead, pick) != next
   }
 }

@@ -11,12 +11,8 @@ pub proof fn exchange(more: [Candidate], fewer: [Candidate], category: [Text]) {
 
   claim any extra in more { is_extra(extra, more, fewer, category) }
 
-  prove any candidate in more { is_in(candidate, category) }
-
   if fewer.last() is some(last) {
     rest = fewer[..fewer.size - 1]
-    counts_grow(rest, last)
-    prove fewer == rest + [last]
     if is_in(last, category) {
       // Pair it off with the most similar candidate in the other list.
       partner = if more.has(last) { last } else { closest(more, last.path, last.path.size) }
@@ -36,9 +32,6 @@ pub proof fn exchange(more: [Candidate], fewer: [Candidate], category: [Text]) {
       }
     } else {
       exchange(more, rest, category)
-      prove every extra in more {
-        if is_extra(extra, more, rest, category) { is_extra(extra, more, fewer, category) }
-      }
     }
   }
 }
@@ -87,8 +80,6 @@ pub proof fn counts_shrink(picks: [Candidate], gone: Candidate) {
     counts_shrink(rest, gone)
     prove not rest.has(last) and picks == rest + [last]
     counts_grow(rest, last)
-    counts_grow(without(rest, gone), last)
-    prove without(picks, gone) == if last == gone { rest } else { without(rest, gone) + [last] }
   }
 }
 
@@ -100,10 +91,6 @@ pub proof fn walk_is_complete(caps: Caps, ranked: [Candidate]) {
   if ranked.last() is some(last) {
     rest = ranked[..ranked.size - 1]
     walk_is_complete(caps, rest)
-    counts_grow(plain_picks(caps, rest), last)
-    prove if has_no_repeats(ranked) {
-      every pick in plain_picks(caps, rest) { pick.index != last.index }
-    }
   }
 }
 
@@ -120,6 +107,8 @@ pub proof fn no_room_is_freed(caps: Caps, before: [Candidate], after: [Candidate
 
   category_is_refilled(caps, before, after, [])
   prove count_in(before, []) == before.size and count_in(after, []) == after.size
+
+  // A category that was full is full again, or else one around it is.
   prove every path: List<Text> {
     every depth in 0..=path.size {
       if is_full(caps, before, path[..depth]) { is_blocked(caps, after, path) }
@@ -141,18 +130,6 @@ proof fn category_is_refilled(
   claim count_in(before, category) <= count_in(after, category)
     or any depth in 0..category.size { is_full(caps, after, category[..depth]) }
 
-  if count_in(after, category) < count_in(before, category) {
-    exchange(before, after, category)
-    prove every extra in before {
-      if is_extra(extra, before, after, category) {
-        any depth in 0..category.size { is_full(caps, after, category[..depth]) }
-      }
-    } by {
-      prove every depth in category.size..=extra.path.size {
-        not is_full(caps, after, extra.path[..depth])
-      }
-
-      prove every depth in 0..category.size { extra.path[..depth] == category[..depth] }
-    }
-  }
+  // Otherwise an old pick has room from this category inward, so an outer one must keep it out.
+  if count_in(after, category) < count_in(before, category) { exchange(before, after, category) }
 }

@@ -148,7 +148,6 @@ proof fn trim_is_safe(
 
   claim pool.is_safe_trim_of(before, ranking, is_ahead, caps)
 
-  sort_is_strict(ranked, ranking, is_ahead)
   is_part_of(ranked, ranking, is_ahead)
   runners_up_are_safe(pool, ranked, ranking, is_ahead, caps)
   prove every candidate in ranked {
@@ -157,7 +156,6 @@ proof fn trim_is_safe(
     rules.stays_needed(caps, ranking, ranked, candidate)
   }
 
-  order_carries_over(pool.walk.waiting, ranked, ranking, is_ahead)
   if has_all_needed(before, ranking, caps) { walk_agrees(pool.walk, ranked, ranking, caps) }
 }
 
@@ -169,17 +167,6 @@ proof fn can_be_sorted(
   require is_sorted_by(ranking, is_ahead), is_drawn_from(candidates, ranking)
 
   claim is_strict_weak_order(candidates, (a, b) => is_ahead(a.index, b.index))
-}
-
-proof fn sort_is_strict(
-  ranked: [Candidate],
-  ranking: [Candidate],
-  is_ahead: fn(Size, Size) -> Bool,
-) {
-  require is_sorted_by(ranking, is_ahead), is_drawn_from(ranked, ranking)
-  require ranked.sorted((a, b) => is_ahead(a.index, b.index))
-
-  claim is_sorted_by(ranked, is_ahead)
 }
 
 proof fn is_part_of(part: [Candidate], ranking: [Candidate], is_ahead: fn(Size, Size) -> Bool) {
@@ -238,12 +225,6 @@ proof fn behind_a_seal(
 
   claim not is_needed(caps, ranking, next)
 
-  prove every candidate in ahead {
-    is_ahead(candidate.index, next.index) and not is_ahead(next.index, candidate.index)
-  }
-
-  prove is_sorted_by(ahead + [next], is_ahead)
-
   is_part_of(ahead + [next], ranking, is_ahead)
   rules.sealed_shuts_out(caps, ahead, next, category)
   if is_needed(caps, ranking, next) { rules.stays_needed(caps, ranking, ahead + [next], next) }
@@ -264,21 +245,5 @@ proof fn walk_agrees(walk: Walk, ranked: [Candidate], ranking: [Candidate], caps
       == rules.index_of(replacement_of(caps, ranking, candidate))
   } by {
     rules.needed_are_enough(caps, ranking, ranked, candidate)
-  }
-}
-
-proof fn order_carries_over(
-  indexes: [Size],
-  part: [Candidate],
-  ranking: [Candidate],
-  is_ahead: fn(Size, Size) -> Bool,
-) {
-  require is_sorted_by(ranking, is_ahead), is_sorted_by(part, is_ahead)
-  require rules.follows_order(indexes, part), every candidate in part { ranking.has(candidate) }
-
-  claim rules.follows_order(indexes, ranking)
-
-  prove every j in 0..indexes.size {
-    every i in 0..j { is_ahead(indexes[i], indexes[j]) }
   }
 }

@@ -219,6 +219,4 @@ proof fn any_sort_keeps_leads<T>(
       if is_above(a.index, b.index, items, is_better) { precedes(order, a, b) }
     }
   }
-
-  prove rules.is_reordering(first, order)
 }

@@ -46,20 +46,12 @@ proof fn stays_sorted(
   claim is_stable_sort(remaining, rest, has_higher_score, path_of, ties)
 
   gone = withdrawn.index
-  prove every other in others {
-    other.index != gone
-      and other.index < items.size
-      and rest[moved(other.index, gone)] == items[other.index]
-  }
 
   prove every index in 0..rest.size {
     any each in remaining { each.index == index }
   } by {
     original = if index >= gone { index + 1 } else { index }
     prove any candidate in ranking { candidate.index == original }
-    found = ranking.first_where(candidate => candidate.index == original) else never
-    at = others.find(found) else never
-    prove remaining[at].index == index
   }
 
   prove every j in 0..others.size {

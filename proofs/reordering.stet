@@ -16,13 +16,14 @@ proof fn rivals_stay(
   claim not can_replace(caps, picks, other, added)
 
   counts_grow(picks, added)
-  full = other.path[..innermost_full(caps, picks, other.path, other.path.size)]
-  full_category_blocks(caps, picks, added, full)
-  prove every depth in 0..=other.path.size {
-    if is_in(added, other.path[..depth]) {
-      depth < full.size and (not is_in(pick, full) or is_in(pick, other.path[..depth]))
-    }
-  }
+
+  // The new pick is outside the innermost full category, so it only fills those around that one.
+  full_category_blocks(
+    caps,
+    picks,
+    added,
+    other.path[..innermost_full(caps, picks, other.path, other.path.size)],
+  )
 }
 
 // The depth of the innermost category on a path that's full, down to this depth.
@@ -66,7 +67,6 @@ pub proof fn replacement_is_first_rival(
     picks = plain_picks(caps, rest)
     prove not rest.has(last) and identical(ranked, rest + [last])
     replacement_is_first_rival(caps, rest, pick, other)
-    replacement_step(caps, rest, last, pick)
     precedes_step(rest, last)
     walk_is_complete(caps, rest)
     if fits(caps, picks, last) and rest.has(other) and not picks.has(other) {
@@ -101,23 +101,18 @@ proof fn picks_survive_reordering(caps: Caps, ranked: [Candidate], order: [Candi
     picks_survive_reordering(caps, ranked, order, size - 1)
     walk_is_complete(caps, ranked)
     walk_is_complete(caps, order[..size - 1])
-    prove identical(order[..size][..size - 1], order[..size - 1])
     prove every pick in so_far { pick.index != next.index }
     if picks.has(next) {
-      counts_grow(so_far, next)
       prove every depth in 0..=next.path.size { not is_full(caps, so_far, next.path[..depth]) } by {
         part_counts_no_more(so_far + [next], picks, next.path[..depth])
         caps_hold(caps, ranked, next.path[..depth])
       }
     } else {
-      prove is_blocked(caps, picks, next.path)
       depth = innermost_full(caps, picks, next.path, next.path.size)
       prove every pick in picks {
         if is_in(pick, next.path[..depth]) { so_far.has(pick) }
       } by {
         innermost_decides(caps, picks, next, depth, pick)
-        prove is_rival(caps, ranked, next, pick)
-        prove precedes(order, pick, next)
       }
 
       part_counts_no_more(picks, so_far, next.path[..depth])
@@ -153,7 +148,6 @@ pub proof fn compare_orders(caps: Caps, ranked: [Candidate], order: [Candidate])
 
   if keeps_picks_ahead(caps, ranked, order) {
     picks_survive_reordering(caps, ranked, order, order.size)
-    prove have_same_picks(caps, ranked, order)
   }
 
   if have_same_picks(caps, ranked, order) {

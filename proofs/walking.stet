@@ -111,7 +111,4 @@ proof fn waiting_stays_in_order(before: [Size], after: [Size], done: [Candidate]
   require after == before or after == before + [next.index]
 
   claim follows_order(after, done + [next])
-
-  prove every candidate in done { candidate.index != next.index }
-  prove every index in before { index != next.index }
 }

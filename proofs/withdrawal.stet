@@ -162,7 +162,7 @@ pub proof fn swap_changes_nothing(
     if is_in(next, full) {
       // It's kept out both before and after.
       full_category_blocks(caps, before, next, full)
-      full_category_blocks(caps, after, next, full)
+      full_category_blocks(caps, after, next, full)  // The swap has kept it full.
     } else {
       prove every inner in 0..=next.path.size {
         is_full(caps, after, next.path[..inner]) == is_full(caps, before, next.path[..inner])
