@@ -107,6 +107,8 @@ fn sorted_by_score(items: [Item], ties: Ties) -> List<Candidate> {
 pub data Rival { id: Int, beats: List<Int>, path: List<Text> }
 
 pub fn select_by_any_comparison(rivals: [Rival], caps: Caps, ties: Ties) -> Shortlist {
+  claim never panics
+  claim terminates
   claim if ties is not :refuse { succeeds }
   claim if succeeds {
     result.keeps_caps(rivals, rival => rival.path, caps)
@@ -114,4 +116,13 @@ pub fn select_by_any_comparison(rivals: [Rival], caps: Caps, ties: Ties) -> Shor
   }
 
   shortlist.select(rivals, (a, b) => a.beats.has(b.id), rival => rival.path, caps, ties)
+}
+
+// Asking about any of the items is safe too.
+pub fn is_excluded(list: Shortlist, index: Size) -> Bool {
+  require index < list.item_count()
+
+  claim never panics
+
+  list.excluded_by(index) is not none
 }
