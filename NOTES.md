@@ -11,10 +11,12 @@
 3. Every item that's left out is told of a limit that it falls under, and that was filled by picks that come ahead of it.
 4. If a pick withdraws, its named replacement is chosen, and no other pick loses its place. If none is named, nobody could have stepped in.
 5. The number of candidates that are held depends on my caps, and not on how many items or categories I have.
+6. Whatever my comparison answers, the call doesn't crash or hang.
+7. Under `:refuse`, no tie decides a pick or a replacement, and I'm only refused if one would.
 
 ## Other rules
 - Categories are compared exactly, so "Sport" and "sport" are two.
 - An exception replaces the cap of that one category. The caps around it and inside it still apply.
 - A limit that's named needn't be the only one in the way: lifting it may leave the item out under an outer one.
 - Under `:refuse`, a new call after a withdrawal never picks anyone but the named replacement. It may refuse, though, if a tie would decide the new replacements.
-- With an inconsistent comparison, the caps still hold and every item still gets a limit, but which items are picked is unspecified.
+- With an inconsistent comparison, it's unspecified which items are picked, and which ties are refused.

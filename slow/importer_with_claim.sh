@@ -30,7 +30,7 @@ fn front_page(articles: [Article]) -> Shortlist {
 }
 
 fn main() {
-  articles = Env.args().map(arg => Article { section: "news", author: "{arg}", likes: 1, shares: 2 })
+  articles = Env.args().map(arg => Article { section: "art", author: "{arg}", likes: 1, shares: 2 })
   Console.print("{front_page(articles).picks.size}")
 }
 END
