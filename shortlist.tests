@@ -89,6 +89,12 @@ test "the tie policy says which of two equal items comes first" {
   expect top(2, [5, 5, 9, 5], :later_wins).waiting == [1]
 }
 
+test "with no tie policy, equal items keep their order, as in a stable sort" {
+  list = select([5, 5, 9, 5], (a, b) => a > b, _ => [], Caps { total: 2 })
+  expect list.indexes() == [2, 0]
+  expect list.waiting == [1]
+}
+
 test "a tie for the last place, or for the waiting list, can be refused" {
   expect top(2, [5, 9, 5], :refuse) fails Tie { earlier: 0, later: 2 }
   expect top(1, [5, 9, 5], :refuse) fails Tie { earlier: 0, later: 2 }
