@@ -1,3 +1,6 @@
+import sim
+import tasks
+
 data Article { score: Int, section: Text, author: Text }
 
 fn article(score: Int, section: Str, author: Str) -> Article { Article { score, section, author } }
@@ -48,6 +51,13 @@ test "each item that's left out is told which limit was full, and who filled it"
   expect list.excluded_by(1) == Limit { category: ["news", "Ann"], cap: 1, filled_by: [0] }
   expect list.excluded_by(3) == Limit { category: ["news"], cap: 2, filled_by: [0, 2] }
   expect list.excluded_by(6) == Limit { category: [], cap: 4, filled_by: [0, 2, 4, 5] }
+}
+
+test "asking about an item that wasn't passed panics, and isn't answered as if it were a pick" {
+  sim.allow_panics(1)
+  expect tasks.isolated(
+    () => best_of(articles, front_page).excluded_by(8) is none
+  ) fails tasks.StopReport { reason: :panic, .. }
 }
 
 test "of several full limits, the innermost is named" {
