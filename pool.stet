@@ -105,7 +105,7 @@ fn Pool.is_behind_runner_up(
   category: [Text],
   is_ahead: fn(Size, Size) -> Bool,
 ) -> Bool {
-  @walk.runners_up.get(category) is some(runner_up) and is_ahead(runner_up, index)
+  @walk.runners_up.get(category) is some(runner_up) and is_ahead(runner_up.index, index)
 }
 
 // Walks the candidates, and drops all but the picks and their replacements.

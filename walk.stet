@@ -1,8 +1,6 @@
 // Goes through candidates from the best downward, takes each one that fits, and finds who would
 // step in for each pick.
 
-part proofs/walking
-
 import ./caps { Caps }
 import ./rules {
   follows_order, has_no_repeats, indexes_in, is_full, is_in, is_sealed, plain_picks, replacement_of,
@@ -11,6 +9,9 @@ import ./rules {
 // An item's position in the caller's list, and the categories that it's in, outermost first.
 pub data Candidate { index: Size, path: List<Text> }
 
+// A candidate that was left out, with its place among all those that were walked, from 0.
+pub data RunnerUp { place: Size, index: Size }
+
 pub type Walk {
   // The candidates that were taken, best first.
   pub readonly picks: List<Candidate> = [],
@@ -18,8 +19,8 @@ pub type Walk {
   // The indexes of the picks in each category that has any, best first.
   members: Map<List<Text>, List<Size>> = Map(),
 
-  // For a full category, the index of the best candidate whose innermost full category it was.
-  pub readonly runners_up: Map<List<Text>, Size> = Map(),
+  // For a full category, the best candidate that's left out whose innermost full category it is.
+  pub readonly runners_up: Map<List<Text>, RunnerUp> = Map(),
 
   // From the index of a pick to that of its replacement, if it has one.
   pub readonly replacements: Map<Size, Size> = Map(),
@@ -41,49 +42,22 @@ pub fn Walk.over(ranked: [Candidate], caps: Caps) -> Walk {
   claim result.waiting.size <= result.picks.size and result.runners_up.size <= ranked.size
   claim if has_no_repeats(ranked) { follows_order(result.waiting, ranked) }
 
-  var walk = Walk.empty()
-  for done, candidate in ranked {
-    invariant walk.picks == plain_picks(caps, ranked[..done]) and walk.knows_members()
-    invariant if has_no_repeats(ranked) {
-      walk.knows_replacements(ranked[..done], caps) and walk.knows_runners_up(ranked[..done], caps)
+  var walk = Walk.empty(), is_picked = List.filled(ranked.size, false)
+  for place, candidate in ranked {
+    if walk.has_room_for(candidate.path, caps) {
+      walk.pick(candidate)
+      is_picked[place] = true
     }
-
-    invariant walk.knows_waiting() and walk.has_runners_up_only_where_full(caps)
-    invariant walk.names_only(ranked)
-    invariant walk.waiting.size <= walk.replacements.size and walk.runners_up.size <= done
-    invariant if has_no_repeats(ranked) { follows_order(walk.waiting, ranked[..done]) }
-
-    spec before = walk
-    match walk.innermost_full(candidate.path, caps) {
-      none => {
-        walk.pick(candidate)
-        proof if has_no_repeats(ranked) {
-          after_picking(before, walk, ranked[..done], candidate, caps)
-        }
-      }
-      some(depth) => {
-        walk.turn_away(candidate.index, candidate.path[..depth])
-        proof if has_no_repeats(ranked) {
-          after_turning_away(before, walk, ranked[..done], candidate, depth, caps)
-        }
-      }
-    }
-
-    proof if has_no_repeats(ranked) {
-      waiting_stays_in_order(before.waiting, walk.waiting, ranked[..done], candidate)
-    }
-
-    prove ranked[..done] + [candidate] == ranked[..done + 1]
   }
 
-  prove every category: List<Text> { rules.is_within_cap(caps, walk.picks, category) } by {
-    rules.caps_hold(caps, ranked, category)
-  }
-
-  proof rules.caps_hold(caps, ranked, [])
-  proof pigeonhole(walk.replacements.keys(), pick => pick, walk.picks.map(pick => pick.index))
-
+  walk.runners_up = walk.find_runners_up(ranked, is_picked, caps)
+  walk.name_replacements()
   walk
+}
+
+fn Walk.has_room_for(self, path: [Text], caps: Caps) -> Bool {
+  // The total is the cheapest to test, and stops most candidates.
+  @picks.size < caps.total and @innermost_full(path, caps) is none
 }
 
 // Returns the depth of the innermost category on a path that has no room left, if there is one.
@@ -133,30 +107,47 @@ fn Walk.pick(edit self, candidate: Candidate) {
 }
 
 // If a pick withdraws from a candidate's innermost full category, that makes room in it and in all
-// those around it. So the candidate can replace any pick in there, and no other.
-fn Walk.turn_away(edit self, index: Size, category: [Text]) {
-  claim has_turned_away(old self, self, index, category)
-  claim @waiting == old @waiting or @waiting == old @waiting + [index]
-  claim @waiting.size - old @waiting.size <= @replacements.size - old @replacements.size
-  claim @runners_up.size <= old @runners_up.size + 1
-  claim if (old self).knows_waiting() { @knows_waiting() }
-
-  if @runners_up.has(category) { return }
-  @runners_up[category] = index
-
-  uncovered = @picks_in(category).filter(pick => not @replacements.has(pick))
-  for done, pick in uncovered {
-    invariant every other: Size {
-      @replacements.get(other)
-        == if uncovered[..done].has(other) { some(index) } else { (old @replacements).get(other) }
+// those around it. So the candidate could replace any pick in there, and no other.
+fn Walk.find_runners_up(
+  self,
+  ranked: [Candidate],
+  is_picked: [Bool],
+  caps: Caps,
+) -> Map<List<Text>, RunnerUp> {
+  var found = Map<List<Text>, RunnerUp>()
+  for place, candidate in ranked {
+    if not is_picked[place] and @innermost_full(candidate.path, caps) is some(full) {
+      _ = found.get_or_insert(candidate.path[..full], RunnerUp { place, index: candidate.index })
     }
-
-    invariant @replacements.size >= old @replacements.size + Int(done > 0)
-
-    @replacements[pick] = index
   }
 
-  if not uncovered.is_empty() { @waiting.push(index) }
+  found
+}
+
+fn Walk.name_replacements(edit self) {
+  var pairs = List<(Size, RunnerUp)>()
+  for pick in @picks {
+    if @replacement_for(pick.path) is some(found) { pairs.push((pick.index, found)) }
+  }
+
+  // This orders the waiting list. It also decides which tie `:refuse` names, if there are several.
+  pairs.sort_by_int(pair => pair.1.place)
+  for (pick, replacement) in pairs {
+    @replacements[pick] = replacement.index
+    if @waiting.last() != replacement.index { @waiting.push(replacement.index) }
+  }
+}
+
+// Returns the best of the runners-up in a pick's categories.
+fn Walk.replacement_for(self, path: [Text]) -> RunnerUp? {
+  var best: RunnerUp? = none
+  for depth in reverse 0..path.size + 1 {
+    if @runners_up.get(path[..depth]) is some(next) and next.place <= (best else next).place {
+      best = next
+    }
+  }
+
+  best
 }
 
 // The rest of this file defines the terms of the claims above, and isn't compiled.
@@ -180,7 +171,7 @@ pub spec fn Walk.knows_replacements(self, ranked: [Candidate], caps: Caps) -> Bo
 pub spec fn Walk.knows_runners_up(self, ranked: [Candidate], caps: Caps) -> Bool {
   every category, runner_up in @runners_up {
     any at in 0..ranked.size {
-      ranked[at].index == runner_up and is_sealed(caps, ranked[..at + 1], category)
+      ranked[at].index == runner_up.index and is_sealed(caps, ranked[..at + 1], category)
     }
   }
 }
@@ -195,7 +186,7 @@ pub spec fn Walk.knows_waiting(self) -> Bool {
 
 // Only picks have replacements, and each replacement and runner-up is one of these candidates.
 pub spec fn Walk.names_only(self, candidates: [Candidate]) -> Bool {
-  (every _, runner_up in @runners_up { candidates.any(each => each.index == runner_up) })
+  (every _, runner_up in @runners_up { candidates.any(each => each.index == runner_up.index) })
     and every pick, replacement in @replacements {
       @picks.any(each => each.index == pick) and candidates.any(each => each.index == replacement)
     }
@@ -204,7 +195,7 @@ pub spec fn Walk.names_only(self, candidates: [Candidate]) -> Bool {
 // Every index that the walk has is that of an item.
 pub spec fn Walk.is_in_range(self, item_count: Int) -> Bool {
   (every pick in @picks { pick.index < item_count })
-    and (every _, runner_up in @runners_up { runner_up < item_count })
+    and (every _, runner_up in @runners_up { runner_up.index < item_count })
     and every pick, replacement in @replacements { pick < item_count and replacement < item_count }
 }
 

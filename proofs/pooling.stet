@@ -64,7 +64,7 @@ spec fn Pool.turns_away_safely(
 ) -> Bool {
   every category, runner_up in @walk.runners_up {
     every candidate in ranking {
-      if is_in(candidate, category) and is_ahead(runner_up, candidate.index) {
+      if is_in(candidate, category) and is_ahead(runner_up.index, candidate.index) {
         not is_needed(caps, ranking, candidate)
       }
     }
@@ -197,10 +197,10 @@ proof fn runners_up_are_safe(
   prove every category, runner_up in pool.walk.runners_up {
     every at in 0..ranked.size {
       every candidate in ranking {
-        if ranked[at].index == runner_up
+        if ranked[at].index == runner_up.index
             and rules.is_sealed(caps, ranked[..at + 1], category)
             and is_in(candidate, category)
-            and is_ahead(runner_up, candidate.index) {
+            and is_ahead(runner_up.index, candidate.index) {
           not is_needed(caps, ranking, candidate)
         }
       }
