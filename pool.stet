@@ -1,7 +1,8 @@
 // Finds the picks and their replacements in one pass, without holding or sorting all the items.
 //
 // An item that's neither a pick nor a replacement among some of the items can't become one when
-// more are added. So the pool is walked every so often, and only those two kinds are kept.
+// more are added. So the pool is walked every so often, and only those two kinds are kept, along
+// with a runner-up for each reserve.
 //
 // Items are known here by their indexes. `is_ahead(a, b)` says whether a ranks above b, with no
 // ties, and `path_of` gives an item's categories.
@@ -9,6 +10,7 @@
 part proofs/pooling
 
 import ./caps { Caps }
+import ./reserves { Reserves }
 import ./rules {
   has_no_repeats, is_blocked, is_complete, is_in, is_needed, is_ranking, is_sorted_by, only,
   plain_picks, replacement_of,
@@ -24,6 +26,7 @@ pub fn walk_best(
   is_ahead: fn(Size, Size) -> Bool,
   path_of: fn(Size) -> List<Text>,
   caps: Caps,
+  reserves: Reserves,
 ) -> Walk {
   claim result.is_sound(caps) and has_no_repeats(result.picks)
   claim result.is_in_range(item_count) and result.explains(item_count, path_of, caps)
@@ -33,25 +36,30 @@ pub fn walk_best(
   }
 
   // The pool only shrinks when it's walked, so the longest walk is the most that it ever holds.
-  claim before Walk.over(held, _) { held.size <= 3 * caps.total + 1 }
-  claim every Walk.over(held, _) returned _ { held.size <= 3 * result.picks.size + 1 }
+  claim before Walk.over(held, _, _) { held.size <= 3 * caps.total + reserves.places.size + 1 }
+  claim every Walk.over(held, _, _) returned _ {
+    held.size <= 3 * result.picks.size + reserves.places.size + 1
+  }
 
   var pool = Pool {}
   for index in 0..item_count {
     // This follows from the next one, but the proof that no comparison panics needs it spelled out.
     invariant pool.walk.is_in_range(index) and every each in pool.candidates { each.index < index }
     invariant pool.is_ready(index, path_of, caps)
-    invariant every Walk.over(held, _) returned _ { held.size <= 3 * pool.walk.picks.size + 1 }
+    invariant every Walk.over(held, _, _) returned _ {
+      held.size <= 3 * pool.walk.picks.size + reserves.places.size + 1
+    }
+
     invariant every ranking: List<Candidate> {
       if is_ranking(ranking, item_count, is_ahead, path_of) {
         pool.misses_nothing(index, ranking, is_ahead, caps)
       }
     }
 
-    pool.offer(index, is_ahead, path_of, caps)
+    pool.offer(index, is_ahead, path_of, caps, reserves)
   }
 
-  pool.trim(is_ahead, caps)
+  pool.trim(is_ahead, caps, reserves)
   pool.walk
 }
 
@@ -61,6 +69,7 @@ fn Pool.offer(
   is_ahead: fn(Size, Size) -> Bool,
   path_of: fn(Size) -> List<Text>,
   caps: Caps,
+  reserves: Reserves,
 ) {
   spec was_ready = (old self).is_ready(index, path_of, caps)
 
@@ -68,7 +77,7 @@ fn Pool.offer(
     @is_ready(index + 1, path_of, caps) and old @walk.picks.size <= @walk.picks.size
   }
 
-  claim before Walk.over(held, _) { held.size <= old @candidates.size + 1 }
+  claim before Walk.over(held, _, _) { held.size <= old @candidates.size + 1 }
   claim every ranking: List<Candidate> {
     if was_ready
         and is_sorted_by(ranking, is_ahead)
@@ -78,27 +87,29 @@ fn Pool.offer(
     }
   }
 
-  // Most items stop here, before their categories have been worked out.
-  if @is_behind_runner_up(index, [], is_ahead) { return }
+  // With no reserves, most items stop here, before their categories have been worked out.
+  if reserves.is_empty() and @is_behind_runner_up(index, [], is_ahead) { return }
 
+  // A reserve may let the item pass the runners-up of the categories around it.
   path = path_of(index)
-  for depth in 1..path.size + 1 {
+  outermost = if reserves.is_empty() { 1 } else { reserves.innermost(path) }
+  for depth in outermost..path.size + 1 {
     if @is_behind_runner_up(index, path[..depth], is_ahead) { return }
   }
 
-  // A trim leaves at most two candidates for each pick. Waiting for a third spreads its cost over
-  // enough newcomers that each pays for only a few steps of the sort.
+  // A trim leaves at most two candidates for each pick, and one for each reserve. Waiting for a
+  // third for each pick spreads its cost, so that a newcomer pays for only a few steps of the sort.
   @candidates.push(Candidate { index, path })
-  if @candidates.size > 3 * @walk.picks.size {
+  if @candidates.size > 3 * @walk.picks.size + reserves.places.size {
     spec untrimmed = self
-    @trim(is_ahead, caps)
+    @trim(is_ahead, caps, reserves)
     proof if was_ready {
       trim_loses_no_item(untrimmed, self, index + 1, path_of, caps)
     }
   }
 }
 
-// If so, the category would be full before the item's turn even after a withdrawal.
+// If so, any place that the item could have would go to the runner-up first.
 fn Pool.is_behind_runner_up(
   self,
   index: Size,
@@ -108,8 +119,9 @@ fn Pool.is_behind_runner_up(
   @walk.runners_up.get(category) is some(runner_up) and is_ahead(runner_up.index, index)
 }
 
-// Walks the candidates, and drops all but the picks and their replacements.
-fn Pool.trim(edit self, is_ahead: fn(Size, Size) -> Bool, caps: Caps) {
+// Walks the candidates, and drops all but the picks, their replacements and the reserves'
+// runners-up.
+fn Pool.trim(edit self, is_ahead: fn(Size, Size) -> Bool, caps: Caps, reserves: Reserves) {
   spec was_sound = (old self).is_sound(caps)
 
   claim if was_sound {
@@ -122,7 +134,7 @@ fn Pool.trim(edit self, is_ahead: fn(Size, Size) -> Bool, caps: Caps) {
       }
   }
 
-  claim before Walk.over(held, _) { held.size == old @candidates.size }
+  claim before Walk.over(held, _, _) { held.size == old @candidates.size }
   claim @walk.names_only(old @candidates)
   claim every candidate in @candidates + @walk.picks { (old @candidates).has(candidate) }
   claim every ranking: List<Candidate> {
@@ -130,7 +142,7 @@ fn Pool.trim(edit self, is_ahead: fn(Size, Size) -> Bool, caps: Caps) {
   }
 
   @candidates.sort_with((a, b) => is_ahead(a.index, b.index))
-  @walk = Walk.over(@candidates, caps)
+  @walk = Walk.over(@candidates, caps, reserves)
   spec ranked = @candidates
   prove if has_no_repeats(old @candidates) { has_no_repeats(ranked) }
   proof rules.walk_is_complete(caps, ranked)
@@ -146,6 +158,11 @@ fn Pool.trim(edit self, is_ahead: fn(Size, Size) -> Bool, caps: Caps) {
     }
 
     needed.add(pick.index)
+  }
+
+  // These are only kept for speed. Nothing else could turn a reserve's items away on arrival.
+  for category, _ in reserves.places {
+    if @walk.runners_up.get(category) is some(runner_up) { needed.add(runner_up.index) }
   }
 
   @candidates.retain(candidate => needed.has(candidate.index))

@@ -1,20 +1,22 @@
 import random
-import ./tests/contests { Contest, random_contest }
+import ./tests/contests { Contest, random_contest, random_reserves }
 
 // Offers 2,000 items, and returns the most candidates that the pool held after any of them.
 fn most_held(
   is_ahead: fn(Size, Size) -> Bool,
   path_of: fn(Size) -> List<Text>,
   caps: Caps,
+  reserves: Reserves = Reserves.empty(),
 ) -> Size {
   var pool = Pool {}, most = 0
   for index in 0..2000 {
-    pool.offer(index, is_ahead, path_of, caps)
+    pool.offer(index, is_ahead, path_of, caps, reserves)
     most = max(most, pool.candidates.size)
   }
 
-  pool.trim(is_ahead, caps)
-  expect pool.candidates.size == pool.walk.picks.size + pool.walk.waiting.size
+  pool.trim(is_ahead, caps, reserves)
+  extra = pool.candidates.size - pool.walk.picks.size - pool.walk.waiting.size
+  expect 0 <= extra <= reserves.places.size
   most
 }
 
@@ -48,12 +50,36 @@ test "the pool holds at most three candidates for each pick, in any order of arr
   expect_few_held(paths, caps, (a, b) => (a + 1) % 3 == b % 3)  // This one is inconsistent.
 }
 
-fn expect_few_held(paths: [List<Text>], caps: Caps, is_ahead: fn(Size, Size) -> Bool) {
-  pick_count = walk_best(paths.size, is_ahead, index => paths[index], caps).picks.size
+test "each reserve adds at most one candidate, however many items and categories there are" {
+  caps = Caps { total: 10, per_level: [3, 1] }
+  reserves = Reserves.within(caps, Map.of_pairs([(["0"], 2), (["1", "1"], 1), (["none"], 3)]))
+  expect most_held(is_later, index => ["{index % 7}", "{index}"], caps, reserves) <= 33
+  expect most_held(is_later, index => ["{index}", "{index}"], caps, reserves) <= 33
+  expect most_held(is_later, index => ["{index / 100}", "{index % 2}"], caps, reserves) <= 33
+}
+
+test "each reserve adds at most one candidate, in any order of arrival" (seed: u32) {
+  var rng = random.new(seed)
+  Contest { items, caps, .. } = random_contest(edit rng, size_limit: 600)
+  reserves = Reserves.within(caps, random_reserves(edit rng, items, caps))
+  paths = items.map(item => item.path)
+  expect_few_held(paths, caps, (a, b) => (items[a].score, a) > (items[b].score, b), reserves)
+  expect_few_held(paths, caps, is_later, reserves)
+  expect_few_held(paths, caps, (a, b) => (a + 1) % 3 == b % 3, reserves)
+}
+
+fn expect_few_held(
+  paths: [List<Text>],
+  caps: Caps,
+  is_ahead: fn(Size, Size) -> Bool,
+  reserves: Reserves = Reserves.empty(),
+) {
+  pick_count = walk_best(paths.size, is_ahead, index => paths[index], caps, reserves).picks.size
+  most = 3 * pick_count + reserves.places.size
   var pool = Pool {}
   for index in 0..paths.size {
-    pool.offer(index, is_ahead, at => paths[at], caps)
-    expect pool.candidates.size <= 3 * pick_count
-    expect pool.walk.runners_up.size <= 3 * pick_count + 1
+    pool.offer(index, is_ahead, at => paths[at], caps, reserves)
+    expect pool.candidates.size <= most
+    expect pool.walk.runners_up.size <= most + 1 + reserves.places.size
   }
 }

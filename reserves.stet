@@ -29,6 +29,8 @@ pub type Reserves {
 
 pub fn Reserves.empty() -> Reserves { Reserves {} }
 
+pub fn Reserves.is_empty(self) -> Bool { @deepest == 0 }
+
 // Fails unless the caps have room for all of these reserves at once.
 pub fn Reserves.within(caps: Caps, wanted: Map<List<Text>, Size>) -> Reserves fails Overbooked {
   require (wanted.get([]) else 0) == 0
@@ -68,4 +70,13 @@ fn needs_of(places: Map<List<Text>, Size>) -> Map<List<Text>, i128> {
 // Returns how many places a category has reserved, which is 0 if it has no reserve.
 pub fn Reserves.on(self, category: [Text]) -> Size {
   if category.size > @deepest { 0 } else { @places.get(category) else 0 }
+}
+
+// Returns the depth of the innermost category on a path that has a reserve, or 0 if none has.
+pub fn Reserves.innermost(self, path: [Text]) -> Size {
+  for depth in reverse 1..min(path.size, @deepest) + 1 {
+    if @places.has(path[..depth]) { return depth }
+  }
+
+  0
 }

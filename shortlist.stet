@@ -10,6 +10,7 @@ part promises, proofs/selecting, proofs/refusing
 import ./caps as caps_module
 import ./exclusions { Exclusions }
 import ./pool
+import ./reserves as reserves_module { Reserves }
 import ./rules {
   cap_of, follows_order, have_same_outcome, indexes_in, is_above, is_full, is_in, is_rival,
   plain_picks, precedes, replacement_of, without,
@@ -19,6 +20,7 @@ import ./walk { Candidate, Walk }
 
 pub type Caps = caps_module.Caps
 pub type Limit = exclusions.Limit
+pub type Overbooked = reserves_module.Overbooked
 pub type Ties = ties_module.Ties
 pub type Tie = ties_module.Tie
 
@@ -83,19 +85,48 @@ pub fn select<T>(
   }
 
   // The candidates that are held at any one time are never many more than the picks.
-  claim before Walk.over(held, _) { held.size <= 3 * caps.total + 1 }
+  claim before Walk.over(held, _, _) { held.size <= 3 * caps.total + 1 }
   claim if succeeds and ties is not :refuse {
-    every Walk.over(held, _) returned _ { held.size <= 3 * result.picks.size + 1 }
+    every Walk.over(held, _, _) returned _ { held.size <= 3 * result.picks.size + 1 }
   }
 
-  walk = walk_items(items, is_better, categories, caps, ties)
+  select_within(items, is_better, categories, caps, Reserves.empty(), ties)
+}
+
+// Does what `select` does, but passes over an item if taking it would leave some category short of
+// its due. That's its reserve or, if that's fewer, the most places that its items could fill.
+//
+// It fails with Overbooked, whatever the items, if the caps have no room for the reserves. The
+// whole shortlist can't have a reserve.
+pub fn select_with_reserves<T>(
+  items: [T],
+  is_better: pure fn(T, T) -> Bool,
+  categories: pure fn(T) -> List<Text>,
+  caps: Caps,
+  reserves: Map<List<Text>, Size>,
+  ties: Ties = :earlier_wins,
+) -> Shortlist fails Overbooked | Tie {
+  require (reserves.get([]) else 0) == 0
+
+  select_within(items, is_better, categories, caps, Reserves.within(caps, reserves), ties)
+}
+
+fn select_within<T>(
+  items: [T],
+  is_better: pure fn(T, T) -> Bool,
+  categories: pure fn(T) -> List<Text>,
+  caps: Caps,
+  reserves: Reserves,
+  ties: Ties,
+) -> Shortlist fails Tie {
+  walk = walk_items(items, is_better, categories, caps, reserves, ties)
 
   // So the `require` clauses of the calls below can't fail.
   prove walk.picks.all(pick => pick.index < items.size)
     and walk.replacements.all((pick, replacement) => max(pick, replacement) < items.size)
 
   if ties is :refuse {
-    refuse_deciding_tie(walk, items, is_better, categories, caps)
+    refuse_deciding_tie(walk, items, is_better, categories, caps, reserves)
   }
 
   found = Exclusions.find(items.size, index => categories(items[index]), walk, caps)
@@ -133,10 +164,11 @@ fn refuse_deciding_tie<T>(
   is_better: pure fn(T, T) -> Bool,
   categories: pure fn(T) -> List<Text>,
   caps: Caps,
+  reserves: Reserves,
 ) fails Tie {
   require walk.replacements.all((pick, replacement) => max(pick, replacement) < items.size)
 
-  claim before Walk.over(held, _) { held.size <= 3 * caps.total + 1 }
+  claim before Walk.over(held, _, _) { held.size <= 3 * caps.total + reserves.places.size + 1 }
   claim every first: List<Candidate> {
     every last: List<Candidate> {
       if are_both_stable_sorts(first, last, items, is_better, categories)
@@ -151,7 +183,7 @@ fn refuse_deciding_tie<T>(
     }
   }
 
-  other_way = walk_items(items, is_better, categories, caps, :later_wins)
+  other_way = walk_items(items, is_better, categories, caps, reserves, :later_wins)
   deciding = find_deciding(items, is_better, walk, other_way)
   proof verdict_is_true(deciding, walk, other_way, items, is_better, categories, caps)
   if deciding is some(tie) { fail tie }
@@ -162,12 +194,16 @@ fn walk_items<T>(
   is_better: pure fn(T, T) -> Bool,
   categories: pure fn(T) -> List<Text>,
   caps: Caps,
+  reserves: Reserves,
   ties: Ties,
 ) -> Walk {
   claim result.is_sound(caps) and rules.has_no_repeats(result.picks)
   claim result.is_in_range(items.size)
-  claim before Walk.over(held, _) { held.size <= 3 * caps.total + 1 }
-  claim every Walk.over(held, _) returned _ { held.size <= 3 * result.picks.size + 1 }
+  claim before Walk.over(held, _, _) { held.size <= 3 * caps.total + reserves.places.size + 1 }
+  claim every Walk.over(held, _, _) returned _ {
+    held.size <= 3 * result.picks.size + reserves.places.size + 1
+  }
+
   claim result.explains(items.size, index => categories(items[index]), caps)
   claim every pick in result.picks {
     pick.index < items.size and pick.path == categories(items[pick.index])
@@ -184,6 +220,7 @@ fn walk_items<T>(
     (a, b) => ties.is_ahead(items, is_better, a, b),
     index => categories(items[index]),
     caps,
+    reserves,
   )
 }
 

@@ -1,7 +1,8 @@
-// Goes through candidates from the best downward, takes each one that fits, and finds who would
-// step in for each pick.
+// Goes through candidates from the best downward, fills the reserved places and then the others,
+// and finds who would step in for each pick.
 
 import ./caps { Caps }
+import ./reserves { Reserves }
 import ./rules {
   follows_order, has_no_repeats, indexes_in, is_full, is_in, is_sealed, plain_picks, replacement_of,
 }
@@ -19,7 +20,8 @@ pub type Walk {
   // The indexes of the picks in each category that has any, best first.
   members: Map<List<Text>, List<Size>> = Map(),
 
-  // For a full category, the best candidate that's left out whose innermost full category it is.
+  // For a category that's full or has a reserve, the best candidate in it that's left out, and that
+  // no category further in keeps out. So that one would fit in place of any pick in the category.
   pub readonly runners_up: Map<List<Text>, RunnerUp> = Map(),
 
   // From the index of a pick to that of its replacement, if it has one.
@@ -32,7 +34,7 @@ pub type Walk {
 pub fn Walk.empty() -> Walk { Walk {} }
 
 // The candidates have to be in order, best first.
-pub fn Walk.over(ranked: [Candidate], caps: Caps) -> Walk {
+pub fn Walk.over(ranked: [Candidate], caps: Caps, reserves: Reserves) -> Walk {
   claim result.picks == plain_picks(caps, ranked) and result.is_sound(caps)
   claim if has_no_repeats(ranked) {
     result.knows_replacements(ranked, caps) and result.knows_runners_up(ranked, caps)
@@ -42,22 +44,62 @@ pub fn Walk.over(ranked: [Candidate], caps: Caps) -> Walk {
   claim result.waiting.size <= result.picks.size and result.runners_up.size <= ranked.size
   claim if has_no_repeats(ranked) { follows_order(result.waiting, ranked) }
 
+  var (walk, is_picked) = choose(ranked, caps, reserves)
+  walk.runners_up = walk.find_runners_up(ranked, is_picked, caps, reserves)
+  walk.name_replacements(reserves)
+  walk
+}
+
+// Returns a walk that has just its picks, and whether each candidate is one of them.
+//
+// There's a round for each level of reserves, innermost first, since a pick counts toward all the
+// reserves around it too. The last round, for the whole shortlist, takes whatever still fits.
+fn choose(ranked: [Candidate], caps: Caps, reserves: Reserves) -> (Walk, List<Bool>) {
   var walk = Walk.empty(), is_picked = List.filled(ranked.size, false)
+  for depth in reverse 0..reserves.deepest + 1 {
+    walk.take_round(edit is_picked, ranked, depth, caps, reserves)
+  }
+
+  // A single round has already left the picks in order.
+  if not reserves.is_empty() { walk = Walk.of_picks(ranked, is_picked) }
+  (walk, is_picked)
+}
+
+fn Walk.take_round(
+  edit self,
+  edit is_picked: [Bool],
+  ranked: [Candidate],
+  depth: Size,
+  caps: Caps,
+  reserves: Reserves,
+) {
   for place, candidate in ranked {
-    if walk.has_room_for(candidate.path, caps) {
-      walk.pick(candidate)
+    if not is_picked[place]
+        and @is_wanted(candidate.path, depth, reserves)
+        and @has_room_for(candidate.path, caps) {
+      @pick(candidate)
       is_picked[place] = true
     }
   }
+}
 
-  walk.runners_up = walk.find_runners_up(ranked, is_picked, caps)
-  walk.name_replacements()
-  walk
+// Whether the category at this depth is the whole shortlist, or has a reserved place left.
+fn Walk.is_wanted(self, path: [Text], depth: Size, reserves: Reserves) -> Bool {
+  depth == 0 or (depth <= path.size and @picks_in(path[..depth]).size < reserves.on(path[..depth]))
 }
 
 fn Walk.has_room_for(self, path: [Text], caps: Caps) -> Bool {
   // The total is the cheapest to test, and stops most candidates.
   @picks.size < caps.total and @innermost_full(path, caps) is none
+}
+
+fn Walk.of_picks(ranked: [Candidate], is_picked: [Bool]) -> Walk {
+  var walk = Walk.empty()
+  for place, candidate in ranked {
+    if is_picked[place] { walk.pick(candidate) }
+  }
+
+  walk
 }
 
 // Returns the depth of the innermost category on a path that has no room left, if there is one.
@@ -113,21 +155,27 @@ fn Walk.find_runners_up(
   ranked: [Candidate],
   is_picked: [Bool],
   caps: Caps,
+  reserves: Reserves,
 ) -> Map<List<Text>, RunnerUp> {
   var found = Map<List<Text>, RunnerUp>()
   for place, candidate in ranked {
-    if not is_picked[place] and @innermost_full(candidate.path, caps) is some(full) {
-      _ = found.get_or_insert(candidate.path[..full], RunnerUp { place, index: candidate.index })
+    if is_picked[place] { continue }
+    full = @innermost_full(candidate.path, caps) else continue
+    for depth in full..candidate.path.size + 1 {
+      category = candidate.path[..depth]
+      if depth == full or reserves.on(category) > 0 {
+        _ = found.get_or_insert(category, RunnerUp { place, index: candidate.index })
+      }
     }
   }
 
   found
 }
 
-fn Walk.name_replacements(edit self) {
+fn Walk.name_replacements(edit self, reserves: Reserves) {
   var pairs = List<(Size, RunnerUp)>()
   for pick in @picks {
-    if @replacement_for(pick.path) is some(found) { pairs.push((pick.index, found)) }
+    if @replacement_for(pick.path, reserves) is some(found) { pairs.push((pick.index, found)) }
   }
 
   // This orders the waiting list. It also decides which tie `:refuse` names, if there are several.
@@ -138,16 +186,25 @@ fn Walk.name_replacements(edit self) {
   }
 }
 
-// Returns the best of the runners-up in a pick's categories.
-fn Walk.replacement_for(self, path: [Text]) -> RunnerUp? {
+// Returns the best of the runners-up in a pick's categories. If one of those categories needs the
+// pick, its place stays in there so long as anyone can take it.
+fn Walk.replacement_for(self, path: [Text], reserves: Reserves) -> RunnerUp? {
   var best: RunnerUp? = none
   for depth in reverse 0..path.size + 1 {
     if @runners_up.get(path[..depth]) is some(next) and next.place <= (best else next).place {
       best = next
     }
+
+    if best is not none and @needs_its_picks(path[..depth], reserves) { break }
   }
 
   best
+}
+
+// Whether a category has a reserve, and no more picks than that.
+fn Walk.needs_its_picks(self, category: [Text], reserves: Reserves) -> Bool {
+  reserve = reserves.on(category)
+  reserve > 0 and @picks_in(category).size <= reserve
 }
 
 // The rest of this file defines the terms of the claims above, and isn't compiled.

@@ -4,13 +4,13 @@ import random
 import shortlist { Caps, Limit, Shortlist, Tie, Ties }
 import ./contests { Contest, Item, random_contest }
 
-fn cap_of(caps: Caps, category: [Text]) -> Size? {
+pub fn cap_of(caps: Caps, category: [Text]) -> Size? {
   by_depth: List<Size?> = [some(caps.total)] + caps.per_level
   if caps.exceptions.has(category) { return caps.exceptions[category] }
   try by_depth.get(category.size)
 }
 
-fn exceeds_a_cap(items: [Item], caps: Caps) -> Bool {
+pub fn exceeds_a_cap(items: [Item], caps: Caps) -> Bool {
   for item in items {
     for depth in 0..=item.path.size {
       category = item.path[..depth]
@@ -22,12 +22,12 @@ fn exceeds_a_cap(items: [Item], caps: Caps) -> Bool {
   false
 }
 
-fn ranking(items: [Item], ties: Ties) -> List<Item> {
+pub fn ranking(items: [Item], ties: Ties) -> List<Item> {
   in_line = if ties is :later_wins { items.reversed() } else { copy items }
   in_line.sorted_by(item => -item.score)
 }
 
-fn model_picks(items: [Item], caps: Caps, ties: Ties) -> List<Item> {
+pub fn model_picks(items: [Item], caps: Caps, ties: Ties) -> List<Item> {
   var picks = List<Item>()
   for item in ranking(items, ties) {
     if not exceeds_a_cap(picks + [item], caps) { picks.push(item) }
@@ -37,7 +37,7 @@ fn model_picks(items: [Item], caps: Caps, ties: Ties) -> List<Item> {
 }
 
 // Returns the limits on an item that these picks have filled, outermost first.
-fn full_limits(item: Item, picks: [Item], caps: Caps) -> List<Limit> {
+pub fn full_limits(item: Item, picks: [Item], caps: Caps) -> List<Limit> {
   var limits = List<Limit>()
   for depth in 0..=item.path.size {
     category = item.path[..depth]
@@ -54,7 +54,7 @@ fn select(items: [Item], caps: Caps, ties: Ties) -> Shortlist {
   shortlist.select(items, (a, b) => a.score > b.score, item => item.path, caps, ties)
 }
 
-fn picked(items: [Item], list: Shortlist) -> List<Item> {
+pub fn picked(items: [Item], list: Shortlist) -> List<Item> {
   list.picks.map(pick => items[pick.index])
 }
 
@@ -114,7 +114,7 @@ fn select_with_at_least(items: [Item], caps: Caps, ties: Ties) -> Shortlist {
   shortlist.select(items, (a, b) => a.score >= b.score, item => item.path, caps, ties)
 }
 
-fn expect_same(list: Shortlist, expected: Shortlist) {
+pub fn expect_same(list: Shortlist, expected: Shortlist) {
   expect list.picks == expected.picks
   expect list.waiting == expected.waiting
   for index in 0..expected.item_count() {

@@ -1,0 +1,107 @@
+// Compares `select_with_reserves` with the model in dues.tests.
+
+import random
+import shortlist { Caps, Overbooked, Shortlist, Ties }
+import ./contests { Contest, Item, random_contest, random_reserves, with_random_reserve }
+import ./dues { Reserves, count_in, dues_of, overbooked, reserved_picks }
+import ./model { exceeds_a_cap, expect_same, full_limits, model_picks, picked, ranking }
+
+fn select(items: [Item], caps: Caps, reserves: Reserves, ties: Ties) -> Shortlist {
+  shortlist.select_with_reserves(
+    items,
+    (a, b) => a.score > b.score,
+    item => item.path,
+    caps,
+    reserves,
+    ties,
+  )
+}
+
+const contests_per_seed = 5
+
+test "reserves are refused just if they're overbooked, whatever the items" (seed: u32) {
+  var rng = random.new(seed)
+  for _ in 0..contests_per_seed {
+    Contest { items, caps, ties } = random_contest(edit rng)
+    var reserves = Reserves()
+    for _ in 0..rng.below(6) { reserves = with_random_reserve(edit rng, reserves, items) }
+    expected = overbooked(caps, reserves)
+    for offered in [items, []] {
+      _ = select(offered, caps, reserves, ties) catch Overbooked(named) {
+        expect expected.filter(each => each.category.starts_with(named.category)) == [named]
+        continue
+      }
+
+      expect expected.is_empty()
+    }
+  }
+}
+
+test "the picks are those of a walk that leaves room for every due" (seed: u32) {
+  var rng = random.new(seed)
+  for _ in 0..contests_per_seed {
+    Contest { items, caps, ties } = random_contest(edit rng)
+    reserves = random_reserves(edit rng, items, caps)
+    picks = picked(items, select(items, caps, reserves, ties))
+    expect picks == reserved_picks(items, caps, reserves, ties)
+    expect not exceeds_a_cap(picks, caps)
+    expect picks.size == model_picks(items, caps, ties).size
+    expect dues_of(items, caps, reserves).all((category, due) => count_in(picks, category) >= due)
+  }
+}
+
+test "with reserves, a pick's replacement and nobody else steps in" (seed: u32) {
+  var rng = random.new(seed)
+  for _ in 0..contests_per_seed {
+    Contest { items, caps, ties } = random_contest(edit rng)
+    reserves = random_reserves(edit rng, items, caps)
+    list = select(items, caps, reserves, ties)
+    for pick in list.picks {
+      rest = items.filter(item => item.id != pick.index)
+      expected = ranking(rest, ties).filter(item => {
+        pick.replacement == item.id or list.picks.any(other => other.index == item.id)
+      })
+
+      expect reserved_picks(rest, caps, reserves, ties) == expected
+      expect picked(rest, select(rest, caps, reserves, ties)) == expected
+      expect expected.size == list.picks.size - Int(pick.replacement is none)
+    }
+
+    waiting =
+      ranking(items, ties).filter(item => list.picks.any(pick => pick.replacement == item.id))
+    expect list.waiting == waiting.map(item => item.id)
+  }
+}
+
+test "reserves of 0 change nothing" (seed: u32) {
+  var rng = random.new(seed)
+  Contest { items, caps, ties } = random_contest(edit rng)
+  zeros: Reserves = Map.of(items, item => (item.path, 0))
+  plain = shortlist.select(items, (a, b) => a.score > b.score, item => item.path, caps, ties)
+  expect_same(select(items, caps, zeros, ties), plain)
+}
+
+test "with a comparison that answers at random, the caps and the dues still hold" (seed: u32) {
+  var rng = random.new(seed)
+  for _ in 0..contests_per_seed {
+    Contest { items, caps, ties } = random_contest(edit rng)
+    reserves = random_reserves(edit rng, items, caps)
+    wins = items.map(_ => items.map(_ => rng.below(2) == 0))
+    list = shortlist.select_with_reserves(
+      items,
+      (a, b) => wins[a.id][b.id],
+      item => item.path,
+      caps,
+      reserves,
+      ties,
+    )
+
+    picks = picked(items, list)
+    expect not exceeds_a_cap(picks, caps)
+    expect picks.size == model_picks(items, caps, ties).size
+    expect dues_of(items, caps, reserves).all((category, due) => count_in(picks, category) >= due)
+    for item in items.filter(each => not picks.has(each)) {
+      expect list.excluded_by(item.id) == try full_limits(item, picks, caps).last()
+    }
+  }
+}
