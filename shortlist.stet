@@ -184,7 +184,7 @@ fn refuse_deciding_tie<T>(
   }
 
   other_way = walk_items(items, is_better, categories, caps, reserves, :later_wins)
-  deciding = find_deciding(items, is_better, walk, other_way)
+  deciding = find_deciding(items, is_better, categories, reserves, walk, other_way)
   proof verdict_is_true(deciding, walk, other_way, items, is_better, categories, caps)
   if deciding is some(tie) { fail tie }
 }

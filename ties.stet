@@ -1,5 +1,6 @@
 // Turns the caller's comparison into a ranking, and finds the ties that matter.
 
+import ./reserves { Reserves }
 import ./rules { is_above }
 import ./walk { Walk }
 
@@ -44,6 +45,8 @@ pub fn Ties.is_ahead<T>(
 pub fn find_deciding<T>(
   items: [T],
   is_better: pure fn(T, T) -> Bool,
+  categories: pure fn(T) -> List<Text>,
+  reserves: Reserves,
   earlier_wins: Walk,
   later_wins: Walk,
 ) -> Tie? {
@@ -55,9 +58,13 @@ pub fn find_deciding<T>(
     is_uncontested(items, is_better, earlier_wins, later_wins)
   }
 
-  // Of all the items that could have had a pick's place, its replacement is the best.
+  // Of all the items that could have had a pick's place, its replacement is the best. But if that's
+  // outside the category that needs the pick, none of them could.
   for pick, replacement in earlier_wins.replacements {
-    if not beats(items[pick], items[replacement], is_better) {
+    if beats(items[pick], items[replacement], is_better) { continue }
+    path = categories(items[pick])
+    needing = path[..earlier_wins.innermost_needing(path, reserves)]
+    if categories(items[replacement]).starts_with(needing) {
       return Tie { earlier: pick, later: replacement }
     }
   }

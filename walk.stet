@@ -201,6 +201,15 @@ fn Walk.replacement_for(self, path: [Text], reserves: Reserves) -> RunnerUp? {
   best
 }
 
+// Returns the depth of the innermost of a pick's categories that needs it, or 0 if none does.
+pub fn Walk.innermost_needing(self, path: [Text], reserves: Reserves) -> Size {
+  for depth in reverse 1..path.size + 1 {
+    if @needs_its_picks(path[..depth], reserves) { return depth }
+  }
+
+  0
+}
+
 // Whether a category has a reserve, and no more picks than that.
 fn Walk.needs_its_picks(self, category: [Text], reserves: Reserves) -> Bool {
   reserve = reserves.on(category)

@@ -1,0 +1,95 @@
+// Worked cases with reserves. Each item is named by a letter, from A for the first.
+
+import shortlist { Caps, Shortlist, Tie, Ties }
+
+// Items are written as "9 news/Ann, 8 sport", and reserves as "2 sport".
+fn parse(text: Str) -> List<(List<Text>, Size)> {
+  text.split_text(", ").map(entry => {
+    [number, path] = entry.words().list() else panic("expected a number and a category")
+    (path.split('/').map(name => "{name}"), Size(number.to_int() else panic("expected a number")))
+  })
+}
+
+fn select(items: Str, caps: Caps, reserves: Str, ties: Ties = :earlier_wins) -> Shortlist {
+  shortlist.select_with_reserves(
+    parse(items),
+    (a, b) => a.1 > b.1,
+    item => item.0,
+    caps,
+    Map.of_pairs(parse(reserves)),
+    ties,
+  )
+}
+
+fn letters(indexes: [Size]) -> Text { indexes.map(index => "ABCDEF"[index..index + 1]).join("") }
+
+fn picks(list: Shortlist) -> Text { letters(list.picks.map(pick => pick.index)) }
+
+// Each pick's replacement, or a dash if it has none.
+fn replacements(list: Shortlist) -> Text {
+  list.picks.map(pick => pick.replacement.map(index => letters([index])) else "-").join("")
+}
+
+test "a reserve gets a category onto the page" {
+  list = select("9 news, 8 news, 7 news, 5 sport, 4 sport", Caps { total: 3 }, "1 sport")
+  expect picks(list) == "ABD"
+  expect replacements(list) == "CCE"
+  expect letters(list.waiting) == "CE"
+}
+
+test "a reserved place that can't be filled goes to someone else" {
+  list = select("9 news, 8 news, 7 news, 5 sport", Caps { total: 3 }, "1 sport")
+  expect picks(list) == "ABD"
+  expect replacements(list) == "CCC"
+
+  no_sport = select("9 news, 8 news, 7 news", Caps { total: 3 }, "1 sport")
+  expect picks(no_sport) == "ABC"
+  expect replacements(no_sport) == "---"
+}
+
+test "picks that win on merit count toward the reserve" {
+  list = select("9 sport, 8 sport, 7 news, 6 news, 5 sport", Caps { total: 3 }, "1 sport")
+  expect picks(list) == "ABC"
+  expect replacements(list) == "DDD"
+}
+
+test "a category is only due what its items could fill within the caps" {
+  list = select(
+    "9 news/Ann, 8 news/Bo, 7 news/Cy, 6 news/Di, 5 sport/Ed, 4 sport/Ed",
+    Caps { total: 4, per_level: [none, 1] },
+    "2 sport",
+  )
+
+  expect picks(list) == "ABCE"
+  expect replacements(list) == "DDDF"
+}
+
+test "a pick counts toward the reserve of every category that it's in" {
+  list = select(
+    "9 sport, 8 sport, 7 news/world, 6 news/world, 2 news/local",
+    Caps { total: 3, per_level: [2] },
+    "2 news, 1 news/local",
+  )
+
+  expect picks(list) == "ACE"
+  expect replacements(list) == "BDD"
+}
+
+test "a tie that a reserve settles isn't refused" {
+  list = select("9 news, 5 news, 5 sport", Caps { total: 2 }, "1 sport", :refuse)
+  expect picks(list) == "AC"
+  expect replacements(list) == "BB"
+  expect select("9 news, 5 news, 5 sport", Caps { total: 2 }, "0 sport", :refuse) fails Tie {
+    earlier: 1,
+    later: 2,
+  }
+}
+
+test "a tie for a reserved place is refused, or goes by the policy" {
+  items = "9 news, 6 news, 5 sport, 5 sport"
+  expect select(items, Caps { total: 2 }, "1 sport", :refuse) fails Tie { earlier: 2, later: 3 }
+
+  list = select(items, Caps { total: 2 }, "1 sport", :later_wins)
+  expect picks(list) == "AD"
+  expect replacements(list) == "BC"
+}
