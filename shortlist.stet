@@ -31,12 +31,21 @@ pub data Pick {
   replacement: Size?,
 }
 
+// A category that got fewer picks than its reserve, since its items couldn't fill any more places.
+pub data Shortfall { category: List<Text>, reserved: Size, picked: Size }
+
 pub type Shortlist {
   // The items that were chosen, best first.
   pub readonly picks: List<Pick>,
 
   // The picks' replacements, best first. One that would replace several picks is listed once.
   pub readonly waiting: List<Size>,
+
+  // In the order in which the reserves were given.
+  pub readonly shortfalls: List<Shortfall>,
+
+  // From the index of a pick to the category that needs it, if there is one.
+  needs: Map<Size, List<Text>>,
 
   exclusions: Exclusions,
 }
@@ -139,6 +148,8 @@ fn select_within<T>(
       Pick { index: pick.index, replacement: walk.replacements.get(pick.index) }
     }),
     waiting: walk.waiting,
+    shortfalls: shortfalls_of(walk, reserves),
+    needs: needs_of(walk, reserves),
     exclusions: limits,
   }
 
@@ -155,6 +166,26 @@ fn select_within<T>(
   }
 
   list
+}
+
+fn shortfalls_of(walk: Walk, reserves: Reserves) -> List<Shortfall> {
+  var found = List<Shortfall>()
+  for category, reserved in reserves.places {
+    picked = walk.picks_in(category).size
+    if picked < reserved { found.push(Shortfall { category, reserved, picked }) }
+  }
+
+  found
+}
+
+fn needs_of(walk: Walk, reserves: Reserves) -> Map<Size, List<Text>> {
+  var needs = Map<Size, List<Text>>()
+  for pick in walk.picks {
+    depth = walk.innermost_needing(pick.path, reserves)
+    if depth > 0 { needs[pick.index] = pick.path[..depth] }
+  }
+
+  needs
 }
 
 // Fails if a tie decided any of this walk's picks or replacements.
@@ -230,6 +261,14 @@ pub fn Shortlist.excluded_by(self, index: Size) -> read Limit? {
   require index < @item_count()
 
   @exclusions.limit_on(index)
+}
+
+// Returns the innermost of a pick's categories that has no more picks than its reserve. It's none
+// if there's no such category, or if the item wasn't picked.
+pub fn Shortlist.needed_by(self, index: Size) -> [Text]? {
+  require index < @item_count()
+
+  try @needs.get(index)
 }
 
 // Returns how many items the shortlist was chosen from.

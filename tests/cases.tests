@@ -1,6 +1,6 @@
 // Worked cases with reserves. Each item is named by a letter, from A for the first.
 
-import shortlist { Caps, Shortlist, Tie, Ties }
+import shortlist { Caps, Shortfall, Shortlist, Tie, Ties }
 
 // Items are written as "9 news/Ann, 8 sport", and reserves as "2 sport".
 fn parse(text: Str) -> List<(List<Text>, Size)> {
@@ -30,11 +30,18 @@ fn replacements(list: Shortlist) -> Text {
   list.picks.map(pick => pick.replacement.map(index => letters([index])) else "-").join("")
 }
 
+// The category that needs each pick, or a dash if none does.
+fn needs(list: Shortlist) -> Text {
+  list.picks.map(pick => list.needed_by(pick.index).map(path => path.join("/")) else "-").join(" ")
+}
+
 test "a reserve gets a category onto the page" {
   list = select("9 news, 8 news, 7 news, 5 sport, 4 sport", Caps { total: 3 }, "1 sport")
   expect picks(list) == "ABD"
   expect replacements(list) == "CCE"
   expect letters(list.waiting) == "CE"
+  expect needs(list) == "- - sport"
+  expect list.shortfalls.is_empty()
 }
 
 test "a reserved place that can't be filled goes to someone else" {
@@ -45,12 +52,14 @@ test "a reserved place that can't be filled goes to someone else" {
   no_sport = select("9 news, 8 news, 7 news", Caps { total: 3 }, "1 sport")
   expect picks(no_sport) == "ABC"
   expect replacements(no_sport) == "---"
+  expect no_sport.shortfalls == [Shortfall { category: ["sport"], reserved: 1, picked: 0 }]
 }
 
 test "picks that win on merit count toward the reserve" {
   list = select("9 sport, 8 sport, 7 news, 6 news, 5 sport", Caps { total: 3 }, "1 sport")
   expect picks(list) == "ABC"
   expect replacements(list) == "DDD"
+  expect needs(list) == "- - -"
 }
 
 test "a category is only due what its items could fill within the caps" {
@@ -62,6 +71,8 @@ test "a category is only due what its items could fill within the caps" {
 
   expect picks(list) == "ABCE"
   expect replacements(list) == "DDDF"
+  expect needs(list) == "- - - sport"
+  expect list.shortfalls == [Shortfall { category: ["sport"], reserved: 2, picked: 1 }]
 }
 
 test "a pick counts toward the reserve of every category that it's in" {
@@ -73,6 +84,7 @@ test "a pick counts toward the reserve of every category that it's in" {
 
   expect picks(list) == "ACE"
   expect replacements(list) == "BDD"
+  expect needs(list) == "- news news/local"
 }
 
 test "a tie that a reserve settles isn't refused" {

@@ -76,3 +76,9 @@ pub fn reserved_picks(items: [Item], caps: Caps, reserves: Reserves, ties: Ties)
 
   picks
 }
+
+// The innermost of a pick's categories that has no more picks than its reserve.
+pub fn needing(pick: Item, picks: [Item], reserves: Reserves) -> List<Text>? {
+  categories = List.filled_by(pick.path.size, depth => copy pick.path[..depth + 1])
+  try categories.last_where(each => count_in(picks, each) <= (reserves.get(each) else 0))
+}

@@ -1,9 +1,9 @@
 // Compares `select_with_reserves` with the model in dues.tests.
 
 import random
-import shortlist { Caps, Overbooked, Shortlist, Tie, Ties }
+import shortlist { Caps, Overbooked, Shortfall, Shortlist, Tie, Ties }
 import ./contests { Contest, Item, random_contest, random_reserves, with_random_reserve }
-import ./dues { Reserves, count_in, dues_of, overbooked, reserved_picks }
+import ./dues { Reserves, count_in, dues_of, needing, overbooked, reserved_picks }
 import ./model { exceeds_a_cap, expect_same, full_limits, model_picks, picked, ranking }
 
 fn select(items: [Item], caps: Caps, reserves: Reserves, ties: Ties) -> Shortlist {
@@ -70,6 +70,25 @@ test "with reserves, a pick's replacement and nobody else steps in" (seed: u32) 
     waiting =
       ranking(items, ties).filter(item => list.picks.any(pick => pick.replacement == item.id))
     expect list.waiting == waiting.map(item => item.id)
+  }
+}
+
+test "the shortfalls and the needed picks follow from the picks" (seed: u32) {
+  var rng = random.new(seed)
+  for _ in 0..contests_per_seed {
+    Contest { items, caps, ties } = random_contest(edit rng)
+    reserves = random_reserves(edit rng, items, caps)
+    list = select(items, caps, reserves, ties)
+    picks = picked(items, list)
+    counts = reserves.map((category, reserved) => {
+      Shortfall { category, reserved, picked: count_in(picks, category) }
+    })
+
+    expect list.shortfalls == counts.filter(each => each.picked < each.reserved)
+    for item in items {
+      expected = if picks.has(item) { needing(item, picks, reserves) } else { none }
+      expect list.needed_by(item.id).map(path => copy path) == expected
+    }
   }
 }
 
