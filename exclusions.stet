@@ -20,9 +20,9 @@ pub type Exclusions { limits: Map<List<Text>, Limit>, positions: List<Size?> }
     if position is some(at) { at < @limits.size }
   }
 
-// No items need to be compared. Nothing is picked from a category once it's full, so the innermost
-// of an item's categories that's full in the end was already full when the item's turn came. That
-// isn't so of the outer ones, which worse items may have filled later.
+// No items need to be compared. Each is told of the innermost of its categories that's full in the
+// end. The picks in there all come ahead of it, but for those that a reserve needs. That isn't so
+// of the outer ones, which worse items may have filled later.
 //
 // Returns none if the walk left out an item that would fit.
 pub fn Exclusions.find(
@@ -107,6 +107,18 @@ pub fn Exclusions.limit_on(self, index: Size) -> read Limit? {
   require index < @item_count()
 
   @limits.value_at(try @positions[index])
+}
+
+// Returns how many of the picks in each item's limit come ahead of it, or 0 if it was picked.
+pub fn Exclusions.count_ahead(self, is_ahead: fn(Size, Size) -> Bool) -> List<Size> {
+  var counts = List<Size>()
+  counts.reserve(@item_count())
+  for index in 0..@item_count() {
+    filled_by = if @limit_on(index) is some(limit) { limit.filled_by[..] } else { [] }
+    counts.push(filled_by.partition_point(pick => is_ahead(pick, index)))
+  }
+
+  counts
 }
 
 // Whether a limit is on the innermost of the categories on a path that are full.

@@ -48,6 +48,10 @@ pub type Shortlist {
   needs: Map<Size, List<Text>>,
 
   exclusions: Exclusions,
+
+  // How many of the picks in each item's limit come ahead of it. With no reserves they all do, so
+  // this is left empty.
+  ahead_counts: List<Size>,
 }
 
 // Goes through the items from the best downward, and picks each one that fits under the caps.
@@ -142,6 +146,12 @@ fn select_within<T>(
   prove found is not none  // So the panic can't be reached.
   limits = found else panic("an item that fits was left out")
 
+  ahead_counts = if reserves.is_empty() {
+    List<Size>()
+  } else {
+    limits.count_ahead((a, b) => ties.is_ahead(items, is_better, a, b))
+  }
+
   spec final = walk
   list = Shortlist {
     picks: walk.picks.map(pick => {
@@ -151,6 +161,7 @@ fn select_within<T>(
     shortfalls: shortfalls_of(walk, reserves),
     needs: needs_of(walk, reserves),
     exclusions: limits,
+    ahead_counts,
   }
 
   proof caps_are_kept(list, final, items, categories, caps)
@@ -255,12 +266,34 @@ fn walk_items<T>(
   )
 }
 
-// Returns the limit that kept an item out, or none if the item was picked. The picks that filled
-// it all come ahead of the item. If several of its categories are full, this is the innermost.
+// Returns the limit that kept an item out, or none if the item was picked. If several of its
+// categories are full, this is the innermost. With no reserves, its picks all come ahead of the
+// item.
 pub fn Shortlist.excluded_by(self, index: Size) -> read Limit? {
   require index < @item_count()
 
   @exclusions.limit_on(index)
+}
+
+// Returns the picks in an item's limit that come ahead of it, best first. It's empty for a pick.
+pub fn Shortlist.filled_ahead_of(self, index: Size) -> [Size] {
+  require index < @item_count()
+
+  limit = @excluded_by(index) else return []
+  if @ahead_counts.get(index) is some(count) {
+    limit.filled_by.first_items(count)
+  } else {
+    limit.filled_by
+  }
+}
+
+// Returns the rest of the picks in an item's limit, best first. Each comes behind the item, and is
+// needed by a category that the item isn't in.
+pub fn Shortlist.filled_behind(self, index: Size) -> [Size] {
+  require index < @item_count()
+
+  limit = @excluded_by(index) else return []
+  limit.filled_by[@filled_ahead_of(index).size..]
 }
 
 // Returns the innermost of a pick's categories that has no more picks than its reserve. It's none

@@ -35,6 +35,15 @@ fn needs(list: Shortlist) -> Text {
   list.picks.map(pick => list.needed_by(pick.index).map(path => path.join("/")) else "-").join(" ")
 }
 
+// The limit that kept an item out, and then its picks, with the item in its place among them.
+fn reason(list: Shortlist, letter: u8) -> Text {
+  index = Size(letter - 'A')
+  limit = list.excluded_by(index) else return "picked"
+  name = if limit.category.is_empty() { "total" } else { limit.category.join("/") }
+  ahead = letters(list.filled_ahead_of(index))
+  "{name}: {ahead}({letters([index])}){letters(list.filled_behind(index))}"
+}
+
 test "a reserve gets a category onto the page" {
   list = select("9 news, 8 news, 7 news, 5 sport, 4 sport", Caps { total: 3 }, "1 sport")
   expect picks(list) == "ABD"
@@ -42,6 +51,8 @@ test "a reserve gets a category onto the page" {
   expect letters(list.waiting) == "CE"
   expect needs(list) == "- - sport"
   expect list.shortfalls.is_empty()
+  expect reason(list, 'C') == "total: AB(C)D"
+  expect reason(list, 'E') == "total: ABD(E)"
 }
 
 test "a reserved place that can't be filled goes to someone else" {
@@ -60,6 +71,8 @@ test "picks that win on merit count toward the reserve" {
   expect picks(list) == "ABC"
   expect replacements(list) == "DDD"
   expect needs(list) == "- - -"
+  expect reason(list, 'D') == "total: ABC(D)"
+  expect reason(list, 'E') == "total: ABC(E)"
 }
 
 test "a category is only due what its items could fill within the caps" {
@@ -73,6 +86,8 @@ test "a category is only due what its items could fill within the caps" {
   expect replacements(list) == "DDDF"
   expect needs(list) == "- - - sport"
   expect list.shortfalls == [Shortfall { category: ["sport"], reserved: 2, picked: 1 }]
+  expect reason(list, 'D') == "total: ABC(D)E"
+  expect reason(list, 'F') == "sport/Ed: E(F)"
 }
 
 test "a pick counts toward the reserve of every category that it's in" {
@@ -85,6 +100,8 @@ test "a pick counts toward the reserve of every category that it's in" {
   expect picks(list) == "ACE"
   expect replacements(list) == "BDD"
   expect needs(list) == "- news news/local"
+  expect reason(list, 'B') == "total: A(B)CE"
+  expect reason(list, 'D') == "news: C(D)E"
 }
 
 test "a tie that a reserve settles isn't refused" {

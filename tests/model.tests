@@ -78,11 +78,13 @@ test "every other item names its innermost limit that picks ahead of it filled" 
     picks = model_picks(items, caps, ties)
     var picks_ahead = List<Item>()
     for item in ranking(items, ties) {
+      expect list.filled_behind(item.id).is_empty() and list.needed_by(item.id) is none
       if picks.has(item) {
         expect list.excluded_by(item.id) is none
         picks_ahead.push(item)
       } else {
         expect list.excluded_by(item.id) == try full_limits(item, picks_ahead, caps).last()
+        expect list.filled_ahead_of(item.id) == (try list.excluded_by(item.id)).filled_by
       }
     }
   }
@@ -117,8 +119,11 @@ fn select_with_at_least(items: [Item], caps: Caps, ties: Ties) -> Shortlist {
 pub fn expect_same(list: Shortlist, expected: Shortlist) {
   expect list.picks == expected.picks
   expect list.waiting == expected.waiting
+  expect list.shortfalls == expected.shortfalls
   for index in 0..expected.item_count() {
     expect list.excluded_by(index) == expected.excluded_by(index)
+    expect list.filled_ahead_of(index) == expected.filled_ahead_of(index)
+    expect list.needed_by(index) == expected.needed_by(index)
   }
 }
 

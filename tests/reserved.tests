@@ -92,6 +92,31 @@ test "the shortfalls and the needed picks follow from the picks" (seed: u32) {
   }
 }
 
+test "a limit's picks are ahead of the item, or needed by a category that it isn't in" (seed: u32) {
+  var rng = random.new(seed)
+  for _ in 0..contests_per_seed {
+    Contest { items, caps, ties } = random_contest(edit rng)
+    list = select(items, caps, random_reserves(edit rng, items, caps), ties)
+    picks = picked(items, list)
+    var seen = Set<Size>()
+    for item in ranking(items, ties) {
+      ahead = list.filled_ahead_of(item.id)
+      behind = list.filled_behind(item.id)
+      if picks.has(item) {
+        expect list.excluded_by(item.id) is none and ahead.is_empty() and behind.is_empty()
+      } else {
+        limit = try full_limits(item, picks, caps).last()
+        expect list.excluded_by(item.id) == limit
+        expect ahead == limit.filled_by.filter(pick => seen.has(pick))
+        expect behind == limit.filled_by.filter(pick => not seen.has(pick))
+        for pick in behind { expect not item.path.starts_with(try list.needed_by(pick)) }
+      }
+
+      seen.add(item.id)
+    }
+  }
+}
+
 // The picks, each with whoever a new call without it would add, in the order of their ids.
 fn outcome(items: [Item], caps: Caps, reserves: Reserves, ties: Ties) -> List<(Size, Size?)> {
   picks = reserved_picks(items, caps, reserves, ties)
