@@ -97,16 +97,21 @@ fn Pool.offer(
     if @is_behind_runner_up(index, path[..depth], is_ahead) { return }
   }
 
-  // A trim leaves at most two candidates for each pick, and one for each reserve. Waiting for a
-  // third for each pick spreads its cost, so that a newcomer pays for only a few steps of the sort.
   @candidates.push(Candidate { index, path })
-  if @candidates.size > 3 * @walk.picks.size + reserves.places.size {
+  if @candidates.size > capacity(@walk.picks.size, reserves) {
     spec untrimmed = self
     @trim(is_ahead, caps, reserves)
     proof if was_ready {
       trim_loses_no_item(untrimmed, self, index + 1, path_of, caps)
     }
   }
+}
+
+// A trim leaves at most two candidates for each pick, and one for each reserve. Waiting for a third
+// for each pick spreads its cost over enough newcomers that each pays for only a few steps of the
+// sort. A walk with reserves costs more, so it waits for longer.
+fn capacity(pick_count: Size, reserves: Reserves) -> Int {
+  if reserves.is_empty() { 3 * pick_count } else { 10 * pick_count + reserves.places.size }
 }
 
 // If so, any place that the item could have would go to the runner-up first.

@@ -50,15 +50,15 @@ test "the pool holds at most three candidates for each pick, in any order of arr
   expect_few_held(paths, caps, (a, b) => (a + 1) % 3 == b % 3)  // This one is inconsistent.
 }
 
-test "each reserve adds at most one candidate, however many items and categories there are" {
+test "with reserves too, the pool doesn't grow with the number of items or categories" {
   caps = Caps { total: 10, per_level: [3, 1] }
   reserves = Reserves.within(caps, Map.of_pairs([(["0"], 2), (["1", "1"], 1), (["none"], 3)]))
-  expect most_held(is_later, index => ["{index % 7}", "{index}"], caps, reserves) <= 33
-  expect most_held(is_later, index => ["{index}", "{index}"], caps, reserves) <= 33
-  expect most_held(is_later, index => ["{index / 100}", "{index % 2}"], caps, reserves) <= 33
+  expect most_held(is_later, index => ["{index % 7}", "{index}"], caps, reserves) <= 103
+  expect most_held(is_later, index => ["{index}", "{index}"], caps, reserves) <= 103
+  expect most_held(is_later, index => ["{index / 100}", "{index % 2}"], caps, reserves) <= 103
 }
 
-test "each reserve adds at most one candidate, in any order of arrival" (seed: u32) {
+test "the pool holds at most ten candidates for each pick, and one for each reserve" (seed: u32) {
   var rng = random.new(seed)
   Contest { items, caps, .. } = random_contest(edit rng, size_limit: 600)
   reserves = Reserves.within(caps, random_reserves(edit rng, items, caps))
@@ -75,7 +75,7 @@ fn expect_few_held(
   reserves: Reserves = Reserves.empty(),
 ) {
   pick_count = walk_best(paths.size, is_ahead, index => paths[index], caps, reserves).picks.size
-  most = 3 * pick_count + reserves.places.size
+  most = (if reserves.places.is_empty() { 3 } else { 10 }) * pick_count + reserves.places.size
   var pool = Pool {}
   for index in 0..paths.size {
     pool.offer(index, is_ahead, at => paths[at], caps, reserves)
