@@ -36,6 +36,33 @@ pub proof fn exchange(more: [Candidate], fewer: [Candidate], category: [Text]) {
   }
 }
 
+// The candidate that `exchange` finds.
+pub spec fn extra_of(more: [Candidate], fewer: [Candidate], category: [Text]) -> Candidate {
+  opaque
+
+  require has_no_repeats(more), count_in(fewer, category) < count_in(more, category)
+
+  claim more.has(result) and not fewer.has(result) and is_in(result, category)
+  claim every inner: List<Text> {
+    if is_in(result, inner) and inner.size >= category.size {
+      count_in(fewer, inner) < count_in(more, inner)
+    }
+  }
+
+  proof exchange(more, fewer, category)
+
+  more.first_where(extra => is_extra(extra, more, fewer, category)) else never
+}
+
+pub proof fn part_counts_no_more(part: [Candidate], whole: [Candidate], category: [Text]) {
+  require has_no_repeats(part)
+  require every candidate in part { whole.has(candidate) or not is_in(candidate, category) }
+
+  claim count_in(part, category) <= count_in(whole, category)
+
+  if count_in(whole, category) < count_in(part, category) { exchange(part, whole, category) }
+}
+
 pub spec fn is_extra(
   extra: Candidate,
   more: [Candidate],

@@ -75,15 +75,6 @@ pub proof fn replacement_is_first_rival(
   }
 }
 
-proof fn part_counts_no_more(part: [Candidate], whole: [Candidate], category: [Text]) {
-  require has_no_repeats(part)
-  require every candidate in part { whole.has(candidate) or not is_in(candidate, category) }
-
-  claim count_in(part, category) <= count_in(whole, category)
-
-  if count_in(whole, category) < count_in(part, category) { exchange(part, whole, category) }
-}
-
 // Another order gives the same picks, so long as each of them still comes before its rivals.
 proof fn picks_survive_reordering(caps: Caps, ranked: [Candidate], order: [Candidate], size: Int) {
   require is_reordering(ranked, order), 0 <= size <= order.size

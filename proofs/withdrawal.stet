@@ -83,7 +83,7 @@ proof fn without_last(caps: Caps, ranked: [Candidate], gone: Candidate) {
     == if last != gone and fits(caps, others, last) { others + [last] } else { others }
 }
 
-proof fn counts_grow(picks: [Candidate], added: Candidate) {
+pub proof fn counts_grow(picks: [Candidate], added: Candidate) {
   claim every category: List<Text> {
     count_in(picks + [added], category) == count_in(picks, category) + Int(is_in(added, category))
   }

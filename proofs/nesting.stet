@@ -1,0 +1,99 @@
+// Small facts about categories and rankings, which the other proofs share.
+
+part of fairness
+
+// Of two categories that share a candidate, the deeper is inside the other.
+pub proof fn nested(shared: Candidate, outer: [Text], inner: [Text]) {
+  claim if is_in(shared, outer) and is_in(shared, inner) and outer.size <= inner.size {
+    (outer.size < inner.size or identical(outer, inner)) and every each: Candidate {
+      if is_in(each, inner) { is_in(each, outer) }
+    }
+  }
+}
+
+pub proof fn fits_unless_limited(caps: Caps, picks: [Candidate], candidate: Candidate) {
+  claim fits(caps, picks, candidate) == not is_full(caps, picks, limit_of(caps, picks, candidate))
+
+  rules.full_category_blocks(caps, picks, candidate, limit_of(caps, picks, candidate))
+}
+
+pub proof fn places_are_positions(ranked: [Candidate]) {
+  require has_no_repeats(ranked)
+
+  claim every place, candidate in ranked { place_of(ranked, candidate) == place }
+}
+
+pub proof fn filtering_keeps_order(ranked: [Candidate], kept: [Candidate]) {
+  require has_no_repeats(ranked)
+
+  spec part = only(ranked, kept)
+
+  claim has_no_repeats(part)
+  claim every a in part {
+    every b in part { precedes(part, a, b) == precedes(ranked, a, b) }
+  }
+
+  prove has_no_repeats(part)
+  places_are_positions(ranked)
+  places_are_positions(part)
+  prove every j in 0..part.size {
+    every i in 0..j { place_of(ranked, part[i]) < place_of(ranked, part[j]) }
+  }
+}
+
+pub spec fn are_alike(one: [Candidate], two: [Candidate]) -> Bool {
+  has_no_repeats(one)
+    and has_no_repeats(two)
+    and every each: Candidate { one.has(each) == two.has(each) }
+}
+
+// The order in which the picks are listed makes no difference.
+pub proof fn order_is_ignored(caps: Caps, reserves: Reserves, one: [Candidate], two: [Candidate]) {
+  require are_alike(one, two)
+
+  claim every category: List<Text> { count_in(one, category) == count_in(two, category) }
+  claim every each: Candidate {
+    identical(limit_of(caps, one, each), limit_of(caps, two, each))
+  }
+
+  claim every a: Candidate {
+    every b: Candidate {
+      identical(shared_need(reserves, one, a, b), shared_need(reserves, two, a, b))
+    }
+  }
+
+  prove every category: List<Text> { count_in(one, category) == count_in(two, category) } by {
+    rules.part_counts_no_more(one, two, category)
+    rules.part_counts_no_more(two, one, category)
+  }
+
+  prove every each: Candidate {
+    identical(limit_of(caps, one, each), limit_of(caps, two, each))
+  } by {
+    prove limit_of(caps, one, each).size == limit_of(caps, two, each).size
+    nested(each, limit_of(caps, one, each), limit_of(caps, two, each))
+  }
+
+  prove every a: Candidate {
+    every b: Candidate {
+      identical(shared_need(reserves, one, a, b), shared_need(reserves, two, a, b))
+    }
+  } by {
+    prove shared_need(reserves, one, a, b).size == shared_need(reserves, two, a, b).size
+    nested(a, shared_need(reserves, one, a, b), shared_need(reserves, two, a, b))
+  }
+}
+
+pub proof fn stays_fair(
+  caps: Caps,
+  reserves: Reserves,
+  ranked: [Candidate],
+  one: [Candidate],
+  two: [Candidate],
+) {
+  require are_alike(one, two), is_fair(caps, reserves, ranked, one)
+
+  claim is_fair(caps, reserves, ranked, two)
+
+  order_is_ignored(caps, reserves, one, two)
+}
