@@ -1,7 +1,12 @@
 // The rules for reserves as slow, plain definitions, on top of those in rules.stet. None of this is
 // compiled.
 
-part proofs/nesting, proofs/choosing, proofs/dues
+part proofs/nesting
+part proofs/choosing
+part proofs/dues
+part proofs/replacing
+part proofs/narrowing
+part proofs/retying
 
 import ./caps { Caps }
 import ./reserves { Reserves }
@@ -281,4 +286,137 @@ pub spec fn is_wanted(
 ) -> Bool {
   depth == 0
     or (0 < depth <= candidate.path.size and is_short(reserves, picks, candidate.path[..depth]))
+}
+
+// Whether a candidate that's left out would fit in place of a pick.
+pub spec fn is_rival(caps: Caps, picks: [Candidate], other: Candidate, pick: Candidate) -> Bool {
+  picks.has(pick) and not picks.has(other) and is_in(pick, limit_of(caps, picks, other))
+}
+
+// How deep into the categories that need a pick a rival would keep its place.
+pub spec fn kinship(
+  reserves: Reserves,
+  picks: [Candidate],
+  other: Candidate,
+  pick: Candidate,
+) -> Int {
+  shared_need(reserves, picks, pick, other).size
+}
+
+// Whether a rival is as close to a pick as any is, and is the best of those.
+pub spec fn is_first_rival(
+  caps: Caps,
+  reserves: Reserves,
+  ranked: [Candidate],
+  picks: [Candidate],
+  first: Candidate,
+  pick: Candidate,
+) -> Bool {
+  ranked.has(first) and is_rival(caps, picks, first, pick) and every other in ranked {
+    if is_rival(caps, picks, other, pick) {
+      kinship(reserves, picks, other, pick) < kinship(reserves, picks, first, pick)
+        or (kinship(reserves, picks, other, pick) == kinship(reserves, picks, first, pick)
+          and not precedes(ranked, other, first))
+    }
+  }
+}
+
+// A pick's first rival. `withdrawal` proves that it really is chosen.
+pub spec fn replacement_of(
+  caps: Caps,
+  reserves: Reserves,
+  ranked: [Candidate],
+  pick: Candidate,
+) -> Candidate? {
+  opaque
+
+  spec picks = picks_of(caps, reserves, ranked)
+
+  claim if result is some(first) { is_first_rival(caps, reserves, ranked, picks, first, pick) }
+  claim if result is none {
+    every other in ranked { not is_rival(caps, picks, other, pick) }
+  }
+
+  chosen = picks_of(caps, reserves, ranked)
+  rivals = ranked.filter(other => is_rival(caps, chosen, other, pick))
+  first_among(reserves, ranked, chosen, rivals, pick)
+}
+
+spec fn first_among(
+  reserves: Reserves,
+  ranked: [Candidate],
+  picks: [Candidate],
+  rivals: [Candidate],
+  pick: Candidate,
+) -> Candidate? {
+  claim (result is none) == rivals.is_empty()
+  claim if result is some(first) {
+    rivals.has(first) and every other in rivals {
+      kinship(reserves, picks, other, pick) < kinship(reserves, picks, first, pick)
+        or (kinship(reserves, picks, other, pick) == kinship(reserves, picks, first, pick)
+          and not precedes(ranked, other, first))
+    }
+  }
+
+  last = rivals.last() else return none
+  first = first_among(reserves, ranked, picks, rivals[..rivals.size - 1], pick) else return last
+  gain = kinship(reserves, picks, last, pick) - kinship(reserves, picks, first, pick)
+  if gain > 0 or (gain == 0 and precedes(ranked, last, first)) { last } else { first }
+}
+
+// Whether a candidate is a pick or a replacement.
+pub spec fn has_a_place(
+  caps: Caps,
+  reserves: Reserves,
+  ranked: [Candidate],
+  candidate: Candidate,
+) -> Bool {
+  picks_of(caps, reserves, ranked).has(candidate)
+    or any pick in ranked { replacement_of(caps, reserves, ranked, pick) == candidate }
+}
+
+// Whether a candidate is left out, and is in a category that its limit isn't inside.
+pub spec fn is_contender(
+  caps: Caps,
+  picks: [Candidate],
+  other: Candidate,
+  category: [Text],
+) -> Bool {
+  not picks.has(other)
+    and is_in(other, category)
+    and limit_of(caps, picks, other).size <= category.size
+}
+
+// Whether none of a candidate's categories inside this one has a reserve.
+pub spec fn has_no_reserve_inside(
+  reserves: Reserves,
+  candidate: Candidate,
+  category: [Text],
+) -> Bool {
+  is_in(candidate, category) and every depth in category.size + 1..=candidate.path.size {
+    reserve_of(reserves, candidate.path[..depth]) == 0
+  }
+}
+
+pub spec fn have_same_picks(
+  caps: Caps,
+  reserves: Reserves,
+  one: [Candidate],
+  two: [Candidate],
+) -> Bool {
+  every each: Candidate {
+    picks_of(caps, reserves, one).has(each) == picks_of(caps, reserves, two).has(each)
+  }
+}
+
+// Whether two orders lead to the same picks, each with the same replacement.
+pub spec fn have_same_outcome(
+  caps: Caps,
+  reserves: Reserves,
+  one: [Candidate],
+  two: [Candidate],
+) -> Bool {
+  have_same_picks(caps, reserves, one, two) and every pick in one {
+    replacement_of(caps, reserves, one, pick) == replacement_of(caps, reserves, two, pick)
+  }
 }
