@@ -109,18 +109,6 @@ pub fn Exclusions.limit_on(self, index: Size) -> read Limit? {
   @limits.value_at(try @positions[index])
 }
 
-// Returns how many of the picks in each item's limit come ahead of it, or 0 if it was picked.
-pub fn Exclusions.count_ahead(self, is_ahead: fn(Size, Size) -> Bool) -> List<Size> {
-  var counts = List<Size>()
-  counts.reserve(@item_count())
-  for index in 0..@item_count() {
-    filled_by = if @limit_on(index) is some(limit) { limit.filled_by[..] } else { [] }
-    counts.push(filled_by.partition_point(pick => is_ahead(pick, index)))
-  }
-
-  counts
-}
-
 // Whether a limit is on the innermost of the categories on a path that are full.
 pub spec fn is_innermost(limit: Limit, path: [Text], walk: Walk, caps: Caps) -> Bool {
   limit.category.is_prefix_of(path)

@@ -4,9 +4,9 @@
 part proofs/nesting
 part proofs/choosing
 part proofs/dues
-part proofs/replacing
-part proofs/narrowing
-part proofs/retying
+part proofs/withdrawal
+part proofs/dropping
+part proofs/reordering
 
 import ./caps { Caps }
 import ./reserves { Reserves }
@@ -245,6 +245,10 @@ pub spec fn is_contest(caps: Caps, reserves: Reserves, ranked: [Candidate]) -> B
 
 // The fair picks, best first.
 pub spec fn picks_of(caps: Caps, reserves: Reserves, ranked: [Candidate]) -> [Candidate] {
+  opaque
+
+  claim every pick in result { ranked.has(pick) }
+
   only(ranked, after_rounds(caps, reserves, ranked, 0))
 }
 
@@ -419,4 +423,9 @@ pub spec fn have_same_outcome(
   have_same_picks(caps, reserves, one, two) and every pick in one {
     replacement_of(caps, reserves, one, pick) == replacement_of(caps, reserves, two, pick)
   }
+}
+
+// The most candidates that may be held between offers, for this many picks.
+pub spec fn pool_limit(pick_count: Int, reserves: Reserves) -> Int {
+  if reserves.places.size == 0 { 3 * pick_count } else { 10 * pick_count + reserves.places.size }
 }

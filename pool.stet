@@ -10,11 +10,9 @@
 part proofs/pooling
 
 import ./caps { Caps }
+import ./fairness { has_a_place, has_room, pool_limit, replacement_of }
 import ./reserves { Reserves }
-import ./rules {
-  has_no_repeats, is_blocked, is_complete, is_in, is_needed, is_ranking, is_sorted_by, only,
-  plain_picks, replacement_of,
-}
+import ./rules { has_no_repeats, is_blocked, is_complete, is_in, is_ranking, is_sorted_by, only }
 import ./walk { Candidate, Walk }
 
 // The candidates are those that the latest walk kept, and then those that have come in since.
@@ -28,31 +26,50 @@ pub fn walk_best(
   caps: Caps,
   reserves: Reserves,
 ) -> Walk {
-  claim result.is_sound(caps) and has_no_repeats(result.picks)
-  claim result.is_in_range(item_count) and result.explains(item_count, path_of, caps)
-  claim every pick in result.picks { pick.index < item_count and pick.path == path_of(pick.index) }
+  spec is_booked = has_room(caps, reserves)
+
+  claim result.is_in_range(item_count)
+  claim if is_booked {
+    result.is_sound(caps)
+      and has_no_repeats(result.picks)
+      and result.explains(item_count, path_of, caps)
+  }
+
+  claim if is_booked {
+    every pick in result.picks { pick.index < item_count and pick.path == path_of(pick.index) }
+  }
+
   claim every ranking: List<Candidate> {
-    if is_ranking(ranking, item_count, is_ahead, path_of) { result.agrees_with(ranking, caps) }
+    if is_booked and is_ranking(ranking, item_count, is_ahead, path_of) {
+      result.agrees_with(ranking, caps, reserves)
+    }
   }
 
   // The pool only shrinks when it's walked, so the longest walk is the most that it ever holds.
-  claim before Walk.over(held, _, _) { held.size <= 3 * caps.total + reserves.places.size + 1 }
-  claim every Walk.over(held, _, _) returned _ {
-    held.size <= 3 * result.picks.size + reserves.places.size + 1
+  claim if is_booked {
+    every Walk.over(held, _, _) returned _ {
+      held.size <= pool_limit(result.picks.size, reserves) + 1
+    }
+  }
+
+  claim before Walk.over(held, _, _) {
+    not has_room(caps, reserves) or held.size <= pool_limit(caps.total, reserves) + 1
   }
 
   var pool = Pool {}
   for index in 0..item_count {
     // This follows from the next one, but the proof that no comparison panics needs it spelled out.
     invariant pool.walk.is_in_range(index) and every each in pool.candidates { each.index < index }
-    invariant pool.is_ready(index, path_of, caps)
-    invariant every Walk.over(held, _, _) returned _ {
-      held.size <= 3 * pool.walk.picks.size + reserves.places.size + 1
+    invariant if has_room(caps, reserves) { pool.is_ready(index, path_of, caps, reserves) }
+    invariant if has_room(caps, reserves) {
+      every Walk.over(held, _, _) returned _ {
+        held.size <= pool_limit(pool.walk.picks.size, reserves) + 1
+      }
     }
 
     invariant every ranking: List<Candidate> {
-      if is_ranking(ranking, item_count, is_ahead, path_of) {
-        pool.misses_nothing(index, ranking, is_ahead, caps)
+      if has_room(caps, reserves) and is_ranking(ranking, item_count, is_ahead, path_of) {
+        pool.misses_nothing(index, ranking, is_ahead, caps, reserves)
       }
     }
 
@@ -71,10 +88,10 @@ fn Pool.offer(
   caps: Caps,
   reserves: Reserves,
 ) {
-  spec was_ready = (old self).is_ready(index, path_of, caps)
+  spec was_ready = (old self).is_ready(index, path_of, caps, reserves)
 
   claim if was_ready {
-    @is_ready(index + 1, path_of, caps) and old @walk.picks.size <= @walk.picks.size
+    @is_ready(index + 1, path_of, caps, reserves) and old @walk.picks.size <= @walk.picks.size
   }
 
   claim before Walk.over(held, _, _) { held.size <= old @candidates.size + 1 }
@@ -82,8 +99,8 @@ fn Pool.offer(
     if was_ready
         and is_sorted_by(ranking, is_ahead)
         and has_paths(ranking, index, path_of)
-        and (old self).misses_nothing(index, ranking, is_ahead, caps) {
-      @misses_nothing(index + 1, ranking, is_ahead, caps)
+        and (old self).misses_nothing(index, ranking, is_ahead, caps, reserves) {
+      @misses_nothing(index + 1, ranking, is_ahead, caps, reserves)
     }
   }
 
@@ -111,6 +128,8 @@ fn Pool.offer(
 // for each pick spreads its cost over enough newcomers that each pays for only a few steps of the
 // sort. A walk with reserves costs more, so it waits for longer.
 fn capacity(pick_count: Size, reserves: Reserves) -> Int {
+  claim result == pool_limit(pick_count, reserves)
+
   if reserves.is_empty() { 3 * pick_count } else { 10 * pick_count + reserves.places.size }
 }
 
@@ -127,11 +146,11 @@ fn Pool.is_behind_runner_up(
 // Walks the candidates, and drops all but the picks, their replacements and the reserves'
 // runners-up.
 fn Pool.trim(edit self, is_ahead: fn(Size, Size) -> Bool, caps: Caps, reserves: Reserves) {
-  spec was_sound = (old self).is_sound(caps)
+  spec was_sound = has_room(caps, reserves) and (old self).is_sound(caps)
 
   claim if was_sound {
     @is_sound(caps)
-      and @candidates.size <= 2 * @walk.picks.size
+      and @candidates.size <= 2 * @walk.picks.size + reserves.places.size
       and old @walk.picks.size <= @walk.picks.size
       and is_complete(caps, @walk.picks, old @candidates)
       and every path: List<Text> {
@@ -143,43 +162,64 @@ fn Pool.trim(edit self, is_ahead: fn(Size, Size) -> Bool, caps: Caps, reserves: 
   claim @walk.names_only(old @candidates)
   claim every candidate in @candidates + @walk.picks { (old @candidates).has(candidate) }
   claim every ranking: List<Candidate> {
-    @is_safe_trim_of(old @candidates, ranking, is_ahead, caps)
+    @is_safe_trim_of(old @candidates, ranking, is_ahead, caps, reserves)
   }
 
   @candidates.sort_with((a, b) => is_ahead(a.index, b.index))
   @walk = Walk.over(@candidates, caps, reserves)
   spec ranked = @candidates
   prove if has_no_repeats(old @candidates) { has_no_repeats(ranked) }
-  proof rules.walk_is_complete(caps, ranked)
-  prove is_complete(caps, @walk.picks, old @candidates)
+  prove if was_sound { is_complete(caps, @walk.picks, old @candidates) }
   proof if was_sound { rules.no_room_is_freed(caps, old @walk.picks, @walk.picks) }
 
-  var needed = Set.of(@walk.waiting)
-  for done, pick in @walk.picks {
-    invariant every index in @walk.waiting { needed.has(index) }
-    invariant every earlier in @walk.picks[..done] { needed.has(earlier.index) }
-    invariant every index in needed {
-      @walk.waiting.has(index) or @walk.picks.any(each => each.index == index)
+  // These are only kept for speed. Nothing else could turn a reserve's items away on arrival.
+  spares = runners_up_of(reserves, @walk)
+  needed = indexes_to_keep(@walk, spares)
+  @candidates.retain(candidate => needed.has(candidate.index))
+
+  proof if was_sound { few_are_kept(@candidates, @walk, spares) }
+  proof if fairness.is_contest(caps, reserves, ranked) {
+    all_needed_are_kept(@candidates, @walk, ranked, caps, reserves)
+  }
+
+  prove every ranking: List<Candidate> {
+    @is_safe_trim_of(old @candidates, ranking, is_ahead, caps, reserves)
+  } by {
+    if has_room(caps, reserves)
+        and is_sorted_by(ranking, is_ahead)
+        and is_drawn_from(old @candidates, ranking) {
+      can_be_sorted(old @candidates, ranking, is_ahead)
+      trim_is_safe(self, old @candidates, ranked, ranking, is_ahead, caps, reserves)
+    }
+  }
+}
+
+fn runners_up_of(reserves: Reserves, walk: Walk) -> List<Size> {
+  claim result.size <= reserves.places.size
+
+  reserves.places.filter_map((category, _) => walk.runners_up.get(category)?.index)
+}
+
+fn indexes_to_keep(walk: Walk, spares: [Size]) -> Set<Size> {
+  claim every index: Size {
+    result.has(index)
+      == (walk.waiting.has(index)
+        or walk.picks.any(pick => pick.index == index)
+        or spares.has(index))
+  }
+
+  var needed = Set.of(walk.waiting)
+  needed.extend(spares)
+  for done, pick in walk.picks {
+    invariant every index: Size {
+      needed.has(index)
+        == (walk.waiting.has(index)
+          or walk.picks[..done].any(each => each.index == index)
+          or spares.has(index))
     }
 
     needed.add(pick.index)
   }
 
-  // These are only kept for speed. Nothing else could turn a reserve's items away on arrival.
-  for category, _ in reserves.places {
-    if @walk.runners_up.get(category) is some(runner_up) { needed.add(runner_up.index) }
-  }
-
-  @candidates.retain(candidate => needed.has(candidate.index))
-
-  proof if was_sound { few_are_kept(@candidates, @walk) }
-  prove if has_no_repeats(ranked) { has_all_needed(@candidates, ranked, caps) }
-  prove every ranking: List<Candidate> {
-    @is_safe_trim_of(old @candidates, ranking, is_ahead, caps)
-  } by {
-    if is_sorted_by(ranking, is_ahead) and is_drawn_from(old @candidates, ranking) {
-      can_be_sorted(old @candidates, ranking, is_ahead)
-      trim_is_safe(self, old @candidates, ranked, ranking, is_ahead, caps)
-    }
-  }
+  needed
 }

@@ -1,4 +1,5 @@
-// What `select` promises, in the terms of rules.stet. None of this is compiled.
+// What `select` and `select_with_reserves` promise, in the terms of rules.stet and fairness.stet.
+// None of this is compiled.
 
 part of shortlist
 
@@ -78,22 +79,120 @@ internal spec fn Shortlist.accounts_for<T>(
   }
 }
 
+// The whole answer is the right one for this ranking.
+internal spec fn Shortlist.is_true_to(
+  self,
+  ranking: [Candidate],
+  caps: Caps,
+  reserves: Reserves,
+) -> Bool {
+  picks = picks_of(caps, reserves, ranking)
+  @has_true_picks(ranking, caps, reserves)
+    and @has_true_replacements(ranking, caps, reserves)
+    and @has_true_limits(ranking, caps, reserves)
+    and @has_true_needs(ranking, picks, reserves)
+    and are_shortfalls(@shortfalls, picks, reserves)
+}
+
+// The picks are those of the walk that leaves room for every due, in the same order. They give each
+// category its due, and are as many as the plain walk's.
+internal spec fn Shortlist.has_true_picks(
+  self,
+  ranking: [Candidate],
+  caps: Caps,
+  reserves: Reserves,
+) -> Bool {
+  picks = picks_of(caps, reserves, ranking)
+  @picks.size == picks.size
+    and (every place, pick in picks { @picks[place].index == pick.index })
+    and fairness.is_reserved_walk(caps, reserves, ranking, picks)
+    and fairness.gives_dues(caps, reserves, ranking, picks)
+    and picks.size == plain_picks(caps, ranking).size
+}
+
+// An item that's left out is told of its innermost full category. The picks in there are split into
+// those ahead of it and those behind it, and each of those is needed by a category that it isn't
+// in.
+internal spec fn Shortlist.has_true_limits(
+  self,
+  ranking: [Candidate],
+  caps: Caps,
+  reserves: Reserves,
+) -> Bool {
+  picks = picks_of(caps, reserves, ranking)
+  every item in ranking {
+    item.index < @item_count()
+      and if @excluded_by(item.index) is some(limit) {
+        not picks.has(item)
+          and limit.category == limit_of(caps, picks, item)
+          and limit.filled_by == indexes_in(picks, limit.category)
+          and limit.filled_by == @filled_ahead_of(item.index) + @filled_behind(item.index)
+          and every pick in picks {
+            is_behind = is_in(pick, limit.category) and precedes(ranking, item, pick)
+            @filled_behind(item.index).has(pick.index) == is_behind
+              and (not is_behind or not is_in(item, need_of(reserves, picks, pick)))
+          }
+      } else {
+        picks.has(item)
+      }
+  }
+}
+
+// A pick is needed by the innermost of its categories that has no more picks than its reserve.
+internal spec fn Shortlist.has_true_needs(
+  self,
+  ranking: [Candidate],
+  picks: [Candidate],
+  reserves: Reserves,
+) -> Bool {
+  every item in ranking {
+    need = need_of(reserves, picks, item)
+    item.index < @item_count()
+      and if @needed_by(item.index) is some(category) {
+        picks.has(item) and need.size > 0 and category == need
+      } else {
+        not picks.has(item) or need.size == 0
+      }
+  }
+}
+
+// These are just the categories that have fewer picks than their reserves, with both numbers.
+internal spec fn are_shortfalls(
+  shortfalls: [Shortfall],
+  picks: [Candidate],
+  reserves: Reserves,
+) -> Bool {
+  (every each in shortfalls {
+    each.reserved == reserve_of(reserves, each.category)
+      and each.picked == count_in(picks, each.category)
+      and each.picked < each.reserved
+  })
+    and every category, reserved in reserves.places {
+      count_in(picks, category) >= reserved or shortfalls.any(each => each.category == category)
+    }
+}
+
 // The picks are those of the plain walk, in the same order.
 internal spec fn Shortlist.has_plain_picks(self, ranking: [Candidate], caps: Caps) -> Bool {
   picks = plain_picks(caps, ranking)
   @picks.size == picks.size and every place, pick in picks { @picks[place].index == pick.index }
 }
 
-// If a pick withdraws, the plain walk takes the other picks and its replacement, and nothing else.
+// If a pick withdraws, a new walk takes the other picks and its replacement, and nothing else.
 // A replacement isn't a pick already. The waiting list has just the replacements, best first, and
 // each of them once.
-internal spec fn Shortlist.has_true_replacements(self, ranking: [Candidate], caps: Caps) -> Bool {
-  picks = plain_picks(caps, ranking)
+internal spec fn Shortlist.has_true_replacements(
+  self,
+  ranking: [Candidate],
+  caps: Caps,
+  reserves: Reserves,
+) -> Bool {
+  picks = picks_of(caps, reserves, ranking)
   (every pick in @picks {
     every gone in ranking {
       every other in ranking {
         gone.index != pick.index
-          or plain_picks(caps, without(ranking, gone)).has(other)
+          or picks_of(caps, reserves, without(ranking, gone)).has(other)
             == ((picks.has(other) and other != gone) or pick.replacement == other.index)
       }
     }
@@ -107,8 +206,9 @@ internal spec fn Shortlist.has_true_replacements(self, ranking: [Candidate], cap
     }
 }
 
-// A pick has no limit. Any other item's is on a category that it's in, and lists the picks in there
-// that rank above it, which are as many as the cap. None of its categories further in ever fills.
+// With no reserves, a pick has no limit. Any other item's is on a category that it's in, and lists
+// the picks in there that rank above it, which are as many as the cap. None of its categories
+// further in ever fills.
 internal spec fn Shortlist.has_true_reasons(self, ranking: [Candidate], caps: Caps) -> Bool {
   every turn, item in ranking {
     item.index < @item_count()
@@ -164,29 +264,38 @@ internal spec fn no_tie_matters<T>(
   is_better: pure fn(T, T) -> Bool,
   categories: pure fn(T) -> List<Text>,
   caps: Caps,
+  reserves: Reserves,
 ) -> Bool {
   every order: List<Candidate> {
-    if is_any_sort(order, items, is_better, categories) { have_same_outcome(caps, ranking, order) }
+    if is_any_sort(order, items, is_better, categories) {
+      have_same_outcome(caps, reserves, ranking, order)
+    }
   }
 }
 
 // The two items are equal. The earlier is a pick or its replacement, and the later was left out
-// but would fit in that pick's place.
+// but would fit in that pick's place, and do as much for the reserves that need the pick.
 internal spec fn is_deciding<T>(
   tie: Tie,
   ranking: [Candidate],
   items: [T],
   is_better: pure fn(T, T) -> Bool,
   caps: Caps,
+  reserves: Reserves,
 ) -> Bool {
   tie.earlier < tie.later < items.size
     and is_better(items[tie.earlier], items[tie.later])
       == is_better(items[tie.later], items[tie.earlier])
     and any pick in ranking {
-      (pick.index == tie.earlier
-          or rules.index_of(replacement_of(caps, ranking, pick)) == tie.earlier)
-        and any rival in ranking {
-          rival.index == tie.later and is_rival(caps, ranking, rival, pick)
-        }
+      any holder in ranking {
+        holder.index == tie.earlier
+          and (holder == pick or replacement_of(caps, reserves, ranking, pick) == holder)
+          and any rival in ranking {
+            picks = picks_of(caps, reserves, ranking)
+            rival.index == tie.later
+              and is_rival(caps, picks, rival, pick)
+              and kinship(reserves, picks, rival, pick) == kinship(reserves, picks, holder, pick)
+          }
+      }
     }
 }

@@ -3,13 +3,20 @@
 
 part proofs/renumbering
 
-import ./rules { count_in, have_same_outcome, plain_picks, without }
+import ./fairness { after_round, after_rounds, have_same_outcome, picks_of }
+import ./reserves { Reserves }
+import ./rules { count_in, without }
 import ./shortlist { Caps, Shortlist, Ties, is_stable_sort }
 import ./walk { Candidate }
 
 pub data Item { score: Int, path: List<Text> }
 
 fn has_higher_score(a: Item, b: Item) -> Bool { a.score > b.score }
+
+fn is_better_than(a: Item, b: Item, or_equal: Bool) -> Bool {
+  if or_equal { a.score >= b.score } else { a.score > b.score }
+}
+
 fn path_of(item: Item) -> List<Text> { item.path }
 
 // The claims on `select` are about any ranking that's a stable sort. This shows that there always
@@ -18,27 +25,62 @@ pub fn select_by_score(items: [Item], caps: Caps, ties: Ties, or_equal: Bool) ->
   claim if ties is not :refuse { succeeds }
   claim if succeeds and sorted_by_score(items, ties) returns ranking {
     result.has_plain_picks(ranking, caps)
-      and result.has_true_replacements(ranking, caps)
+      and result.is_true_to(ranking, caps, Reserves.empty())
       and result.has_true_reasons(ranking, caps)
   }
 
   claim if ties is :refuse
       and sorted_by_score(items, :earlier_wins) returns first
       and sorted_by_score(items, :later_wins) returns last {
-    fails == not have_same_outcome(caps, first, last)
+    fails == not have_same_outcome(caps, Reserves.empty(), first, last)
   }
 
   claim every ranking: List<Candidate> {
     if succeeds and is_stable_sort(ranking, items, has_higher_score, path_of, ties) {
-      result.has_plain_picks(ranking, caps) and result.has_true_replacements(ranking, caps)
+      result.has_plain_picks(ranking, caps) and result.is_true_to(ranking, caps, Reserves.empty())
     }
   }
 
-  shortlist.select(
+  shortlist.select(items, (x, y) => is_better_than(x, y, or_equal), path_of, caps, ties)
+}
+
+pub fn select_by_score_with_reserves(
+  items: [Item],
+  caps: Caps,
+  reserves: Map<List<Text>, Size>,
+  ties: Ties,
+  or_equal: Bool,
+) -> Shortlist {
+  require (reserves.get([]) else 0) == 0
+
+  claim if Reserves.within(caps, reserves) returns _ and ties is not :refuse { succeeds }
+  claim if succeeds
+      and Reserves.within(caps, reserves) returns checked
+      and sorted_by_score(items, ties) returns ranking {
+    result.is_true_to(ranking, caps, checked)
+  }
+
+  claim if ties is :refuse
+      and Reserves.within(caps, reserves) returns checked
+      and sorted_by_score(items, :earlier_wins) returns first
+      and sorted_by_score(items, :later_wins) returns last {
+    fails == not have_same_outcome(caps, checked, first, last)
+  }
+
+  claim if succeeds and Reserves.within(caps, reserves) returns checked {
+    every ranking: List<Candidate> {
+      if is_stable_sort(ranking, items, has_higher_score, path_of, ties) {
+        result.is_true_to(ranking, caps, checked)
+      }
+    }
+  }
+
+  shortlist.select_with_reserves(
     items,
-    (a, b) => if or_equal { a.score >= b.score } else { a.score > b.score },
+    (x, y) => is_better_than(x, y, or_equal),
     path_of,
     caps,
+    reserves,
     ties,
   )
 }
@@ -65,7 +107,34 @@ pub fn select_twice(
   ranking = sorted_by_score(items, ties)
   spec withdrawn = Candidate { index: gone, path: items[gone].path }
   proof stays_sorted(ranking, items, rest, withdrawn, ties)
-  proof hands_over(before, after, ranking, items, withdrawn, caps, ties)
+  proof hands_over(before, after, ranking, items, withdrawn, caps, Reserves.empty(), ties)
+
+  (before, after)
+}
+
+pub fn select_twice_with_reserves(
+  items: [Item],
+  caps: Caps,
+  reserves: Map<List<Text>, Size>,
+  ties: Ties,
+  or_equal: Bool,
+  gone: Size,
+) -> (Shortlist, Shortlist) {
+  require gone < items.size, (reserves.get([]) else 0) == 0
+
+  claim if Reserves.within(caps, reserves) returns _ and ties is not :refuse { succeeds }
+  claim if succeeds { is_handed_over(result.0, result.1, gone, items.size) }
+
+  checked = Reserves.within(caps, reserves)
+  var rest = copy items
+  rest.remove(gone)
+  before = select_by_score_with_reserves(items, caps, reserves, ties, or_equal)
+  after = select_by_score_with_reserves(rest, caps, reserves, ties, or_equal)
+
+  ranking = sorted_by_score(items, ties)
+  spec withdrawn = Candidate { index: gone, path: items[gone].path }
+  proof stays_sorted(ranking, items, rest, withdrawn, ties)
+  proof hands_over(before, after, ranking, items, withdrawn, caps, checked, ties)
 
   (before, after)
 }
@@ -106,16 +175,38 @@ fn sorted_by_score(items: [Item], ties: Ties) -> List<Candidate> {
 // Listing whom each item beats can express any comparison at all, even one that goes in circles.
 pub data Rival { id: Int, beats: List<Int>, path: List<Text> }
 
+fn beats(a: Rival, b: Rival) -> Bool { a.beats.has(b.id) }
+fn categories_of(rival: Rival) -> List<Text> { rival.path }
+
 pub fn select_by_any_comparison(rivals: [Rival], caps: Caps, ties: Ties) -> Shortlist {
   claim never panics
   claim terminates
   claim if ties is not :refuse { succeeds }
   claim if succeeds {
-    result.keeps_caps(rivals, rival => rival.path, caps)
-      and result.accounts_for(rivals, rival => rival.path, caps)
+    result.keeps_caps(rivals, categories_of, caps)
+      and result.accounts_for(rivals, categories_of, caps)
   }
 
-  shortlist.select(rivals, (a, b) => a.beats.has(b.id), rival => rival.path, caps, ties)
+  shortlist.select(rivals, beats, categories_of, caps, ties)
+}
+
+// However large the reserves are, they're refused or used without a panic.
+pub fn select_by_any_comparison_with_reserves(
+  rivals: [Rival],
+  caps: Caps,
+  reserves: Map<List<Text>, Size>,
+  ties: Ties,
+) -> Shortlist {
+  require (reserves.get([]) else 0) == 0
+
+  claim never panics
+  claim terminates
+  claim if succeeds {
+    result.keeps_caps(rivals, categories_of, caps)
+      and result.accounts_for(rivals, categories_of, caps)
+  }
+
+  shortlist.select_with_reserves(rivals, beats, categories_of, caps, reserves, ties)
 }
 
 // Asking about any of the items is safe too.
@@ -125,4 +216,12 @@ pub fn is_excluded(list: Shortlist, index: Size) -> Bool {
   claim never panics
 
   list.excluded_by(index) is not none
+}
+
+pub fn has_to_do_with_reserves(list: Shortlist, index: Size) -> Bool {
+  require index < list.item_count()
+
+  claim never panics
+
+  list.needed_by(index) is not none or not list.filled_behind(index).is_empty()
 }

@@ -1,7 +1,7 @@
 // The rules of SPEC.md as slow, plain definitions. The claims are written in these terms, and none
 // of this is compiled.
 
-part proofs/withdrawal, proofs/dropping, proofs/filling, proofs/exchange, proofs/reordering
+part proofs/filling, proofs/exchange
 
 import ./caps { Caps }
 import ./walk { Candidate }
@@ -113,44 +113,6 @@ pub spec fn follows_order(indexes: [Size], ranked: [Candidate]) -> Bool {
     }
 }
 
-// Whether a candidate is kept out, but only by categories that this pick is in.
-pub spec fn can_replace(
-  caps: Caps,
-  picks: [Candidate],
-  candidate: Candidate,
-  pick: Candidate,
-) -> Bool {
-  not fits(caps, picks, candidate) and every depth in 0..=candidate.path.size {
-    not is_full(caps, picks, candidate.path[..depth]) or is_in(pick, candidate.path[..depth])
-  }
-}
-
-// The first candidate that can replace a pick. `withdrawal` proves that it really is chosen.
-pub spec fn replacement_of(caps: Caps, ranked: [Candidate], pick: Candidate) -> Candidate? {
-  claim if result is some(found) { ranked.has(found) and plain_picks(caps, ranked).has(pick) }
-
-  last = ranked.last() else return none
-  rest = ranked[..ranked.size - 1]
-  if replacement_of(caps, rest, pick) is some(found) { return found }
-  picks = plain_picks(caps, rest)
-  if picks.has(pick) and can_replace(caps, picks, last, pick) { last } else { none }
-}
-
-// Whether a candidate that's left out would fit in place of a pick.
-pub spec fn is_rival(caps: Caps, ranked: [Candidate], other: Candidate, pick: Candidate) -> Bool {
-  picks = plain_picks(caps, ranked)
-  picks.has(pick)
-    and ranked.has(other)
-    and not picks.has(other)
-    and can_replace(caps, picks, other, pick)
-}
-
-pub spec fn precedes(ranked: [Candidate], a: Candidate, b: Candidate) -> Bool {
-  any j in 0..ranked.size {
-    ranked[j] == b and any i in 0..j { ranked[i] == a }
-  }
-}
-
 // Whether two lists have the same candidates, each once.
 pub spec fn is_reordering(one: [Candidate], two: [Candidate]) -> Bool {
   has_no_repeats(one)
@@ -159,35 +121,8 @@ pub spec fn is_reordering(one: [Candidate], two: [Candidate]) -> Bool {
     and every candidate in two { one.has(candidate) }
 }
 
-pub spec fn have_same_picks(caps: Caps, one: [Candidate], two: [Candidate]) -> Bool {
-  every each: Candidate {
-    plain_picks(caps, one).has(each) == plain_picks(caps, two).has(each)
-  }
-}
-
-// Whether two orders lead to the same picks, each with the same replacement.
-pub spec fn have_same_outcome(caps: Caps, one: [Candidate], two: [Candidate]) -> Bool {
-  have_same_picks(caps, one, two) and every pick in one {
-    replacement_of(caps, one, pick) == replacement_of(caps, two, pick)
-  }
-}
-
 pub spec fn index_of(candidate: Candidate?) -> Size? {
   if candidate is some(found) { found.index } else { none }
-}
-
-// Whether a category is full, and would be after any one withdrawal.
-pub spec fn is_sealed(caps: Caps, ranked: [Candidate], category: [Text]) -> Bool {
-  picks = plain_picks(caps, ranked)
-  is_full(caps, picks, category) and every pick in picks {
-    not is_in(pick, category) or replacement_of(caps, ranked, pick) is not none
-  }
-}
-
-// Whether a candidate is a pick or a replacement.
-pub spec fn is_needed(caps: Caps, ranked: [Candidate], candidate: Candidate) -> Bool {
-  plain_picks(caps, ranked).has(candidate)
-    or any pick in ranked { replacement_of(caps, ranked, pick) == candidate }
 }
 
 // A ranking with just some of its candidates.

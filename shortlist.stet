@@ -9,11 +9,14 @@ part promises, proofs/selecting, proofs/refusing
 
 import ./caps as caps_module
 import ./exclusions { Exclusions }
+import ./fairness {
+  has_room, have_same_outcome, is_rival, kinship, limit_of, need_of, picks_of, pool_limit, precedes,
+  replacement_of, reserve_of,
+}
 import ./pool
 import ./reserves as reserves_module { Reserves }
 import ./rules {
-  cap_of, follows_order, have_same_outcome, indexes_in, is_above, is_full, is_in, is_rival,
-  plain_picks, precedes, replacement_of, without,
+  cap_of, count_in, follows_order, indexes_in, is_above, is_full, is_in, plain_picks, without,
 }
 import ./ties as ties_module { find_deciding }
 import ./walk { Candidate, Walk }
@@ -77,7 +80,7 @@ pub fn select<T>(
     every ranking: List<Candidate> {
       if is_stable_sort(ranking, items, is_better, categories, ties) {
         result.has_plain_picks(ranking, caps)
-          and result.has_true_replacements(ranking, caps)
+          and result.is_true_to(ranking, caps, Reserves.empty())
           and result.has_true_reasons(ranking, caps)
       }
     }
@@ -88,10 +91,10 @@ pub fn select<T>(
     every last: List<Candidate> {
       if ties is :refuse and are_both_stable_sorts(first, last, items, is_better, categories) {
         if fails Tie { earlier, later } {
-          is_deciding(Tie { earlier, later }, first, items, is_better, caps)
-            and not have_same_outcome(caps, first, last)
+          is_deciding(Tie { earlier, later }, first, items, is_better, caps, Reserves.empty())
+            and not have_same_outcome(caps, Reserves.empty(), first, last)
         } else {
-          no_tie_matters(first, items, is_better, categories, caps)
+          no_tie_matters(first, items, is_better, categories, caps, Reserves.empty())
         }
       }
     }
@@ -121,6 +124,38 @@ pub fn select_with_reserves<T>(
 ) -> Shortlist fails Overbooked | Tie {
   require (reserves.get([]) else 0) == 0
 
+  claim if Reserves.within(caps, reserves) returns _ and ties is not :refuse { succeeds }
+  claim if succeeds {
+    result.item_count() == items.size
+      and result.keeps_caps(items, categories, caps)
+      and result.accounts_for(items, categories, caps)
+  }
+
+  claim if succeeds and Reserves.within(caps, reserves) returns checked {
+    every ranking: List<Candidate> {
+      if is_stable_sort(ranking, items, is_better, categories, ties) {
+        result.is_true_to(ranking, caps, checked)
+      }
+    }
+  }
+
+  claim if Reserves.within(caps, reserves) returns checked {
+    every first: List<Candidate> {
+      every last: List<Candidate> {
+        if ties is :refuse and are_both_stable_sorts(first, last, items, is_better, categories) {
+          if fails Tie { earlier, later } {
+            is_deciding(Tie { earlier, later }, first, items, is_better, caps, checked)
+              and not have_same_outcome(caps, checked, first, last)
+          } else {
+            no_tie_matters(first, items, is_better, categories, caps, checked)
+          }
+        }
+      }
+    }
+  }
+
+  claim before Walk.over(held, _, _) { held.size <= 10 * caps.total + reserves.size + 1 }
+
   select_within(items, is_better, categories, caps, Reserves.within(caps, reserves), ties)
 }
 
@@ -132,6 +167,50 @@ fn select_within<T>(
   reserves: Reserves,
   ties: Ties,
 ) -> Shortlist fails Tie {
+  spec is_booked = has_room(caps, reserves)
+
+  claim if ties is not :refuse { succeeds }
+  claim if is_booked and succeeds {
+    result.item_count() == items.size
+      and result.keeps_caps(items, categories, caps)
+      and result.accounts_for(items, categories, caps)
+  }
+
+  claim if is_booked and succeeds {
+    every ranking: List<Candidate> {
+      if is_stable_sort(ranking, items, is_better, categories, ties) {
+        result.is_true_to(ranking, caps, reserves)
+          and (not reserves.is_empty()
+            or (result.has_plain_picks(ranking, caps) and result.has_true_reasons(ranking, caps)))
+      }
+    }
+  }
+
+  claim every first: List<Candidate> {
+    every last: List<Candidate> {
+      if is_booked
+          and ties is :refuse
+          and are_both_stable_sorts(first, last, items, is_better, categories) {
+        if fails Tie { earlier, later } {
+          is_deciding(Tie { earlier, later }, first, items, is_better, caps, reserves)
+            and not have_same_outcome(caps, reserves, first, last)
+        } else {
+          no_tie_matters(first, items, is_better, categories, caps, reserves)
+        }
+      }
+    }
+  }
+
+  claim before Walk.over(held, _, _) {
+    not has_room(caps, reserves) or held.size <= pool_limit(caps.total, reserves) + 1
+  }
+
+  claim if is_booked and succeeds and ties is not :refuse {
+    every Walk.over(held, _, _) returned _ {
+      held.size <= pool_limit(result.picks.size, reserves) + 1
+    }
+  }
+
   walk = walk_items(items, is_better, categories, caps, reserves, ties)
 
   // So the `require` clauses of the calls below can't fail.
@@ -143,13 +222,13 @@ fn select_within<T>(
   }
 
   found = Exclusions.find(items.size, index => categories(items[index]), walk, caps)
-  prove found is not none  // So the panic can't be reached.
+  prove if is_booked { found is not none }  // So the panic can't be reached.
   limits = found else panic("an item that fits was left out")
 
   ahead_counts = if reserves.is_empty() {
     List<Size>()
   } else {
-    limits.count_ahead((a, b) => ties.is_ahead(items, is_better, a, b))
+    ahead_counts_of(limits, items, is_better, ties)
   }
 
   spec final = walk
@@ -164,36 +243,72 @@ fn select_within<T>(
     ahead_counts,
   }
 
-  proof caps_are_kept(list, final, items, categories, caps)
+  prove list.reports(final)
+  proof if is_booked { caps_are_kept(list, final, items, categories, caps) }
   prove every ranking: List<Candidate> {
-    if is_stable_sort(ranking, items, is_better, categories, ties) {
-      list.has_plain_picks(ranking, caps)
-        and list.has_true_replacements(ranking, caps)
-        and list.has_true_reasons(ranking, caps)
+    if is_booked and is_stable_sort(ranking, items, is_better, categories, ties) {
+      list.is_true_to(ranking, caps, reserves)
+        and (not reserves.is_empty()
+          or (list.has_plain_picks(ranking, caps) and list.has_true_reasons(ranking, caps)))
     }
   } by {
-    replacements_are_true(list, final, ranking, caps)
-    reasons_are_true(list, final, ranking, caps)
+    prove list.has_limits_of(final, ranking, caps)
+    if not reserves.is_empty() {
+      counts_are_true(list, final, ranking, items, is_better, categories, caps, reserves, ties)
+    }
+
+    answer_is_true(list, final, ranking, caps, reserves)
   }
 
   list
 }
 
-fn shortfalls_of(walk: Walk, reserves: Reserves) -> List<Shortfall> {
-  var found = List<Shortfall>()
-  for category, reserved in reserves.places {
-    picked = walk.picks_in(category).size
-    if picked < reserved { found.push(Shortfall { category, reserved, picked }) }
+fn ahead_counts_of<T>(
+  limits: Exclusions,
+  items: [T],
+  is_better: pure fn(T, T) -> Bool,
+  ties: Ties,
+) -> List<Size> {
+  claim result.size == limits.item_count() and are_splits(result, limits, items, is_better, ties)
+
+  var counts = List<Size>()
+  counts.reserve(limits.item_count())
+  for index in 0..limits.item_count() {
+    invariant counts.size == index and are_splits(counts, limits, items, is_better, ties)
+
+    if limits.limit_on(index) is some(limit) {
+      counts.push(ties.count_ahead(items, is_better, limit.filled_by, index))
+    } else {
+      counts.push(0)
+    }
   }
 
-  found
+  counts
+}
+
+fn shortfalls_of(walk: Walk, reserves: Reserves) -> List<Shortfall> {
+  claim if walk.knows_members() { are_shortfalls(result, walk.picks, reserves) }
+
+  counts = reserves.places.map((category, reserved) => {
+    Shortfall { category, reserved, picked: walk.picks_in(category).size }
+  })
+
+  counts.filter(each => each.picked < each.reserved)
 }
 
 fn needs_of(walk: Walk, reserves: Reserves) -> Map<Size, List<Text>> {
+  spec is_sound = walk.knows_members() and rules.has_no_repeats(walk.picks)
+
+  claim if is_sound { are_needs(result, walk.picks, walk.picks, reserves) }
+
   var needs = Map<Size, List<Text>>()
-  for pick in walk.picks {
-    depth = walk.innermost_needing(pick.path, reserves)
-    if depth > 0 { needs[pick.index] = pick.path[..depth] }
+  for done, pick in walk.picks {
+    invariant if walk.knows_members() and rules.has_no_repeats(walk.picks) {
+      are_needs(needs, walk.picks[..done], walk.picks, reserves)
+    }
+
+    category = walk.needing(pick, reserves)
+    if not category.is_empty() { needs[pick.index] = category }
   }
 
   needs
@@ -210,16 +325,21 @@ fn refuse_deciding_tie<T>(
 ) fails Tie {
   require walk.replacements.all((pick, replacement) => max(pick, replacement) < items.size)
 
-  claim before Walk.over(held, _, _) { held.size <= 3 * caps.total + reserves.places.size + 1 }
+  claim before Walk.over(held, _, _) {
+    not has_room(caps, reserves) or held.size <= pool_limit(caps.total, reserves) + 1
+  }
+
   claim every first: List<Candidate> {
     every last: List<Candidate> {
-      if are_both_stable_sorts(first, last, items, is_better, categories)
-          and walk.agrees_with(first, caps) {
+      if has_room(caps, reserves)
+          and walk.knows_members()
+          and walk.agrees_with(first, caps, reserves)
+          and are_both_stable_sorts(first, last, items, is_better, categories) {
         if fails Tie { earlier, later } {
-          is_deciding(Tie { earlier, later }, first, items, is_better, caps)
-            and not have_same_outcome(caps, first, last)
+          is_deciding(Tie { earlier, later }, first, items, is_better, caps, reserves)
+            and not have_same_outcome(caps, reserves, first, last)
         } else {
-          no_tie_matters(first, items, is_better, categories, caps)
+          no_tie_matters(first, items, is_better, categories, caps, reserves)
         }
       }
     }
@@ -227,7 +347,10 @@ fn refuse_deciding_tie<T>(
 
   other_way = walk_items(items, is_better, categories, caps, reserves, :later_wins)
   deciding = find_deciding(items, is_better, categories, reserves, walk, other_way)
-  proof verdict_is_true(deciding, walk, other_way, items, is_better, categories, caps)
+  proof if has_room(caps, reserves) and walk.knows_members() {
+    verdict_is_true(deciding, walk, other_way, items, is_better, categories, caps, reserves)
+  }
+
   if deciding is some(tie) { fail tie }
 }
 
@@ -239,21 +362,31 @@ fn walk_items<T>(
   reserves: Reserves,
   ties: Ties,
 ) -> Walk {
-  claim result.is_sound(caps) and rules.has_no_repeats(result.picks)
+  spec is_booked = has_room(caps, reserves)
+
   claim result.is_in_range(items.size)
-  claim before Walk.over(held, _, _) { held.size <= 3 * caps.total + reserves.places.size + 1 }
-  claim every Walk.over(held, _, _) returned _ {
-    held.size <= 3 * result.picks.size + reserves.places.size + 1
+  claim before Walk.over(held, _, _) {
+    not has_room(caps, reserves) or held.size <= pool_limit(caps.total, reserves) + 1
   }
 
-  claim result.explains(items.size, index => categories(items[index]), caps)
-  claim every pick in result.picks {
-    pick.index < items.size and pick.path == categories(items[pick.index])
+  claim if is_booked {
+    every Walk.over(held, _, _) returned _ {
+      held.size <= pool_limit(result.picks.size, reserves) + 1
+    }
+  }
+
+  claim if is_booked {
+    result.is_sound(caps)
+      and rules.has_no_repeats(result.picks)
+      and result.explains(items.size, index => categories(items[index]), caps)
+      and every pick in result.picks {
+        pick.index < items.size and pick.path == categories(items[pick.index])
+      }
   }
 
   claim every ranking: List<Candidate> {
-    if is_stable_sort(ranking, items, is_better, categories, ties) {
-      rules.has_no_repeats(ranking) and result.agrees_with(ranking, caps)
+    if is_booked and is_stable_sort(ranking, items, is_better, categories, ties) {
+      rules.has_no_repeats(ranking) and result.agrees_with(ranking, caps, reserves)
     }
   }
 

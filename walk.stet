@@ -1,11 +1,15 @@
 // Goes through candidates from the best downward, fills the reserved places and then the others,
 // and finds who would step in for each pick.
 
+part proofs/walking
+
 import ./caps { Caps }
-import ./reserves { Reserves }
-import ./rules {
-  follows_order, has_no_repeats, indexes_in, is_full, is_in, is_sealed, plain_picks, replacement_of,
+import ./fairness {
+  after_round, after_rounds, is_contender, is_contest, is_tight, limit_of, need_of, picks_of,
+  replacement_of, reserve_of,
 }
+import ./reserves { Reserves }
+import ./rules { follows_order, has_no_repeats, indexes_in, is_full, is_in, only }
 
 // An item's position in the caller's list, and the categories that it's in, outermost first.
 pub data Candidate { index: Size, path: List<Text> }
@@ -35,18 +39,41 @@ pub fn Walk.empty() -> Walk { Walk {} }
 
 // The candidates have to be in order, best first.
 pub fn Walk.over(ranked: [Candidate], caps: Caps, reserves: Reserves) -> Walk {
-  claim result.picks == plain_picks(caps, ranked) and result.is_sound(caps)
-  claim if has_no_repeats(ranked) {
-    result.knows_replacements(ranked, caps) and result.knows_runners_up(ranked, caps)
+  claim if is_contest(caps, reserves, ranked) {
+    result.agrees_with(ranked, caps, reserves)
+      and result.is_sound(caps)
+      and result.knows_runners_up(ranked, caps)
+      and has_no_repeats(result.picks)
+      and rules.is_complete(caps, result.picks, ranked)
   }
 
   claim result.names_only(ranked)
-  claim result.waiting.size <= result.picks.size and result.runners_up.size <= ranked.size
-  claim if has_no_repeats(ranked) { follows_order(result.waiting, ranked) }
+  claim result.waiting.size <= result.picks.size
+  claim if reserves.is_empty() { result.runners_up.size <= ranked.size }
 
   var (walk, is_picked) = choose(ranked, caps, reserves)
   walk.runners_up = walk.find_runners_up(ranked, is_picked, caps, reserves)
-  walk.name_replacements(reserves)
+  pairs = walk.pair_up(reserves)
+  prove every pair in pairs { is_placed(pair.1, ranked) }
+
+  spec unpaired = walk
+  walk.replacements = Map.of(pairs, pair => (pair.0, pair.1.index))
+  line = in_line(pairs)
+  walk.waiting = line.map(each => each.index)
+
+  prove walk.records(pairs)
+  prove walk.names_only(ranked)
+  proof if is_contest(caps, reserves, ranked) {
+    fairness.picks_are_fair(caps, reserves, ranked)
+    fairness.fair_is_complete(caps, reserves, ranked, walk.picks)
+    pairs_are_true(unpaired, pairs, ranked, caps, reserves)
+    pairs_are_recorded(walk, pairs, line, ranked, caps, reserves)
+    line_is_in_order(line, ranked)
+    runners_up_are_blocked(walk, ranked, caps)
+    prove rules.is_within_cap(caps, walk.picks, [])
+      and rules.count_in(walk.picks, []) == walk.picks.size
+  }
+
   walk
 }
 
@@ -55,13 +82,26 @@ pub fn Walk.over(ranked: [Candidate], caps: Caps, reserves: Reserves) -> Walk {
 // There's a round for each level of reserves, innermost first, since a pick counts toward all the
 // reserves around it too. The last round, for the whole shortlist, takes whatever still fits.
 fn choose(ranked: [Candidate], caps: Caps, reserves: Reserves) -> (Walk, List<Bool>) {
+  claim result.1.size == ranked.size and result.0.has_marked(result.1, ranked)
+  claim if has_no_repeats(ranked) { result.0.picks == picks_of(caps, reserves, ranked) }
+
   var walk = Walk.empty(), is_picked = List.filled(ranked.size, false)
   for depth in reverse 0..reserves.deepest + 1 {
+    invariant walk.has_marked(is_picked, ranked)
+    invariant if has_no_repeats(ranked) {
+      walk.picks == after_rounds(caps, reserves, ranked, depth)
+    }
+
     walk.take_round(edit is_picked, ranked, depth, caps, reserves)
   }
 
   // A single round has already left the picks in order.
-  if not reserves.is_empty() { walk = Walk.of_picks(ranked, is_picked) }
+  spec taken = walk.picks
+  if not reserves.is_empty() { walk = Walk.of_picks(ranked, is_picked, proof_only(taken)) }
+  proof if has_no_repeats(ranked) and reserves.is_empty() {
+    fairness.picks_are_plain(caps, reserves, ranked)
+  }
+
   (walk, is_picked)
 }
 
@@ -73,7 +113,20 @@ fn Walk.take_round(
   caps: Caps,
   reserves: Reserves,
 ) {
+  spec was_marked = (old self).has_marked(old is_picked, ranked)
+
+  claim if was_marked { @has_marked(is_picked, ranked) }
+  claim if was_marked and has_no_repeats(ranked) {
+    @picks == after_round(caps, reserves, old @picks, ranked, depth)
+  }
+
   for place, candidate in ranked {
+    invariant if (old self).has_marked(old is_picked, ranked) { @has_marked(is_picked, ranked) }
+    invariant if (old self).has_marked(old is_picked, ranked) and has_no_repeats(ranked) {
+      @picks == after_round(caps, reserves, old @picks, ranked[..place], depth)
+    }
+
+    prove identical(ranked[..place + 1][..place], ranked[..place])
     if not is_picked[place]
         and @is_wanted(candidate.path, depth, reserves)
         and @has_room_for(candidate.path, caps) {
@@ -85,17 +138,36 @@ fn Walk.take_round(
 
 // Whether the category at this depth is the whole shortlist, or has a reserved place left.
 fn Walk.is_wanted(self, path: [Text], depth: Size, reserves: Reserves) -> Bool {
+  claim if @knows_members() {
+    result
+      == (depth == 0 or (depth <= path.size and fairness.is_short(reserves, @picks, path[..depth])))
+  }
+
   depth == 0 or (depth <= path.size and @picks_in(path[..depth]).size < reserves.on(path[..depth]))
 }
 
 fn Walk.has_room_for(self, path: [Text], caps: Caps) -> Bool {
+  claim if @knows_members() { result == not rules.is_blocked(caps, @picks, path) }
+
+  prove is_full(caps, @picks, path[..0]) == (@picks.size >= caps.total)
+
   // The total is the cheapest to test, and stops most candidates.
   @picks.size < caps.total and @innermost_full(path, caps) is none
 }
 
-fn Walk.of_picks(ranked: [Candidate], is_picked: [Bool]) -> Walk {
+fn Walk.of_picks(
+  ranked: [Candidate],
+  is_picked: [Bool],
+  taken: ProofOnly<List<Candidate>>,
+) -> Walk {
+  claim result.knows_members() and every pick in result.picks { ranked.has(pick) }
+  claim if marks(is_picked, ranked, taken) { result.picks == only(ranked, taken) }
+
   var walk = Walk.empty()
   for place, candidate in ranked {
+    invariant walk.knows_members() and every pick in walk.picks { ranked.has(pick) }
+    invariant if marks(is_picked, ranked, taken) { walk.picks == only(ranked[..place], taken) }
+
     if is_picked[place] { walk.pick(candidate) }
   }
 
@@ -157,61 +229,175 @@ fn Walk.find_runners_up(
   caps: Caps,
   reserves: Reserves,
 ) -> Map<List<Text>, RunnerUp> {
+  spec is_marked = @has_marked(is_picked, ranked) and has_no_repeats(ranked)
+
+  claim every _, runner_up in result { is_placed(runner_up, ranked) }
+  claim if reserves.is_empty() { result.size <= ranked.size }
+  claim if is_marked {
+    are_contenders(result, ranked, @picks, caps) and every place in 0..ranked.size {
+      is_covered(result, ranked, place, @picks, caps, reserves)
+    }
+  }
+
   var found = Map<List<Text>, RunnerUp>()
   for place, candidate in ranked {
-    if is_picked[place] { continue }
-    full = @innermost_full(candidate.path, caps) else continue
-    for depth in full..candidate.path.size + 1 {
-      category = candidate.path[..depth]
-      if depth == full or reserves.on(category) > 0 {
-        _ = found.get_or_insert(category, RunnerUp { place, index: candidate.index })
-      }
+    invariant every _, runner_up in found {
+      runner_up.place < place and is_placed(runner_up, ranked)
     }
+
+    invariant if reserves.is_empty() { found.size <= place }
+    invariant if @has_marked(is_picked, ranked) and has_no_repeats(ranked) {
+      are_contenders(found, ranked, @picks, caps)
+        and every done in 0..place { is_covered(found, ranked, done, @picks, caps, reserves) }
+    }
+
+    if is_picked[place] { continue }
+    proof fairness.fits_unless_limited(caps, @picks, candidate)
+    full = @innermost_full(candidate.path, caps) else continue
+    prove if @knows_members() {
+      full == limit_of(caps, @picks, candidate).size
+        and is_full(caps, @picks, limit_of(caps, @picks, candidate))
+    }
+
+    enter(edit found, RunnerUp { place, index: candidate.index }, candidate.path, full, reserves)
   }
 
   found
 }
 
-fn Walk.name_replacements(edit self, reserves: Reserves) {
+// Makes a candidate the runner-up of its innermost full category, and of those inside it that have
+// a reserve, unless they have one already.
+fn enter(
+  edit found: Map<List<Text>, RunnerUp>,
+  entrant: RunnerUp,
+  path: [Text],
+  full: Size,
+  reserves: Reserves,
+) {
+  claim has_entered(old found, found, entrant, path, full, path.size + 1, reserves)
+  claim if reserves.is_empty() { found.size <= (old found).size + 1 }
+
+  for depth in full..path.size + 1 {
+    invariant has_entered(old found, found, entrant, path, full, depth, reserves)
+    invariant if reserves.is_empty() { found.size <= (old found).size + Int(depth > full) }
+
+    if depth == full or reserves.on(path[..depth]) > 0 {
+      _ = found.get_or_insert(path[..depth], entrant)
+    }
+  }
+}
+
+// Returns the index of each pick that has a replacement, along with that.
+fn Walk.pair_up(self, reserves: Reserves) -> List<(Size, RunnerUp)> {
+  claim result.size <= @picks.size and result.sorted((a, b) => a.1.place < b.1.place)
+  claim every pair in result {
+    @picks.any(pick => pick.index == pair.0)
+      and any _, runner_up in @runners_up { runner_up == pair.1 }
+  }
+
+  claim if @knows_members() { @has_paired(result, @picks, reserves) }
+
   var pairs = List<(Size, RunnerUp)>()
-  for pick in @picks {
+  for done, pick in @picks {
+    invariant pairs.size <= done and every pair in pairs {
+      @picks.any(each => each.index == pair.0)
+        and any _, runner_up in @runners_up { runner_up == pair.1 }
+    }
+
+    invariant if @knows_members() { @has_paired(pairs, @picks[..done], reserves) }
+
     if @replacement_for(pick.path, reserves) is some(found) { pairs.push((pick.index, found)) }
   }
 
   // This orders the waiting list. It also decides which tie `:refuse` names, if there are several.
   pairs.sort_by_int(pair => pair.1.place)
-  for (pick, replacement) in pairs {
-    @replacements[pick] = replacement.index
-    if @waiting.last() != replacement.index { @waiting.push(replacement.index) }
+  pairs
+}
+
+// Returns the replacements in these pairs, each once.
+fn in_line(pairs: [(Size, RunnerUp)]) -> List<RunnerUp> {
+  claim result.size <= pairs.size
+  claim every pair in pairs { result.has(pair.1) }
+  claim every each in result { pairs.any(pair => pair.1 == each) }
+  claim every j in 1..result.size { result[j - 1] != result[j] }
+  claim if pairs.sorted((a, b) => a.1.place < b.1.place) {
+    result.sorted((a, b) => a.place < b.place)
   }
+
+  var line = List<RunnerUp>()
+  for done, pair in pairs {
+    invariant line.size <= done and every earlier in pairs[..done] { line.has(earlier.1) }
+    invariant every each in line { pairs[..done].any(earlier => earlier.1 == each) }
+    invariant every j in 1..line.size { line[j - 1] != line[j] }
+    invariant if pairs.sorted((a, b) => a.1.place < b.1.place) {
+      line.sorted((a, b) => a.place < b.place)
+    }
+
+    if line.last() != pair.1 { line.push(pair.1) }
+  }
+
+  line
 }
 
 // Returns the best of the runners-up in a pick's categories. If one of those categories needs the
 // pick, its place stays in there so long as anyone can take it.
 fn Walk.replacement_for(self, path: [Text], reserves: Reserves) -> RunnerUp? {
+  claim if result is some(found) {
+    any _, runner_up in @runners_up { runner_up == found }
+  }
+
+  claim if result is none { @has_no_runner_up(path, 0) }
+  claim if @knows_members() and result is some(found) { @chooses(path, found, reserves) }
+
   var best: RunnerUp? = none
+  spec var source = 0
   for depth in reverse 0..path.size + 1 {
-    if @runners_up.get(path[..depth]) is some(next) and next.place <= (best else next).place {
-      best = next
+    invariant if best is none { @has_no_runner_up(path, depth) }
+    invariant if best is some(found) {
+      depth <= source <= path.size
+        and @runners_up.get(path[..source]) == found
+        and @is_best_from(path, depth, found)
     }
 
-    if best is not none and @needs_its_picks(path[..depth], reserves) { break }
+    invariant if @knows_members() { @passes_no_need(path, depth, reserves) }
+
+    if @runners_up.get(path[..depth]) is some(next) and next.place <= (best else next).place {
+      best = next
+      spec source = depth
+    }
+
+    if best is some(found) and @needs_its_picks(path[..depth], reserves) {
+      prove if @knows_members() { @stops_at(path, depth, found, reserves) }
+      return found
+    }
   }
+
+  prove if @knows_members() and best is some(found) { @stops_at(path, 0, found, reserves) }
 
   best
 }
 
-// Returns the depth of the innermost of a pick's categories that needs it, or 0 if none does.
-pub fn Walk.innermost_needing(self, path: [Text], reserves: Reserves) -> Size {
-  for depth in reverse 1..path.size + 1 {
-    if @needs_its_picks(path[..depth], reserves) { return depth }
+// Returns the innermost of a pick's categories that needs it, which is empty if none does.
+pub fn Walk.needing(self, pick: Candidate, reserves: Reserves) -> [Text] {
+  from pick
+
+  claim if @knows_members() { result == need_of(reserves, @picks, pick) }
+
+  spec need = need_of(reserves, @picks, pick)
+  prove identical(pick.path[..need.size], need)
+  for depth in reverse 1..pick.path.size + 1 {
+    invariant if @knows_members() { need.size < depth }
+
+    if @needs_its_picks(pick.path[..depth], reserves) { return pick.path[..depth] }
   }
 
-  0
+  []
 }
 
 // Whether a category has a reserve, and no more picks than that.
 fn Walk.needs_its_picks(self, category: [Text], reserves: Reserves) -> Bool {
+  claim if @knows_members() { result == is_tight(reserves, @picks, category) }
+
   reserve = reserves.on(category)
   reserve > 0 and @picks_in(category).size <= reserve
 }
@@ -224,22 +410,41 @@ pub spec fn Walk.knows_members(self) -> Bool {
 }
 
 // Each pick has the replacement that the rules give it, and nothing else has one.
-pub spec fn Walk.knows_replacements(self, ranked: [Candidate], caps: Caps) -> Bool {
+pub spec fn Walk.knows_replacements(
+  self,
+  ranked: [Candidate],
+  caps: Caps,
+  reserves: Reserves,
+) -> Bool {
   (every candidate in ranked {
-    @replacements.get(candidate.index) == rules.index_of(replacement_of(caps, ranked, candidate))
+    @replacements.get(candidate.index)
+      == rules.index_of(replacement_of(caps, reserves, ranked, candidate))
   })
     and every pick, _ in @replacements {
       any candidate in ranked { candidate.index == pick }
     }
 }
 
-// Each category that has a runner-up has been sealed since that candidate's turn.
+// Each runner-up would fit in place of any pick in its category.
 pub spec fn Walk.knows_runners_up(self, ranked: [Candidate], caps: Caps) -> Bool {
-  every category, runner_up in @runners_up {
-    any at in 0..ranked.size {
-      ranked[at].index == runner_up.index and is_sealed(caps, ranked[..at + 1], category)
-    }
+  are_contenders(@runners_up, ranked, @picks, caps)
+}
+
+pub spec fn are_contenders(
+  runners_up: Map<List<Text>, RunnerUp>,
+  ranked: [Candidate],
+  picks: [Candidate],
+  caps: Caps,
+) -> Bool {
+  every category, runner_up in runners_up {
+    is_placed(runner_up, ranked)
+      and is_contender(caps, picks, ranked[runner_up.place], category)
+      and is_full(caps, picks, limit_of(caps, picks, ranked[runner_up.place]))
   }
+}
+
+pub spec fn is_placed(runner_up: RunnerUp, ranked: [Candidate]) -> Bool {
+  runner_up.place < ranked.size and ranked[runner_up.place].index == runner_up.index
 }
 
 // The waiting list has just the replacements.
@@ -265,8 +470,8 @@ pub spec fn Walk.is_in_range(self, item_count: Int) -> Bool {
     and every pick, replacement in @replacements { pick < item_count and replacement < item_count }
 }
 
-pub spec fn Walk.has_runners_up_only_where_full(self, caps: Caps) -> Bool {
-  every category, _ in @runners_up { is_full(caps, @picks, category) }
+pub spec fn Walk.has_runners_up_only_where_blocked(self, caps: Caps) -> Bool {
+  every category, _ in @runners_up { rules.is_blocked(caps, @picks, category) }
 }
 
 // What holds however the candidates were ranked.
@@ -274,15 +479,14 @@ pub spec fn Walk.is_sound(self, caps: Caps) -> Bool {
   @knows_members()
     and @picks.size <= caps.total
     and @knows_waiting()
-    and @has_runners_up_only_where_full(caps)
+    and @has_runners_up_only_where_blocked(caps)
     and every category: List<Text> { rules.is_within_cap(caps, @picks, category) }
 }
 
-// Whether this has the picks, the replacements and the waiting list of the plain walk down a
-// ranking.
-pub spec fn Walk.agrees_with(self, ranking: [Candidate], caps: Caps) -> Bool {
-  @picks == plain_picks(caps, ranking)
-    and @knows_replacements(ranking, caps)
+// Whether this has the picks, the replacements and the waiting list that the rules give a ranking.
+pub spec fn Walk.agrees_with(self, ranking: [Candidate], caps: Caps, reserves: Reserves) -> Bool {
+  @picks == picks_of(caps, reserves, ranking)
+    and @knows_replacements(ranking, caps, reserves)
     and follows_order(@waiting, ranking)
 }
 

@@ -1,19 +1,30 @@
-// Why a candidate that isn't needed among some of the items can be dropped for good.
+// Why a candidate that has no place among some of the items can be dropped for good.
 
-part of rules
+part of fairness
 
 // A pick is still a pick after any number of others have withdrawn, which they do one at a time.
-proof fn stays_picked(caps: Caps, ranked: [Candidate], kept: [Candidate], pick: Candidate) {
-  require has_no_repeats(ranked), plain_picks(caps, ranked).has(pick), kept.has(pick)
+proof fn stays_picked(
+  caps: Caps,
+  reserves: Reserves,
+  ranked: [Candidate],
+  kept: [Candidate],
+  pick: Candidate,
+) {
+  require is_contest(caps, reserves, ranked),
+    picks_of(caps, reserves, ranked).has(pick),
+    kept.has(pick)
   decreases ranked.size
 
-  claim plain_picks(caps, only(ranked, kept)).has(pick)
+  claim picks_of(caps, reserves, only(ranked, kept)).has(pick)
 
   if ranked.first_where(candidate => not kept.has(candidate)) is some(gone) {
-    withdrawal(caps, ranked, gone)
+    withdrawal(caps, reserves, ranked, gone)
     filters_commute(ranked, kept, gone)
+    rules.counts_shrink(ranked, gone)
     prove without(ranked, gone).size < ranked.size
-    stays_picked(caps, without(ranked, gone), kept, pick)
+    stays_picked(caps, reserves, without(ranked, gone), kept, pick)
+  } else {
+    prove identical(only(ranked, kept), ranked)
   }
 }
 
@@ -26,67 +37,189 @@ proof fn filters_commute(ranked: [Candidate], kept: [Candidate], gone: Candidate
   if ranked.size > 0 { filters_commute(ranked[..ranked.size - 1], kept, gone) }
 }
 
-// A candidate that's needed among all the items is needed among any of them that include it.
-pub proof fn stays_needed(
+// A candidate that has a place among all the items has one among any of them that include it.
+pub proof fn keeps_its_place(
   caps: Caps,
+  reserves: Reserves,
   ranked: [Candidate],
   kept: [Candidate],
   candidate: Candidate,
 ) {
-  require has_no_repeats(ranked), is_needed(caps, ranked, candidate), kept.has(candidate)
+  require is_contest(caps, reserves, ranked),
+    has_a_place(caps, reserves, ranked, candidate),
+    kept.has(candidate)
 
-  claim is_needed(caps, only(ranked, kept), candidate)
+  claim has_a_place(caps, reserves, only(ranked, kept), candidate)
 
-  if plain_picks(caps, ranked).has(candidate) {
+  if picks_of(caps, reserves, ranked).has(candidate) {
     // A pick stays a pick. So does a replacement, once the pick that it replaces has gone.
-    stays_picked(caps, ranked, kept, candidate)
+    stays_picked(caps, reserves, ranked, kept, candidate)
   } else {
-    prove every gone in ranked {
-      if replacement_of(caps, ranked, gone) == candidate {
-        is_needed(caps, only(ranked, kept), candidate)
-      }
-    } by {
-      withdrawal(caps, ranked, gone)
-      stays_picked(caps, without(ranked, gone), kept, candidate)
-      filters_commute(ranked, kept, gone)
-      withdrawal(caps, only(ranked, kept), gone)
-    }
+    part = only(ranked, kept)
+    gone = ranked.first_where(pick => replacement_of(caps, reserves, ranked, pick) == candidate)
+      else never
+    withdrawal(caps, reserves, ranked, gone)
+    rules.counts_shrink(ranked, gone)
+    stays_picked(caps, reserves, without(ranked, gone), kept, candidate)
+    filters_commute(ranked, kept, gone)
+    filtering_keeps_order(ranked, kept)
+    withdrawal(caps, reserves, part, gone)
+    prove picks_of(caps, reserves, without(part, gone)).has(candidate)
+    prove picks_of(caps, reserves, part).has(candidate)
+      or (part.has(gone) and replacement_of(caps, reserves, part, gone) == candidate)
   }
 }
 
-// Dropping candidates that aren't needed changes no pick and no replacement.
-pub proof fn needed_are_enough(
+// Dropping candidates that have no place changes no pick and no replacement.
+pub proof fn places_are_enough(
   caps: Caps,
+  reserves: Reserves,
   ranked: [Candidate],
   kept: [Candidate],
   pick: Candidate,
 ) {
-  require every candidate in ranked {
-    kept.has(candidate) or not is_needed(caps, ranked, candidate)
+  require is_contest(caps, reserves, ranked),
+    every candidate in ranked {
+      kept.has(candidate) or not has_a_place(caps, reserves, ranked, candidate)
+    }
+
+  spec part = only(ranked, kept)
+  spec picks = picks_of(caps, reserves, ranked)
+
+  claim identical(picks_of(caps, reserves, part), picks)
+  claim replacement_of(caps, reserves, part, pick) == replacement_of(caps, reserves, ranked, pick)
+
+  picks_are_fair(caps, reserves, ranked)
+  filtering_keeps_order(ranked, kept)
+  prove every each in picks { part.has(each) }
+  prove passes_nobody(caps, reserves, part, picks)
+  only_one_is_fair(caps, reserves, part, picks)
+  prove every each in part {
+    after_rounds(caps, reserves, part, 0).has(each)
+      == after_rounds(caps, reserves, ranked, 0).has(each)
+  } by {
+    prove picks_of(caps, reserves, part).has(each) == picks.has(each) and ranked.has(each)
   }
 
-  claim plain_picks(caps, only(ranked, kept)) == plain_picks(caps, ranked)
-  claim replacement_of(caps, only(ranked, kept), pick) == replacement_of(caps, ranked, pick)
-
-  if ranked.last() is some(last) {
-    rest = ranked[..ranked.size - 1]
-
-    needed_are_enough(caps, rest, kept, pick)
-    if not kept.has(last) { prove replacement_of(caps, ranked, pick) != last }
+  filtering_again(
+    part,
+    after_rounds(caps, reserves, part, 0),
+    after_rounds(caps, reserves, ranked, 0),
+  )
+  filtering_twice(ranked, kept, after_rounds(caps, reserves, ranked, 0))
+  prove identical(picks_of(caps, reserves, part), picks)
+  if replacement_of(caps, reserves, ranked, pick) is some(first) {
+    prove has_a_place(caps, reserves, ranked, first) and part.has(first)
+    found = replacement_of(caps, reserves, part, pick) else never
+    prove not precedes(part, first, found) and not precedes(ranked, found, first)
+    prove found == first
   }
 }
 
-// A candidate isn't needed if one of its categories was sealed before its turn.
-pub proof fn sealed_shuts_out(caps: Caps, ahead: [Candidate], next: Candidate, category: [Text]) {
-  require is_sealed(caps, ahead, category), is_in(next, category), not ahead.has(next)
+proof fn filtering_twice(ranked: [Candidate], outer: [Candidate], inner: [Candidate]) {
+  require every each in ranked { outer.has(each) or not inner.has(each) }
 
-  claim not is_needed(caps, ahead + [next], next)
+  claim identical(only(only(ranked, outer), inner), only(ranked, inner))
 
-  picks = plain_picks(caps, ahead)
-  prove identical((ahead + [next])[..ahead.size], ahead)
-  prove next.path[..category.size] == category
-  prove every pick in ahead + [next] { replacement_of(caps, ahead + [next], pick) != next } by {
-    // The category is full, so it could only replace a pick in there, and each of those is covered.
-    prove if can_replace(caps, picks, next, pick) { is_in(pick, category) }
+  if ranked.size > 0 { filtering_twice(ranked[..ranked.size - 1], outer, inner) }
+}
+
+// A candidate has no place if it's behind one that would get any place first, among some of the
+// items.
+pub proof fn is_outdone(
+  caps: Caps,
+  reserves: Reserves,
+  ranked: [Candidate],
+  kept: [Candidate],
+  ahead: Candidate,
+  next: Candidate,
+  category: [Text],
+) {
+  spec part = only(ranked, kept)
+  spec picks = picks_of(caps, reserves, part)
+
+  require is_contest(caps, reserves, ranked),
+    part.has(ahead),
+    is_contender(caps, picks, ahead, category)
+  require ranked.has(next),
+    precedes(ranked, ahead, next),
+    has_no_reserve_inside(reserves, next, category)
+
+  claim not has_a_place(caps, reserves, ranked, next)
+
+  wider = only(ranked, kept + [next])
+  filtering_keeps_order(ranked, kept)
+  filtering_keeps_order(ranked, kept + [next])
+  picks_are_fair(caps, reserves, part)
+  prove is_shut_out(caps, reserves, picks, ahead)
+  does_no_better(caps, reserves, picks, ahead, next, category)
+  prove if picks.has(next) { part.has(next) and precedes(part, ahead, next) }
+  prove not picks.has(next)
+  prove every each in part { wider.has(each) }
+  prove every other in wider {
+    every pick in picks {
+      if not picks.has(other) and precedes(wider, other, pick) {
+        not can_unseat(caps, reserves, picks, other, pick)
+      }
+    }
+  } by {
+    prove part.has(pick) and precedes(ranked, other, pick)
+    if other == next {
+      prove precedes(part, ahead, pick)
+      prove not can_unseat(caps, reserves, picks, ahead, pick)
+    } else {
+      prove part.has(other) and precedes(part, other, pick)
+      prove not can_unseat(caps, reserves, picks, other, pick)
+    }
   }
+
+  prove is_fair(caps, reserves, wider, picks)
+  only_one_is_fair(caps, reserves, wider, picks)
+  order_is_ignored(caps, reserves, picks, picks_of(caps, reserves, wider))
+  prove every pick in wider { replacement_of(caps, reserves, wider, pick) != next } by {
+    if replacement_of(caps, reserves, wider, pick) == next {
+      prove is_rival(caps, picks, next, pick)
+      prove is_rival(caps, picks_of(caps, reserves, wider), ahead, pick)
+      prove kinship(reserves, picks, next, pick) <= kinship(reserves, picks, ahead, pick)
+      prove precedes(wider, ahead, next)
+    }
+  }
+
+  if has_a_place(caps, reserves, ranked, next) {
+    keeps_its_place(caps, reserves, ranked, kept + [next], next)
+  }
+}
+
+proof fn does_no_better(
+  caps: Caps,
+  reserves: Reserves,
+  picks: [Candidate],
+  ahead: Candidate,
+  next: Candidate,
+  category: [Text],
+) {
+  require is_shut_out(caps, reserves, picks, ahead), is_contender(caps, picks, ahead, category)
+  require has_no_reserve_inside(reserves, next, category)
+
+  spec limit = limit_of(caps, picks, ahead)
+
+  claim is_shut_out(caps, reserves, picks, next) and can_unseat(caps, reserves, picks, ahead, next)
+  claim every pick in picks {
+    (not is_in(pick, limit_of(caps, picks, next)) or is_in(pick, limit))
+      and (not is_in(next, need_of(reserves, picks, pick))
+        or is_in(ahead, need_of(reserves, picks, pick)))
+      and kinship(reserves, picks, next, pick) <= kinship(reserves, picks, ahead, pick)
+  }
+
+  nested(ahead, limit, category)
+  prove is_in(next, limit)
+  nested(next, limit, limit_of(caps, picks, next))
+  prove every reserved: List<Text> {
+    if is_in(next, reserved) and reserve_of(reserves, reserved) > 0 { is_in(ahead, reserved) }
+  } by {
+    prove identical(next.path[..reserved.size], reserved)
+    nested(next, reserved, category)
+  }
+
+  prove every pick in picks { is_in(ahead, shared_need(reserves, picks, pick, next)) }
 }

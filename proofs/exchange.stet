@@ -92,6 +92,19 @@ spec fn closest(candidates: [Candidate], path: [Text], depth: Int) -> Candidate 
     else closest(candidates, path, depth - 1)
 }
 
+// The picks in `after` count as those in `before` do, less one that's gone.
+pub spec fn is_one_short(before: [Candidate], after: [Candidate], gone: Candidate) -> Bool {
+  every category: List<Text> {
+    count_in(after, category) == count_in(before, category) - Int(is_in(gone, category))
+  }
+}
+
+pub proof fn counts_grow(picks: [Candidate], added: Candidate) {
+  claim every category: List<Text> {
+    count_in(picks + [added], category) == count_in(picks, category) + Int(is_in(added, category))
+  }
+}
+
 pub proof fn counts_shrink(picks: [Candidate], gone: Candidate) {
   require has_no_repeats(picks)
 

@@ -2,6 +2,17 @@
 
 part of rules
 
+pub proof fn full_category_blocks(
+  caps: Caps,
+  picks: [Candidate],
+  candidate: Candidate,
+  category: [Text],
+) {
+  claim if is_in(candidate, category) and is_full(caps, picks, category) {
+    not fits(caps, picks, candidate)
+  }
+}
+
 // Nothing is picked from a category once it, or one around it, is full.
 proof fn full_is_final(caps: Caps, ranked: [Candidate], turn: Int, full: [Text], inner: [Text]) {
   require 0 <= turn <= ranked.size, full.is_prefix_of(inner)

@@ -41,6 +41,19 @@ pub proof fn filtering_keeps_order(ranked: [Candidate], kept: [Candidate]) {
   }
 }
 
+pub proof fn picks_are_in_order(caps: Caps, reserves: Reserves, ranked: [Candidate]) {
+  require has_no_repeats(ranked)
+
+  spec picks = picks_of(caps, reserves, ranked)
+
+  claim every j in 0..picks.size {
+    every i in 0..j { precedes(ranked, picks[i], picks[j]) }
+  }
+
+  filtering_keeps_order(ranked, after_rounds(caps, reserves, ranked, 0))
+  places_are_positions(picks)
+}
+
 pub spec fn are_alike(one: [Candidate], two: [Candidate]) -> Bool {
   has_no_repeats(one)
     and has_no_repeats(two)

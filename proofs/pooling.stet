@@ -3,9 +3,16 @@
 
 part of pool
 
-// What holds between offers, when there are at most three candidates for each pick so far.
-spec fn Pool.is_ready(self, offered: Size, path_of: fn(Size) -> List<Text>, caps: Caps) -> Bool {
-  @candidates.size <= 3 * @walk.picks.size
+// What holds between offers, when there are only a few candidates for each pick so far.
+spec fn Pool.is_ready(
+  self,
+  offered: Size,
+  path_of: fn(Size) -> List<Text>,
+  caps: Caps,
+  reserves: Reserves,
+) -> Bool {
+  has_room(caps, reserves)
+    and @candidates.size <= pool_limit(@walk.picks.size, reserves)
     and @is_sound(caps)
     and @holds_items(offered, path_of)
     and @accounts_for(offered, path_of, caps)
@@ -46,13 +53,14 @@ spec fn Pool.misses_nothing(
   ranking: [Candidate],
   is_ahead: fn(Size, Size) -> Bool,
   caps: Caps,
+  reserves: Reserves,
 ) -> Bool {
   is_drawn_from(@candidates, ranking)
-    and @turns_away_safely(ranking, is_ahead, caps)
+    and @turns_away_safely(ranking, is_ahead, caps, reserves)
     and every candidate in ranking {
       candidate.index >= offered
         or @candidates.has(candidate)
-        or not is_needed(caps, ranking, candidate)
+        or not has_a_place(caps, reserves, ranking, candidate)
     }
 }
 
@@ -61,11 +69,13 @@ spec fn Pool.turns_away_safely(
   ranking: [Candidate],
   is_ahead: fn(Size, Size) -> Bool,
   caps: Caps,
+  reserves: Reserves,
 ) -> Bool {
   every category, runner_up in @walk.runners_up {
     every candidate in ranking {
-      if is_in(candidate, category) and is_ahead(runner_up.index, candidate.index) {
-        not is_needed(caps, ranking, candidate)
+      if fairness.has_no_reserve_inside(reserves, candidate, category)
+          and is_ahead(runner_up.index, candidate.index) {
+        not has_a_place(caps, reserves, ranking, candidate)
       }
     }
   }
@@ -79,13 +89,16 @@ spec fn Pool.is_safe_trim_of(
   ranking: [Candidate],
   is_ahead: fn(Size, Size) -> Bool,
   caps: Caps,
+  reserves: Reserves,
 ) -> Bool {
+  if not has_room(caps, reserves) { return true }
   if not is_sorted_by(ranking, is_ahead) or not is_drawn_from(before, ranking) { return true }
-  @turns_away_safely(ranking, is_ahead, caps)
+  @turns_away_safely(ranking, is_ahead, caps, reserves)
     and (every candidate in before {
-      @candidates.has(candidate) or not is_needed(caps, ranking, candidate)
+      @candidates.has(candidate) or not has_a_place(caps, reserves, ranking, candidate)
     })
-    and (not has_all_needed(before, ranking, caps) or @walk.agrees_with(ranking, caps))
+    and (not has_all_needed(before, ranking, caps, reserves)
+      or @walk.agrees_with(ranking, caps, reserves))
 }
 
 // The ranking has the item at this index, under its own path.
@@ -98,9 +111,14 @@ spec fn is_drawn_from(candidates: [Candidate], ranking: [Candidate]) -> Bool {
   has_no_repeats(candidates) and every candidate in candidates { ranking.has(candidate) }
 }
 
-spec fn has_all_needed(candidates: [Candidate], ranking: [Candidate], caps: Caps) -> Bool {
+spec fn has_all_needed(
+  candidates: [Candidate],
+  ranking: [Candidate],
+  caps: Caps,
+  reserves: Reserves,
+) -> Bool {
   every candidate in ranking {
-    candidates.has(candidate) or not is_needed(caps, ranking, candidate)
+    candidates.has(candidate) or not has_a_place(caps, reserves, ranking, candidate)
   }
 }
 
@@ -120,15 +138,36 @@ proof fn trim_loses_no_item(
   claim after.accounts_for(offered, path_of, caps)
 }
 
-proof fn few_are_kept(kept: [Candidate], walk: Walk) {
+proof fn few_are_kept(kept: [Candidate], walk: Walk, spares: [Size]) {
   require has_no_repeats(kept)
   require every candidate in kept {
-    walk.waiting.has(candidate.index) or walk.picks.any(pick => pick.index == candidate.index)
+    walk.waiting.has(candidate.index)
+      or walk.picks.any(pick => pick.index == candidate.index)
+      or spares.has(candidate.index)
   }
 
-  claim kept.size <= walk.picks.size + walk.waiting.size
+  claim kept.size <= walk.picks.size + walk.waiting.size + spares.size
 
-  pigeonhole(kept, each => each.index, walk.picks.map(pick => pick.index) + walk.waiting)
+  pigeonhole(kept, each => each.index, walk.picks.map(pick => pick.index) + walk.waiting + spares)
+}
+
+proof fn all_needed_are_kept(
+  kept: [Candidate],
+  walk: Walk,
+  ranked: [Candidate],
+  caps: Caps,
+  reserves: Reserves,
+) {
+  require walk.agrees_with(ranked, caps, reserves), walk.knows_waiting()
+  require every candidate in ranked {
+    if walk.picks.has(candidate) or walk.waiting.has(candidate.index) { kept.has(candidate) }
+  }
+
+  claim has_all_needed(kept, ranked, caps, reserves)
+
+  prove every pick in ranked {
+    if replacement_of(caps, reserves, ranked, pick) is some(found) { walk.waiting.has(found.index) }
+  }
 }
 
 // `ranked` is what the sort made of the candidates in `before`.
@@ -139,24 +178,29 @@ proof fn trim_is_safe(
   ranking: [Candidate],
   is_ahead: fn(Size, Size) -> Bool,
   caps: Caps,
+  reserves: Reserves,
 ) {
-  require is_sorted_by(ranking, is_ahead), is_drawn_from(ranked, ranking)
+  require has_room(caps, reserves), is_sorted_by(ranking, is_ahead), is_drawn_from(ranked, ranking)
   require every candidate in before { ranked.has(candidate) }
   require ranked.sorted((a, b) => is_ahead(a.index, b.index))
-  require pool.walk.agrees_with(ranked, caps), pool.walk.knows_runners_up(ranked, caps)
-  require has_all_needed(pool.candidates, ranked, caps)
+  require pool.walk.agrees_with(ranked, caps, reserves), pool.walk.knows_runners_up(ranked, caps)
+  require has_all_needed(pool.candidates, ranked, caps, reserves)
 
-  claim pool.is_safe_trim_of(before, ranking, is_ahead, caps)
+  claim pool.is_safe_trim_of(before, ranking, is_ahead, caps, reserves)
 
   is_part_of(ranked, ranking, is_ahead)
-  runners_up_are_safe(pool, ranked, ranking, is_ahead, caps)
+  runners_up_are_safe(pool, ranked, ranking, is_ahead, caps, reserves)
   prove every candidate in ranked {
-    if is_needed(caps, ranking, candidate) { is_needed(caps, ranked, candidate) }
+    if has_a_place(caps, reserves, ranking, candidate) {
+      has_a_place(caps, reserves, ranked, candidate)
+    }
   } by {
-    rules.stays_needed(caps, ranking, ranked, candidate)
+    fairness.keeps_its_place(caps, reserves, ranking, ranked, candidate)
   }
 
-  if has_all_needed(before, ranking, caps) { walk_agrees(pool.walk, ranked, ranking, caps) }
+  if has_all_needed(before, ranking, caps, reserves) {
+    walk_agrees(pool.walk, ranked, ranking, caps, reserves)
+  }
 }
 
 proof fn can_be_sorted(
@@ -186,64 +230,53 @@ proof fn runners_up_are_safe(
   ranking: [Candidate],
   is_ahead: fn(Size, Size) -> Bool,
   caps: Caps,
+  reserves: Reserves,
 ) {
-  require is_sorted_by(ranking, is_ahead),
-    is_sorted_by(ranked, is_ahead),
-    is_drawn_from(ranked, ranking)
-  require pool.walk.knows_runners_up(ranked, caps)
+  require has_room(caps, reserves), is_sorted_by(ranking, is_ahead), has_no_repeats(ranking)
+  require identical(only(ranking, ranked), ranked)
+  require pool.walk.knows_runners_up(ranked, caps),
+    pool.walk.picks == fairness.picks_of(caps, reserves, ranked)
 
-  claim pool.turns_away_safely(ranking, is_ahead, caps)
+  claim pool.turns_away_safely(ranking, is_ahead, caps, reserves)
 
   prove every category, runner_up in pool.walk.runners_up {
-    every at in 0..ranked.size {
-      every candidate in ranking {
-        if ranked[at].index == runner_up.index
-            and rules.is_sealed(caps, ranked[..at + 1], category)
-            and is_in(candidate, category)
-            and is_ahead(runner_up.index, candidate.index) {
-          not is_needed(caps, ranking, candidate)
-        }
+    every candidate in ranking {
+      if fairness.has_no_reserve_inside(reserves, candidate, category)
+          and is_ahead(runner_up.index, candidate.index) {
+        not has_a_place(caps, reserves, ranking, candidate)
       }
     }
   } by {
-    behind_a_seal(ranked[..at + 1], candidate, category, ranking, is_ahead, caps)
+    ahead = ranked[runner_up.place]
+    prove ranking.has(ahead) and fairness.precedes(ranking, ahead, candidate)
+    fairness.is_outdone(caps, reserves, ranking, ranked, ahead, candidate, category)
   }
 }
 
-proof fn behind_a_seal(
-  ahead: [Candidate],
-  next: Candidate,
-  category: [Text],
+proof fn walk_agrees(
+  walk: Walk,
+  ranked: [Candidate],
   ranking: [Candidate],
-  is_ahead: fn(Size, Size) -> Bool,
   caps: Caps,
+  reserves: Reserves,
 ) {
-  require is_sorted_by(ranking, is_ahead), is_sorted_by(ahead, is_ahead)
-  require ranking.has(next), every candidate in ahead { ranking.has(candidate) }
-  require ahead.size > 0, is_ahead(ahead[ahead.size - 1].index, next.index)
-  require rules.is_sealed(caps, ahead, category), is_in(next, category)
-
-  claim not is_needed(caps, ranking, next)
-
-  is_part_of(ahead + [next], ranking, is_ahead)
-  rules.sealed_shuts_out(caps, ahead, next, category)
-  if is_needed(caps, ranking, next) { rules.stays_needed(caps, ranking, ahead + [next], next) }
-}
-
-proof fn walk_agrees(walk: Walk, ranked: [Candidate], ranking: [Candidate], caps: Caps) {
-  require identical(only(ranking, ranked), ranked),
+  require has_room(caps, reserves),
+    identical(only(ranking, ranked), ranked),
     has_no_repeats(ranking),
-    has_all_needed(ranked, ranking, caps)
-  require walk.agrees_with(ranked, caps), rules.follows_order(walk.waiting, ranking)
+    has_all_needed(ranked, ranking, caps, reserves)
+  require walk.agrees_with(ranked, caps, reserves), rules.follows_order(walk.waiting, ranking)
 
-  claim walk.agrees_with(ranking, caps)
+  claim walk.agrees_with(ranking, caps, reserves)
 
-  if ranking.size > 0 { rules.needed_are_enough(caps, ranking, ranked, ranking[0]) }
+  if ranking.size > 0 {
+    fairness.places_are_enough(caps, reserves, ranking, ranked, ranking[0])
+  }
+
   prove every candidate in ranked { ranking.has(candidate) }
   prove every candidate in ranking {
     walk.replacements.get(candidate.index)
-      == rules.index_of(replacement_of(caps, ranking, candidate))
+      == rules.index_of(replacement_of(caps, reserves, ranking, candidate))
   } by {
-    rules.needed_are_enough(caps, ranking, ranked, candidate)
+    fairness.places_are_enough(caps, reserves, ranking, ranked, candidate)
   }
 }

@@ -10,17 +10,104 @@ spec fn renumbered(ranked: [Candidate], gone: Size) -> [Candidate] {
   ranked.map(candidate => renumber(candidate, gone))
 }
 
-proof fn walk_ignores_numbers(caps: Caps, ranked: [Candidate], gone: Size) {
-  claim plain_picks(caps, renumbered(ranked, gone)) == renumbered(plain_picks(caps, ranked), gone)
+spec fn lacks(ranked: [Candidate], gone: Size) -> Bool {
+  every each in ranked { each.index != gone }
+}
+
+proof fn membership_ignores_numbers(picks: [Candidate], candidate: Candidate, gone: Size) {
+  require lacks(picks, gone), candidate.index != gone
+
+  claim renumbered(picks, gone).has(renumber(candidate, gone)) == picks.has(candidate)
+}
+
+proof fn round_ignores_numbers(
+  caps: Caps,
+  reserves: Reserves,
+  before: [Candidate],
+  ranked: [Candidate],
+  depth: Int,
+  gone: Size,
+) {
+  require lacks(before, gone), lacks(ranked, gone)
+
+  spec after = after_round(caps, reserves, before, ranked, depth)
+
+  claim lacks(after, gone)
+  claim identical(
+    after_round(caps, reserves, renumbered(before, gone), renumbered(ranked, gone), depth),
+    renumbered(after, gone),
+  )
 
   if ranked.last() is some(last) {
     rest = ranked[..ranked.size - 1]
-    picks = plain_picks(caps, rest)
-    walk_ignores_numbers(caps, rest, gone)
+    picks = after_round(caps, reserves, before, rest, depth)
+    round_ignores_numbers(caps, reserves, before, rest, depth, gone)
     counts_ignore_numbers(picks, gone)
+    membership_ignores_numbers(picks, last, gone)
     prove identical(renumbered(ranked, gone)[..rest.size], renumbered(rest, gone))
     prove rules.fits(caps, renumbered(picks, gone), renumber(last, gone))
       == rules.fits(caps, picks, last)
+    prove fairness.is_wanted(reserves, renumbered(picks, gone), renumber(last, gone), depth)
+      == fairness.is_wanted(reserves, picks, last, depth)
+  }
+}
+
+proof fn rounds_ignore_numbers(
+  caps: Caps,
+  reserves: Reserves,
+  ranked: [Candidate],
+  depth: Int,
+  gone: Size,
+) {
+  require lacks(ranked, gone), depth >= 0
+  decreases max(reserves.deepest + 1 - depth, 0)
+
+  spec after = after_rounds(caps, reserves, ranked, depth)
+
+  claim lacks(after, gone)
+  claim identical(
+    after_rounds(caps, reserves, renumbered(ranked, gone), depth),
+    renumbered(after, gone),
+  )
+
+  if depth <= reserves.deepest {
+    rounds_ignore_numbers(caps, reserves, ranked, depth + 1, gone)
+    round_ignores_numbers(
+      caps,
+      reserves,
+      after_rounds(caps, reserves, ranked, depth + 1),
+      ranked,
+      depth,
+      gone,
+    )
+  }
+}
+
+proof fn picks_ignore_numbers(caps: Caps, reserves: Reserves, ranked: [Candidate], gone: Size) {
+  require lacks(ranked, gone)
+
+  claim identical(
+    picks_of(caps, reserves, renumbered(ranked, gone)),
+    renumbered(picks_of(caps, reserves, ranked), gone),
+  )
+
+  rounds_ignore_numbers(caps, reserves, ranked, 0, gone)
+  filter_ignores_numbers(ranked, after_rounds(caps, reserves, ranked, 0), gone)
+}
+
+proof fn filter_ignores_numbers(ranked: [Candidate], kept: [Candidate], gone: Size) {
+  require lacks(ranked, gone), lacks(kept, gone)
+
+  claim identical(
+    rules.only(renumbered(ranked, gone), renumbered(kept, gone)),
+    renumbered(rules.only(ranked, kept), gone),
+  )
+
+  if ranked.last() is some(last) {
+    rest = ranked[..ranked.size - 1]
+    filter_ignores_numbers(rest, kept, gone)
+    membership_ignores_numbers(kept, last, gone)
+    prove identical(renumbered(ranked, gone), renumbered(rest, gone) + [renumber(last, gone)])
   }
 }
 
@@ -71,24 +158,31 @@ proof fn hands_over(
   items: [Item],
   withdrawn: Candidate,
   caps: Caps,
+  reserves: Reserves,
   ties: Ties,
 ) {
   require is_stable_sort(ranking, items, has_higher_score, path_of, ties), ranking.has(withdrawn)
-  require before.has_plain_picks(ranking, caps), before.has_true_replacements(ranking, caps)
-  require after.has_plain_picks(renumbered(without(ranking, withdrawn), withdrawn.index), caps)
+  require before.has_true_picks(ranking, caps, reserves),
+    before.has_true_replacements(ranking, caps, reserves)
+  require after.has_true_picks(
+    renumbered(without(ranking, withdrawn), withdrawn.index),
+    caps,
+    reserves,
+  )
 
   claim is_handed_over(before, after, withdrawn.index, items.size)
 
   gone = withdrawn.index
   others = without(ranking, withdrawn)
-  walk_ignores_numbers(caps, others, gone)
   prove every other in others { other.index != gone }
+  picks_ignore_numbers(caps, reserves, others, gone)
   prove every other in ranking {
-    before.picks.any(pick => pick.index == other.index) == plain_picks(caps, ranking).has(other)
+    before.picks.any(pick => pick.index == other.index)
+      == picks_of(caps, reserves, ranking).has(other)
   }
 
   prove every other in others {
     after.picks.any(pick => pick.index == moved(other.index, gone))
-      == plain_picks(caps, others).has(other)
+      == picks_of(caps, reserves, others).has(other)
   }
 }

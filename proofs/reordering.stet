@@ -1,205 +1,135 @@
 // When two orders of the same candidates lead to the same picks and replacements.
 
-part of rules
+part of fairness
 
-// A new pick doesn't change whom a candidate that's already kept out could replace.
-proof fn rivals_stay(
+// Two orders have the same picks just if the second puts no candidate ahead of a pick that it could
+// unseat. Then they have the same rivals.
+pub proof fn compare_orders(
   caps: Caps,
-  picks: [Candidate],
-  added: Candidate,
-  other: Candidate,
-  pick: Candidate,
-) {
-  require fits(caps, picks, added), is_blocked(caps, picks, other.path)
-
-  claim can_replace(caps, picks + [added], other, pick) == can_replace(caps, picks, other, pick)
-  claim not can_replace(caps, picks, other, added)
-
-  counts_grow(picks, added)
-
-  // The new pick is outside the innermost full category, so it only fills those around that one.
-  full_category_blocks(
-    caps,
-    picks,
-    added,
-    other.path[..innermost_full(caps, picks, other.path, other.path.size)],
-  )
-}
-
-// The depth of the innermost category on a path that's full, down to this depth.
-spec fn innermost_full(caps: Caps, picks: [Candidate], path: [Text], depth: Int) -> Int {
-  require 0 <= depth <= path.size
-
-  claim 0 <= result <= depth
-  claim result == 0 or is_full(caps, picks, path[..result])
-  claim every inner in result + 1..=depth { not is_full(caps, picks, path[..inner]) }
-
-  if depth == 0 or is_full(caps, picks, path[..depth]) { return depth }
-  innermost_full(caps, picks, path, depth - 1)
-}
-
-proof fn precedes_step(done: [Candidate], next: Candidate) {
-  claim every a: Candidate {
-    every b: Candidate {
-      precedes(done + [next], a, b) == (precedes(done, a, b) or (done.has(a) and b == next))
-    }
-  }
-}
-
-// A pick comes before all its rivals, and the first of them is its replacement.
-pub proof fn replacement_is_first_rival(
-  caps: Caps,
+  reserves: Reserves,
   ranked: [Candidate],
-  pick: Candidate,
-  other: Candidate,
+  order: [Candidate],
 ) {
-  require has_no_repeats(ranked)
+  require has_room(caps, reserves), rules.is_reordering(ranked, order)
 
-  claim if replacement_of(caps, ranked, pick) == other { is_rival(caps, ranked, other, pick) }
-  claim if is_rival(caps, ranked, other, pick) {
-    precedes(ranked, pick, other)
-      and replacement_of(caps, ranked, pick) is some(first)
-      and (first == other or precedes(ranked, first, other))
+  spec picks = picks_of(caps, reserves, ranked)
+  spec others = picks_of(caps, reserves, order)
+
+  claim have_same_picks(caps, reserves, ranked, order)
+    == passes_nobody(caps, reserves, order, picks)
+  claim if have_same_picks(caps, reserves, ranked, order) {
+    every pick: Candidate {
+      every other: Candidate {
+        is_rival(caps, picks, other, pick) == is_rival(caps, others, other, pick)
+          and kinship(reserves, picks, other, pick) == kinship(reserves, others, other, pick)
+      }
+    }
   }
 
-  if ranked.last() is some(last) {
-    rest = ranked[..ranked.size - 1]
-    picks = plain_picks(caps, rest)
-    prove not rest.has(last) and identical(ranked, rest + [last])
-    replacement_is_first_rival(caps, rest, pick, other)
-    precedes_step(rest, last)
-    walk_is_complete(caps, rest)
-    if fits(caps, picks, last) and rest.has(other) and not picks.has(other) {
-      rivals_stay(caps, picks, last, other, pick)
-    }
+  picks_are_fair(caps, reserves, ranked)
+  picks_are_fair(caps, reserves, order)
+  if passes_nobody(caps, reserves, order, picks) { only_one_is_fair(caps, reserves, order, picks) }
+  if have_same_picks(caps, reserves, ranked, order) {
+    order_is_ignored(caps, reserves, picks, others)
+    stays_fair(caps, reserves, order, others, picks)
   }
 }
 
-// Another order gives the same picks, so long as each of them still comes before its rivals.
-proof fn picks_survive_reordering(caps: Caps, ranked: [Candidate], order: [Candidate], size: Int) {
-  require is_reordering(ranked, order), 0 <= size <= order.size
-  require keeps_picks_ahead(caps, ranked, order)
+// A replacement is in the category that needs its pick just if some rival is.
+pub proof fn unseating_is_closest(
+  caps: Caps,
+  reserves: Reserves,
+  picks: [Candidate],
+  other: Candidate,
+  pick: Candidate,
+) {
+  spec need = need_of(reserves, picks, pick)
 
-  spec picks = plain_picks(caps, ranked)
+  claim kinship(reserves, picks, other, pick) <= need.size
+  claim is_in(other, need) == (kinship(reserves, picks, other, pick) == need.size)
 
-  claim every each: Candidate {
-    plain_picks(caps, order[..size]).has(each) == (order[..size].has(each) and picks.has(each))
-  }
-
-  if size > 0 {
-    next = order[size - 1]
-    so_far = plain_picks(caps, order[..size - 1])
-    picks_survive_reordering(caps, ranked, order, size - 1)
-    walk_is_complete(caps, ranked)
-    walk_is_complete(caps, order[..size - 1])
-    prove every pick in so_far { pick.index != next.index }
-    if picks.has(next) {
-      prove every depth in 0..=next.path.size { not is_full(caps, so_far, next.path[..depth]) } by {
-        part_counts_no_more(so_far + [next], picks, next.path[..depth])
-        caps_hold(caps, ranked, next.path[..depth])
-      }
-    } else {
-      depth = innermost_full(caps, picks, next.path, next.path.size)
-      prove every pick in picks {
-        if is_in(pick, next.path[..depth]) { so_far.has(pick) }
-      } by {
-        innermost_decides(caps, picks, next, depth, pick)
-      }
-
-      part_counts_no_more(picks, so_far, next.path[..depth])
-      prove is_full(caps, so_far, next.path[..depth])
-    }
-
-    prove fits(caps, so_far, next) == picks.has(next)
-  }
+  nested(pick, need, shared_need(reserves, picks, pick, other))
 }
 
-// Each pick in one order comes before its rivals in the other.
-pub spec fn keeps_picks_ahead(caps: Caps, ranked: [Candidate], order: [Candidate]) -> Bool {
-  every pick in ranked {
-    every other in ranked {
-      if is_rival(caps, ranked, other, pick) { precedes(order, pick, other) }
-    }
-  }
-}
+// With the same picks, a pick has a replacement in both orders or in neither, and each order has
+// its own ahead of the other's.
+pub proof fn compare_replacements(
+  caps: Caps,
+  reserves: Reserves,
+  one: [Candidate],
+  two: [Candidate],
+  pick: Candidate,
+) {
+  require has_room(caps, reserves),
+    rules.is_reordering(one, two),
+    have_same_picks(caps, reserves, one, two)
 
-// Two orders have the same picks just if neither puts a rival first. Then they have the same
-// rivals.
-pub proof fn compare_orders(caps: Caps, ranked: [Candidate], order: [Candidate]) {
-  require is_reordering(ranked, order)
+  spec picks = picks_of(caps, reserves, one)
 
-  claim have_same_picks(caps, ranked, order) == keeps_picks_ahead(caps, ranked, order)
-  claim if have_same_picks(caps, ranked, order) {
-    every pick in ranked {
-      every other in ranked {
-        is_rival(caps, ranked, other, pick) == is_rival(caps, order, other, pick)
-      }
-    }
-  }
-
-  if keeps_picks_ahead(caps, ranked, order) {
-    picks_survive_reordering(caps, ranked, order, order.size)
+  claim (replacement_of(caps, reserves, one, pick) is none)
+    == (replacement_of(caps, reserves, two, pick) is none)
+  claim if replacement_of(caps, reserves, one, pick) is some(a)
+      and replacement_of(caps, reserves, two, pick) is some(b) {
+    one.has(b)
+      and is_rival(caps, picks, b, pick)
+      and kinship(reserves, picks, a, pick) == kinship(reserves, picks, b, pick)
+      and (a == b or (precedes(one, a, b) and precedes(two, b, a)))
   }
 
-  if have_same_picks(caps, ranked, order) {
-    walk_is_complete(caps, ranked)
-    walk_is_complete(caps, order)
-    prove every category: List<Text> {
-      count_in(plain_picks(caps, ranked), category) == count_in(plain_picks(caps, order), category)
-    } by {
-      part_counts_no_more(plain_picks(caps, ranked), plain_picks(caps, order), category)
-      part_counts_no_more(plain_picks(caps, order), plain_picks(caps, ranked), category)
-    }
+  compare_orders(caps, reserves, one, two)
+  if replacement_of(caps, reserves, one, pick) is some(first) {
+    prove two.has(first) and is_rival(caps, picks_of(caps, reserves, two), first, pick)
+  }
 
-    prove every pick in ranked {
-      every other in ranked {
-        is_rival(caps, ranked, other, pick) == is_rival(caps, order, other, pick)
-          and (not is_rival(caps, ranked, other, pick) or precedes(order, pick, other))
-      }
-    } by {
-      replacement_is_first_rival(caps, order, pick, other)
-    }
+  if replacement_of(caps, reserves, two, pick) is some(second) {
+    prove one.has(second) and is_rival(caps, picks, second, pick)
   }
 }
 
 // If two orders have the same outcome, so does any that follows them wherever they agree.
 pub proof fn orders_between_agree(
   caps: Caps,
+  reserves: Reserves,
   one: [Candidate],
   two: [Candidate],
   between: [Candidate],
 ) {
-  require is_reordering(one, two), is_reordering(one, between), have_same_outcome(caps, one, two)
+  require has_room(caps, reserves), rules.is_reordering(one, two), rules.is_reordering(one, between)
+  require have_same_outcome(caps, reserves, one, two)
   require every a in one {
     every b in one {
       if precedes(one, a, b) and precedes(two, a, b) { precedes(between, a, b) }
     }
   }
 
-  claim have_same_outcome(caps, one, between)
+  claim have_same_outcome(caps, reserves, one, between)
 
-  compare_orders(caps, one, two)
-  prove every pick in one {
-    every other in one {
-      if is_rival(caps, one, other, pick) { precedes(between, pick, other) }
+  picks = picks_of(caps, reserves, one)
+  picks_are_fair(caps, reserves, one)
+  compare_orders(caps, reserves, one, two)
+  prove every other in between {
+    every pick in picks {
+      if not picks.has(other) and can_unseat(caps, reserves, picks, other, pick) {
+        precedes(between, pick, other)
+      }
     }
   } by {
-    replacement_is_first_rival(caps, one, pick, other)
+    prove one.has(other) and two.has(other) and one.has(pick) and two.has(pick)
+    prove precedes(one, pick, other) and precedes(two, pick, other)
   }
 
-  compare_orders(caps, one, between)
+  compare_orders(caps, reserves, one, between)
+  prove have_same_picks(caps, reserves, one, between)
   prove every pick in one {
-    replacement_of(caps, one, pick) == replacement_of(caps, between, pick)
+    replacement_of(caps, reserves, one, pick) == replacement_of(caps, reserves, between, pick)
   } by {
-    if replacement_of(caps, one, pick) is some(first) {
-      replacement_is_first_rival(caps, one, pick, first)
-      replacement_is_first_rival(caps, between, pick, first)
-    }
-
-    if replacement_of(caps, between, pick) is some(found) {
-      replacement_is_first_rival(caps, between, pick, found)
-      replacement_is_first_rival(caps, one, pick, found)
-      replacement_is_first_rival(caps, two, pick, found)
+    compare_replacements(caps, reserves, one, between, pick)
+    if replacement_of(caps, reserves, one, pick) is some(first)
+        and replacement_of(caps, reserves, between, pick) is some(found)
+        and found != first {
+      prove replacement_of(caps, reserves, two, pick) == first
+      prove two.has(found) and is_rival(caps, picks_of(caps, reserves, two), found, pick)
+      prove precedes(two, first, found)
     }
   }
 }

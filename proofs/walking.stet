@@ -1,0 +1,319 @@
+// Why the runners-up lead to the replacements that the rules give.
+
+part of walk
+
+spec fn marks(is_picked: [Bool], ranked: [Candidate], picks: [Candidate]) -> Bool {
+  is_picked.size == ranked.size
+    and every place, candidate in ranked { is_picked[place] == picks.has(candidate) }
+}
+
+// The picks are some of the candidates, and `is_picked` says which.
+spec fn Walk.has_marked(self, is_picked: [Bool], ranked: [Candidate]) -> Bool {
+  @knows_members()
+    and is_picked.size == ranked.size
+    and (every pick in @picks { ranked.has(pick) })
+    and (not has_no_repeats(ranked) or marks(is_picked, ranked, @picks))
+}
+
+// What `enter` has done to the categories on a path, up to this depth.
+spec fn has_entered(
+  before: Map<List<Text>, RunnerUp>,
+  after: Map<List<Text>, RunnerUp>,
+  entrant: RunnerUp,
+  path: [Text],
+  full: Int,
+  depth: Int,
+  reserves: Reserves,
+) -> Bool {
+  every category: List<Text> {
+    after.get(category)
+      == if not before.has(category)
+          and category.is_prefix_of(path)
+          and full <= category.size < depth
+          and (category.size == full or reserve_of(reserves, category) > 0) {
+            some(entrant)
+          } else {
+            before.get(category)
+          }
+  }
+}
+
+// Each category that the candidate at this place contends for has a runner-up that's no worse.
+spec fn is_covered(
+  runners_up: Map<List<Text>, RunnerUp>,
+  ranked: [Candidate],
+  place: Int,
+  picks: [Candidate],
+  caps: Caps,
+  reserves: Reserves,
+) -> Bool {
+  other = ranked.get(place) else return true
+  limit = limit_of(caps, picks, other)
+  not is_full(caps, picks, limit) or every category: List<Text> {
+    if is_contender(caps, picks, other, category)
+        and (category.size == limit.size or reserve_of(reserves, category) > 0) {
+      runners_up.get(category) is some(runner_up) and runner_up.place <= place
+    }
+  }
+}
+
+// No category on a path has a runner-up, from this depth inward.
+spec fn Walk.has_no_runner_up(self, path: [Text], from: Int) -> Bool {
+  every depth in 0..=path.size { depth < from or not @runners_up.has(path[..depth]) }
+}
+
+spec fn Walk.is_best_from(self, path: [Text], from: Int, best: RunnerUp) -> Bool {
+  every depth in 0..=path.size {
+    if depth >= from and @runners_up.get(path[..depth]) is some(other) { best.place <= other.place }
+  }
+}
+
+// No tight category on a path has a runner-up in it, from this depth inward.
+spec fn Walk.passes_no_need(self, path: [Text], from: Int, reserves: Reserves) -> Bool {
+  every depth in 0..=path.size {
+    if depth >= from and is_tight(reserves, @picks, path[..depth]) {
+      @has_no_runner_up(path, depth)
+    }
+  }
+}
+
+// The search went outward to this depth, and found this runner-up to be the best.
+spec fn Walk.stops_at(self, path: [Text], stop: Int, best: RunnerUp, reserves: Reserves) -> Bool {
+  0 <= stop <= path.size
+    and (stop == 0 or is_tight(reserves, @picks, path[..stop]))
+    and @passes_no_need(path, stop + 1, reserves)
+    and @is_best_from(path, stop, best)
+    and any depth in stop..=path.size { @runners_up.get(path[..depth]) == best }
+}
+
+spec fn Walk.chooses(self, path: [Text], best: RunnerUp, reserves: Reserves) -> Bool {
+  any stop in 0..=path.size { @stops_at(path, stop, best, reserves) }
+}
+
+spec fn Walk.has_paired(
+  self,
+  pairs: [(Size, RunnerUp)],
+  picks: [Candidate],
+  reserves: Reserves,
+) -> Bool {
+  (every pair in pairs {
+    any pick in picks {
+      pick.index == pair.0 and @chooses(pick.path, pair.1, reserves)
+    }
+  })
+    and every pick in picks {
+      @has_no_runner_up(pick.path, 0) or pairs.any(pair => pair.0 == pick.index)
+    }
+}
+
+spec fn Walk.records(self, pairs: [(Size, RunnerUp)]) -> Bool {
+  (every pair in pairs { @replacements.has(pair.0) }) and every pick, replacement in @replacements {
+    pairs.any(pair => pair.0 == pick and pair.1.index == replacement)
+  }
+}
+
+// The picks are the right ones, and so are the runners-up.
+spec fn Walk.is_ready_to_pair(self, ranked: [Candidate], caps: Caps, reserves: Reserves) -> Bool {
+  is_contest(caps, reserves, ranked)
+    and identical(@picks, picks_of(caps, reserves, ranked))
+    and @knows_runners_up(ranked, caps)
+    and every place in 0..ranked.size {
+      is_covered(@runners_up, ranked, place, @picks, caps, reserves)
+    }
+}
+
+// Each pair has a pick and its replacement, and no other candidate has one.
+spec fn are_true_pairs(
+  pairs: [(Size, RunnerUp)],
+  ranked: [Candidate],
+  caps: Caps,
+  reserves: Reserves,
+) -> Bool {
+  (every pair in pairs {
+    any pick in ranked {
+      pick.index == pair.0
+        and rules.index_of(replacement_of(caps, reserves, ranked, pick)) == pair.1.index
+    }
+  })
+    and every pick in ranked {
+      replacement_of(caps, reserves, ranked, pick) is none
+        or pairs.any(pair => pair.0 == pick.index)
+    }
+}
+
+proof fn pairs_are_true(
+  walk: Walk,
+  pairs: [(Size, RunnerUp)],
+  ranked: [Candidate],
+  caps: Caps,
+  reserves: Reserves,
+) {
+  require walk.is_ready_to_pair(ranked, caps, reserves),
+    walk.has_paired(pairs, walk.picks, reserves)
+
+  claim are_true_pairs(pairs, ranked, caps, reserves)
+
+  prove every pair in pairs {
+    every pick in walk.picks {
+      every stop in 0..=pick.path.size {
+        if walk.stops_at(pick.path, stop, pair.1, reserves) {
+          rules.index_of(replacement_of(caps, reserves, ranked, pick)) == pair.1.index
+        }
+      }
+    }
+  } by {
+    prove every source in stop..=pick.path.size {
+      if walk.runners_up.get(pick.path[..source]) == pair.1 {
+        rules.index_of(replacement_of(caps, reserves, ranked, pick)) == pair.1.index
+      }
+    } by {
+      choice_is_true(walk, pick, stop, source, pair.1, ranked, caps, reserves)
+    }
+  }
+
+  prove every pick in ranked {
+    replacement_of(caps, reserves, ranked, pick) is none
+      or (walk.picks.has(pick) and not walk.has_no_runner_up(pick.path, 0))
+  } by {
+    if replacement_of(caps, reserves, ranked, pick) is some(rival) {
+      rival_is_covered(walk, pick, rival, ranked, caps, reserves)
+    }
+  }
+}
+
+// The depth of the category in which a rival contends for a pick's place.
+spec fn contested_depth(
+  picks: [Candidate],
+  pick: Candidate,
+  rival: Candidate,
+  caps: Caps,
+  reserves: Reserves,
+) -> Int {
+  max(limit_of(caps, picks, rival).size, fairness.kinship(reserves, picks, rival, pick))
+}
+
+proof fn rival_is_covered(
+  walk: Walk,
+  pick: Candidate,
+  rival: Candidate,
+  ranked: [Candidate],
+  caps: Caps,
+  reserves: Reserves,
+) {
+  require walk.is_ready_to_pair(ranked, caps, reserves)
+  require ranked.has(rival), fairness.is_rival(caps, walk.picks, rival, pick)
+
+  spec depth = contested_depth(walk.picks, pick, rival, caps, reserves)
+
+  claim 0 <= depth <= pick.path.size
+    and walk.runners_up.get(pick.path[..depth]) is some(runner_up)
+    and runner_up.place <= fairness.place_of(ranked, rival)
+
+  limit = limit_of(caps, walk.picks, rival)
+  shared = fairness.shared_need(reserves, walk.picks, pick, rival)
+  category = if shared.size > limit.size { shared } else { limit }
+  fairness.picks_are_fair(caps, reserves, ranked)
+  prove is_full(caps, walk.picks, limit)
+  prove is_covered(
+    walk.runners_up,
+    ranked,
+    fairness.place_of(ranked, rival),
+    walk.picks,
+    caps,
+    reserves,
+  )
+  prove is_contender(caps, walk.picks, rival, category)
+  prove identical(pick.path[..depth], category)
+}
+
+proof fn choice_is_true(
+  walk: Walk,
+  pick: Candidate,
+  stop: Int,
+  source: Int,
+  best: RunnerUp,
+  ranked: [Candidate],
+  caps: Caps,
+  reserves: Reserves,
+) {
+  require walk.is_ready_to_pair(ranked, caps, reserves), walk.picks.has(pick)
+  require walk.stops_at(pick.path, stop, best, reserves), stop <= source <= pick.path.size
+  require walk.runners_up.get(pick.path[..source]) == best
+
+  claim rules.index_of(replacement_of(caps, reserves, ranked, pick)) == best.index
+
+  picks = walk.picks
+  category = pick.path[..source]
+  prove is_placed(best, ranked)
+  chosen = ranked[best.place]
+  prove is_contender(caps, picks, chosen, category)
+  fairness.places_are_positions(ranked)
+  fairness.nested(chosen, limit_of(caps, picks, chosen), category)
+  fairness.nested(pick, pick.path[..stop], category)
+  prove fairness.is_rival(caps, picks, chosen, pick)
+  prove fairness.kinship(reserves, picks, chosen, pick) >= stop
+
+  // The first rival is no closer, or the search would have stopped sooner, and it's no better.
+  first = replacement_of(caps, reserves, ranked, pick) else never
+  shared = fairness.shared_need(reserves, picks, pick, first)
+  rival_is_covered(walk, pick, first, ranked, caps, reserves)
+  prove identical(pick.path[..shared.size], shared)
+  prove shared.size >= stop
+  prove not walk.has_no_runner_up(pick.path, shared.size)
+  prove shared.size == stop
+  prove best.place <= fairness.place_of(ranked, first)
+  prove first == chosen
+}
+
+proof fn pairs_are_recorded(
+  walk: Walk,
+  pairs: [(Size, RunnerUp)],
+  line: [RunnerUp],
+  ranked: [Candidate],
+  caps: Caps,
+  reserves: Reserves,
+) {
+  require has_no_repeats(ranked), are_true_pairs(pairs, ranked, caps, reserves), walk.records(pairs)
+  require walk.waiting == line.map(each => each.index)
+  require every pair in pairs { line.has(pair.1) }
+  require every each in line { pairs.any(pair => pair.1 == each) }
+
+  claim walk.knows_replacements(ranked, caps, reserves) and walk.knows_waiting()
+
+  prove every pair in pairs {
+    every pick in ranked {
+      if pick.index == pair.0 {
+        rules.index_of(replacement_of(caps, reserves, ranked, pick)) == pair.1.index
+      }
+    }
+  }
+
+  prove walk.knows_replacements(ranked, caps, reserves)
+  prove every pair in pairs { walk.replacements.get(pair.0) == pair.1.index }
+}
+
+proof fn line_is_in_order(line: [RunnerUp], ranked: [Candidate]) {
+  require has_no_repeats(ranked), every each in line { is_placed(each, ranked) }
+  require line.sorted((a, b) => a.place < b.place),
+    every j in 1..line.size { line[j - 1] != line[j] }
+
+  claim follows_order(line.map(each => each.index), ranked)
+
+  prove every j in 1..line.size { line[j - 1].place < line[j].place }
+  prove every j in 0..line.size {
+    every i in 0..j { line[i].place < line[j].place }
+  }
+}
+
+proof fn runners_up_are_blocked(walk: Walk, ranked: [Candidate], caps: Caps) {
+  require walk.knows_runners_up(ranked, caps)
+
+  claim walk.has_runners_up_only_where_blocked(caps)
+
+  prove every category, runner_up in walk.runners_up {
+    rules.is_blocked(caps, walk.picks, category)
+  } by {
+    limit = limit_of(caps, walk.picks, ranked[runner_up.place])
+    prove identical(category[..limit.size], limit)
+  }
+}
