@@ -26,6 +26,8 @@ pub spec fn reserve_of(reserves: Reserves, category: [Text]) -> Int {
 
 // Some made-up picks meet all the reserves within the caps, so nothing is overbooked.
 pub spec fn has_room(caps: Caps, reserves: Reserves) -> Bool {
+  opaque
+
   every category: List<Text> {
     reserve_of(reserves, category) <= count_in(reserves.stand_ins, category)
       and is_within_cap(caps, reserves.stand_ins, category)
@@ -143,6 +145,8 @@ pub spec fn gives_dues(
   ranked: [Candidate],
   picks: [Candidate],
 ) -> Bool {
+  opaque
+
   every rivals: List<Candidate> {
     every category: List<Text> {
       if is_allowed(caps, ranked, rivals) {
@@ -177,6 +181,8 @@ pub spec fn is_reserved_walk(
   ranked: [Candidate],
   picks: [Candidate],
 ) -> Bool {
+  opaque
+
   picks == only(ranked, picks) and every next in ranked {
     picks.has(next) == can_join(caps, reserves, ranked, picks, next)
   }
@@ -420,6 +426,8 @@ pub spec fn have_same_outcome(
   one: [Candidate],
   two: [Candidate],
 ) -> Bool {
+  opaque
+
   have_same_picks(caps, reserves, one, two) and every pick in one {
     replacement_of(caps, reserves, one, pick) == replacement_of(caps, reserves, two, pick)
   }

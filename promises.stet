@@ -119,6 +119,8 @@ internal spec fn Shortlist.has_true_limits(
   caps: Caps,
   reserves: Reserves,
 ) -> Bool {
+  opaque
+
   picks = picks_of(caps, reserves, ranking)
   every item in ranking {
     item.index < @item_count()
@@ -145,6 +147,8 @@ internal spec fn Shortlist.has_true_needs(
   picks: [Candidate],
   reserves: Reserves,
 ) -> Bool {
+  opaque
+
   every item in ranking {
     need = need_of(reserves, picks, item)
     item.index < @item_count()
@@ -266,6 +270,8 @@ internal spec fn no_tie_matters<T>(
   caps: Caps,
   reserves: Reserves,
 ) -> Bool {
+  opaque
+
   every order: List<Candidate> {
     if is_any_sort(order, items, is_better, categories) {
       have_same_outcome(caps, reserves, ranking, order)

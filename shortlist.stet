@@ -95,6 +95,7 @@ pub fn select<T>(
             and not have_same_outcome(caps, Reserves.empty(), first, last)
         } else {
           no_tie_matters(first, items, is_better, categories, caps, Reserves.empty())
+            and have_same_outcome(caps, Reserves.empty(), first, last)
         }
       }
     }
@@ -148,6 +149,7 @@ pub fn select_with_reserves<T>(
               and not have_same_outcome(caps, checked, first, last)
           } else {
             no_tie_matters(first, items, is_better, categories, caps, checked)
+              and have_same_outcome(caps, checked, first, last)
           }
         }
       }
@@ -196,6 +198,7 @@ fn select_within<T>(
             and not have_same_outcome(caps, reserves, first, last)
         } else {
           no_tie_matters(first, items, is_better, categories, caps, reserves)
+            and have_same_outcome(caps, reserves, first, last)
         }
       }
     }
@@ -340,6 +343,7 @@ fn refuse_deciding_tie<T>(
             and not have_same_outcome(caps, reserves, first, last)
         } else {
           no_tie_matters(first, items, is_better, categories, caps, reserves)
+            and have_same_outcome(caps, reserves, first, last)
         }
       }
     }

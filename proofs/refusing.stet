@@ -34,6 +34,7 @@ proof fn verdict_is_true<T>(
             and not have_same_outcome(caps, reserves, first, last)
         } else {
           no_tie_matters(first, items, is_better, categories, caps, reserves)
+            and have_same_outcome(caps, reserves, first, last)
         }
       }
     }
@@ -159,6 +160,7 @@ proof fn acceptance_is_true<T>(
   require ties_module.is_uncontested(items, is_better, categories, reserves, walk, other_way)
 
   claim no_tie_matters(first, items, is_better, categories, caps, reserves)
+  claim have_same_outcome(caps, reserves, first, last)
 
   stable_sorts_differ_in_ties(first, last, items, is_better, categories)
   clear_leads_keep_picks(walk, first, last, items, is_better, categories, caps, reserves)

@@ -175,7 +175,13 @@ proof fn hands_over(
   gone = withdrawn.index
   others = without(ranking, withdrawn)
   prove every other in others { other.index != gone }
+  prove rules.has_no_repeats(ranking)
   picks_ignore_numbers(caps, reserves, others, gone)
+  prove after.picks.size == picks_of(caps, reserves, others).size
+    and every place, pick in picks_of(caps, reserves, others) {
+      after.picks[place].index == moved(pick.index, gone)
+    }
+
   prove every other in ranking {
     before.picks.any(pick => pick.index == other.index)
       == picks_of(caps, reserves, ranking).has(other)
@@ -184,5 +190,23 @@ proof fn hands_over(
   prove every other in others {
     after.picks.any(pick => pick.index == moved(other.index, gone))
       == picks_of(caps, reserves, others).has(other)
+  } by {
+    prove every pick in picks_of(caps, reserves, others) {
+      (moved(pick.index, gone) == moved(other.index, gone)) == (pick == other)
+    }
+  }
+
+  prove every pick in before.picks {
+    every index in 0..items.size {
+      if pick.index == gone and index != gone {
+        after.picks.any(each => each.index == moved(index, gone))
+          == (before.picks.any(each => each.index == index) or pick.replacement == index)
+      }
+    }
+  } by {
+    item = ranking.first_where(each => each.index == index) else never
+    prove others.has(item) and item != withdrawn
+    prove picks_of(caps, reserves, others).has(item)
+      == (picks_of(caps, reserves, ranking).has(item) or pick.replacement == index)
   }
 }
