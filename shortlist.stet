@@ -228,6 +228,15 @@ fn select_within<T>(
   prove if is_booked { found is not none }  // So the panic can't be reached.
   limits = found else panic("an item that fits was left out")
 
+  // So the picks that are compared with each item are all in range.
+  prove if is_booked {
+    every index in 0..items.size {
+      if limits.limit_on(index) is some(limit) {
+        every pick in limit.filled_by { pick < items.size }
+      }
+    }
+  }
+
   ahead_counts = if reserves.is_empty() {
     List<Size>()
   } else {
@@ -266,7 +275,8 @@ fn select_within<T>(
   list
 }
 
-fn ahead_counts_of<T>(
+// This is inline so that the proof that nothing panics can use what the caller knows of the limits.
+inline fn ahead_counts_of<T>(
   limits: Exclusions,
   items: [T],
   is_better: pure fn(T, T) -> Bool,

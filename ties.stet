@@ -42,7 +42,7 @@ pub fn Ties.is_ahead<T>(
 }
 
 // Returns how many of these picks, which are in order, rank above the item at this index.
-pub fn Ties.count_ahead<T>(
+pub inline fn Ties.count_ahead<T>(
   self,
   items: [T],
   is_better: pure fn(T, T) -> Bool,
