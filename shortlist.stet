@@ -229,13 +229,7 @@ fn select_within<T>(
   limits = found else panic("an item that fits was left out")
 
   // So the picks that are compared with each item are all in range.
-  prove if is_booked {
-    every index in 0..items.size {
-      if limits.limit_on(index) is some(limit) {
-        every pick in limit.filled_by { pick < items.size }
-      }
-    }
-  }
+  proof if is_booked { limits_are_in_range(limits, walk, items.size) }
 
   ahead_counts = if reserves.is_empty() {
     List<Size>()

@@ -59,6 +59,25 @@ spec fn are_splits<T>(
   }
 }
 
+proof fn limits_are_in_range(limits: Exclusions, walk: Walk, item_count: Size) {
+  require walk.knows_members(), limits.item_count() == item_count
+  require every pick in walk.picks { pick.index < item_count }
+  require every index in 0..item_count {
+    if limits.limit_on(index) is some(limit) { exclusions.describes(limit, walk) }
+  }
+
+  claim every index in 0..item_count {
+    if limits.limit_on(index) is some(limit) {
+      every pick in limit.filled_by { pick < item_count }
+    }
+  } by {
+    if limits.limit_on(index) is some(found) {
+      prove found.filled_by == indexes_in(walk.picks, found.category)
+      prove every pick in indexes_in(walk.picks, found.category) { pick < item_count }
+    }
+  }
+}
+
 spec fn members_of(picks: [Candidate], category: [Text]) -> [Candidate] {
   picks.filter(pick => is_in(pick, category))
 }
