@@ -1,18 +1,20 @@
 # Notes
 
 ## Open questions about the spec
-None.
+- **Should a pin outrank a cap or a reserve?** It's taken not to, since rules 1 and 3 must always hold. With two places and one reserved for sport, a second news pin is refused, unless there's no sport to pick. The alternative is to pick it anyway, and report a shortfall.
 
 ## Rules that must always hold
 1. No cap is ever exceeded.
-2. I get the picks that I'd get by walking a stable sort of all my items and taking each one that fits, unless some category could then no longer get its due. They're listed in that order. A category is due its reserve or, if that's fewer, the most places that its items could fill within the caps.
+2. I get the picks that I'd get by walking a stable sort of all my items and taking each one that fits, unless some category could then no longer get its due. They're listed in that order. In the sort, and wherever these rules say "ahead", my pinned items come before all the others, in my order. A category is due its reserve or, if that's fewer, the most places that its items could fill within the caps.
 3. Every category gets its due, and I get as many picks as I would without reserves.
 4. Every item that's left out is told of the innermost of its limits that's full. Each pick in that limit either comes ahead of the item, or is needed by a category that the item isn't in. So without reserves, they all come ahead of it.
-5. If a pick withdraws and the rest keep their order, with the same reserves, its named replacement is chosen, and no other pick loses its place. If none is named, nobody could have stepped in. Under `:refuse` the new call may fail instead, if a tie would decide the new replacements.
+5. If a pick withdraws, pinned or not, and the rest keep their order, with the same reserves and the remaining items still pinned, its named replacement is chosen, and no other pick loses its place. If none is named, nobody could have stepped in. Under `:refuse` the new call may fail instead, if a tie would decide the new replacements.
 6. The number of candidates that are held depends on my caps and reserves, and not on how many items or categories I have.
 7. Whatever my comparison answers, the call doesn't crash or hang.
-8. Under `:refuse`, no tie decides who's picked or who replaces a pick, and I'm only refused if one would.
+8. Under `:refuse`, no tie decides who's picked or who replaces a pick, and I'm only refused if one would. A pinned item ties with nothing.
 9. Reserves that need more places than a cap allows are refused, whatever the items. That's a failure that my program can catch, however large the numbers are.
+10. Any shortlist that I get back begins with all of my pinned items, each once, in the order in which I first gave them.
+11. A pin can't be used if it isn't an index in my list, or if along with the pins before it, it would exceed a cap or leave a category short of its due. The first such pin is refused, with the reason, and no other pin is. That's a failure that my program can catch, whatever the numbers are.
 
 ## Other rules
 - Categories are compared exactly, so "Sport" and "sport" are two.
@@ -22,3 +24,4 @@ None.
 - If several categories are overbooked, one of the deepest is named.
 - Shortfalls are listed in the order in which I gave the reserves.
 - Under `:refuse`, a pick that ties with an item counts as ahead of it if it's earlier in my list.
+- If a pin would both exceed a cap and take a reserved place, the cap is the reason that's given.
