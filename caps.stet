@@ -25,3 +25,8 @@ pub fn Caps.cap_on(self, category: [Text]) -> Size? {
   if @exceptions.get(category) is some(cap) { return cap }
   if category.size <= @per_level.size { @per_level[category.size - 1] } else { none }
 }
+
+// What a message calls a category.
+pub fn name_of(category: [Text]) -> Text {
+  if category.is_empty() { "the whole shortlist" } else { category.join("/") }
+}

@@ -1,6 +1,6 @@
 // Places that are set aside for categories, which are named as they are for caps.
 
-import ./caps { Caps }
+import ./caps { Caps, name_of }
 import ./fairness { has_room, reserve_of }
 import ./rules { cap_of, count_in }
 import ./walk { Candidate }
@@ -17,8 +17,7 @@ pub data Overbooked {
 
 Overbooked is Shown {
   fn text(self) -> Text {
-    name = if @category.is_empty() { "the whole shortlist" } else { @category.join("/") }
-    "{name} needs {@needs} and has a cap of {@cap}"
+    "{name_of(@category)} needs {@needs} and has a cap of {@cap}"
   }
 }
 

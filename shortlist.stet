@@ -13,6 +13,7 @@ import ./fairness {
   has_room, have_same_outcome, is_rival, kinship, limit_of, need_of, picks_of, pool_limit, precedes,
   replacement_of, reserve_of,
 }
+import ./pins as pins_module { Entry, entries_of, outranks }
 import ./pool
 import ./reserves as reserves_module { Reserves }
 import ./rules {
@@ -21,9 +22,11 @@ import ./rules {
 import ./ties as ties_module { find_deciding }
 import ./walk { Candidate, Walk }
 
+pub type BadPin = pins_module.BadPin
 pub type Caps = caps_module.Caps
 pub type Limit = exclusions.Limit
 pub type Overbooked = reserves_module.Overbooked
+pub type PinProblem = pins_module.PinProblem
 pub type Ties = ties_module.Ties
 pub type Tie = ties_module.Tie
 
@@ -38,7 +41,7 @@ pub data Pick {
 pub data Shortfall { category: List<Text>, reserved: Size, picked: Size }
 
 pub type Shortlist {
-  // The items that were chosen, best first.
+  // The items that were chosen, best first. Here and below, a pin counts as better than any score.
   pub readonly picks: List<Pick>,
 
   // The picks' replacements, best first. One that would replace several picks is listed once.
@@ -159,6 +162,75 @@ pub fn select_with_reserves<T>(
   claim before Walk.over(held, _, _) { held.size <= 10 * caps.total + reserves.size + 1 }
 
   select_within(items, is_better, categories, caps, Reserves.within(caps, reserves), ties)
+}
+
+// Does what `select_with_reserves` does, but the items at the indexes in `pins` come ahead of all
+// the others, in that order. A repeated pin changes nothing.
+//
+// It fails with BadPin for the first pin that isn't an index, or that along with those before it
+// would exceed a cap or leave a category short of its due. Overbooked comes before that, and a Tie
+// after it.
+pub fn select_with_pins<T>(
+  items: [T],
+  is_better: pure fn(T, T) -> Bool,
+  categories: pure fn(T) -> List<Text>,
+  caps: Caps,
+  pins: [Int],
+  reserves: Map<List<Text>, Size> = Map(),
+  ties: Ties = :earlier_wins,
+) -> Shortlist fails BadPin | Overbooked | Tie {
+  require (reserves.get([]) else 0) == 0
+
+  checked = Reserves.within(caps, reserves)
+  select_pinned(items, is_better, categories, caps, pins, checked, ties) catch Tie(tie) {
+    // A bad pin is named first, since the tie may be gone once that's mended.
+    _ = select_pinned(items, is_better, categories, caps, pins, checked, :earlier_wins)
+    fail tie
+  }
+}
+
+fn select_pinned<T>(
+  items: [T],
+  is_better: pure fn(T, T) -> Bool,
+  categories: pure fn(T) -> List<Text>,
+  caps: Caps,
+  pins: [Int],
+  reserves: Reserves,
+  ties: Ties,
+) -> Shortlist fails BadPin | Tie {
+  entries = entries_of(items, pins)
+  list = select_within(
+    entries,
+    (a, b) => outranks(a, b, is_better),
+    entry => categories(entry.item),
+    caps,
+    reserves,
+    ties,
+  )
+
+  refuse_bad_pin(list, entries, pins)
+  list
+}
+
+// Fails unless the picks begin with the pinned items.
+fn refuse_bad_pin<T>(list: Shortlist, entries: [Entry<T>], pins: [Int]) fails BadPin {
+  var place = 0
+  for turn, index in pins {
+    entry = entries.get(index) else fail BadPin { index, reason: :no_such_item }
+    if entry.turn < turn { continue }  // It was pinned already.
+    if list.picks.get(place)?.index != index {
+      fail BadPin { index, reason: list.problem_with(index) }
+    }
+
+    place += 1
+  }
+}
+
+// Only earlier pins are ahead of a pinned item, so any other picks in its limit are reserved.
+fn Shortlist.problem_with(self, pin: Size) -> PinProblem {
+  behind = @filled_behind(pin)
+  if behind.is_empty() and @excluded_by(pin) is some(limit) { return :over_cap(limit) }
+  :reserved_for(Set.of(behind.filter_map(pick => @needs.get(pick))).keys())
 }
 
 fn select_within<T>(

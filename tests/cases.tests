@@ -1,6 +1,6 @@
-// Worked cases with reserves. Each item is named by a letter, from A for the first.
+// Worked cases with reserves and pins. Each item is named by a letter, from A for the first.
 
-import shortlist { Caps, Shortfall, Shortlist, Tie, Ties }
+import shortlist { BadPin, Caps, Limit, Overbooked, Shortfall, Shortlist, Tie, Ties }
 
 // Items are written as "9 news/Ann, 8 sport", and reserves as "2 sport".
 fn parse(text: Str) -> List<(List<Text>, Size)> {
@@ -121,4 +121,149 @@ test "a tie for a reserved place is refused, or goes by the policy" {
   list = select(items, Caps { total: 2 }, "1 sport", :later_wins)
   expect picks(list) == "AD"
   expect replacements(list) == "BC"
+}
+
+fn pin(
+  items: Str,
+  caps: Caps,
+  pins: [Int],
+  reserves: Str = "0 sport",
+  ties: Ties = :earlier_wins,
+) -> Shortlist {
+  shortlist.select_with_pins(
+    parse(items),
+    (a, b) => a.1 > b.1,
+    item => item.0,
+    caps,
+    pins,
+    Map.of_pairs(parse(reserves)),
+    ties,
+  )
+}
+
+// What an editor would be told about these pins.
+fn refusal(items: Str, caps: Caps, pins: [Int], reserves: Str = "0 sport") -> Text {
+  _ = pin(items, caps, pins, reserves) catch BadPin(bad) { return "{bad}" }
+  "accepted"
+}
+
+const all_news = "9 news, 8 news, 7 news, 6 news, 2 news"
+const news_and_sport = "9 news, 8 news, 7 news, 5 sport, 4 sport"
+const by_author = "9 news/Ann, 8 news/Bo, 7 sport/Cy, 6 sport/Di, 3 news/Ann"
+
+test "a pinned item is picked whatever its score, and is ahead of all the others" {
+  list = pin(all_news, Caps { total: 3 }, [4])
+  expect picks(list) == "EAB"
+  expect replacements(list) == "CCC"
+  expect reason(list, 'C') == "total: EAB(C)"
+  expect reason(list, 'D') == "total: EAB(D)"
+}
+
+test "pins keep their order, and one that's repeated changes nothing" {
+  two = pin(all_news, Caps { total: 3 }, [3, 1])
+  expect picks(two) == "DBA" and replacements(two) == "CCC"
+
+  repeated = pin(all_news, Caps { total: 3 }, [4, 3, 4])
+  expect picks(repeated) == "EDA" and replacements(repeated) == "BBB"
+  expect picks(pin(all_news, Caps { total: 2 }, [4, 4, 4, 3, 4])) == "ED"
+
+  unpinned = pin(all_news, Caps { total: 3 }, [])
+  expect picks(unpinned) == "ABC" and replacements(unpinned) == "DDD"
+}
+
+test "a pinned item counts in its categories" {
+  list = pin(by_author, Caps { total: 3, per_level: [none, 1] }, [4])
+  expect picks(list) == "EBC"
+  expect reason(list, 'A') == "news/Ann: E(A)"
+  expect replacements(list) == "ADD"
+  expect letters(list.waiting) == "AD"
+}
+
+test "a pinned item can fill a reserve, and leaves one that it isn't in to others" {
+  inside = pin(news_and_sport, Caps { total: 3 }, [4], "1 sport")
+  expect picks(inside) == "EAB"
+  expect needs(inside) == "sport - -"
+  expect replacements(inside) == "DCC"
+
+  outside = pin(news_and_sport, Caps { total: 3 }, [2], "1 sport")
+  expect picks(outside) == "CAD"
+  expect replacements(outside) == "BBE"
+  expect reason(outside, 'B') == "total: CA(B)D"
+}
+
+test "a tie that a pin settles isn't refused" {
+  items = "9 news, 5 news, 5 news"
+  expect pin(items, Caps { total: 2 }, [], ties: :refuse) fails Tie { earlier: 1, later: 2 }
+
+  list = pin(items, Caps { total: 2 }, [2], ties: :refuse)
+  expect picks(list) == "CA"
+  expect replacements(list) == "BB"
+}
+
+test "a tie to replace a pinned item is refused, or goes by the policy" {
+  items = "5 news, 5 news, 1 news"
+  expect pin(items, Caps { total: 1 }, [2], ties: :refuse) fails Tie { earlier: 0, later: 1 }
+  expect replacements(pin(items, Caps { total: 1 }, [2], ties: :later_wins)) == "B"
+}
+
+test "the first pin that isn't an index is refused" {
+  caps = Caps { total: 3 }
+  expect pin(all_news, caps, [1, 7, 5]) fails BadPin { index: 7, reason: :no_such_item }
+  expect refusal(all_news, caps, [1, 7, 5]) == "pin 7 isn't in the list"
+
+  typed = each(5, -1, Int.min_value(), Int.max_value())
+  expect refusal(all_news, caps, [typed]) == "pin {typed} isn't in the list"
+  expect shortlist.select_with_pins(List<Int>(), (a, b) => a > b, _ => [], caps, [0]) fails BadPin {
+    index: 0,
+    reason: :no_such_item,
+  }
+}
+
+test "a pin that would exceed a cap is refused" {
+  caps = Caps { total: 3, per_level: [none, 1] }
+  expect pin(by_author, caps, [4, 2, 0]) fails BadPin {
+    index: 0,
+    reason: :over_cap(Limit { category: ["news", "Ann"], cap: 1, filled_by: [4] }),
+  }
+
+  expect refusal(by_author, caps, [3, 2, 1, 0])
+    == "pin 0 is over the cap of 3 on the whole shortlist"
+  shut_out = Caps { total: 3, exceptions: Map.of_pairs([(["sport"], 0)]) }
+  expect refusal(by_author, shut_out, [2]) == "pin 2 is over the cap of 0 on sport"
+}
+
+test "a pin that would leave a category short of its due is refused" {
+  caps = Caps { total: 2 }
+  expect pin(news_and_sport, caps, [2, 1, 4], "1 sport") fails BadPin {
+    index: 1,
+    reason: :reserved_for([["sport"]]),
+  }
+
+  expect refusal(news_and_sport, caps, [2], "2 sport")
+    == "pin 2 would take a place that's reserved for sport"
+  expect refusal(by_author, caps, [1], "1 sport, 1 news/Ann")
+    == "pin 1 would take a place that's reserved for news/Ann or sport"
+}
+
+test "a pin can have a reserved place that its category can't fill" {
+  list = pin(all_news, Caps { total: 2 }, [4, 3], "1 sport")
+  expect picks(list) == "ED"
+  expect list.shortfalls == [Shortfall { category: ["sport"], reserved: 1, picked: 0 }]
+}
+
+test "the first bad pin is named, whatever is wrong with the later ones" {
+  expect pin(all_news, Caps { total: 1 }, [4, 3, 7]) fails BadPin { index: 3, .. }
+  expect pin(all_news, Caps { total: 1 }, [4, 7, 3]) fails BadPin { index: 7, .. }
+}
+
+test "overbooked reserves are refused before a bad pin, and that before a tie" {
+  items = "9 news, 5 news, 5 news, 5 news"
+  caps = Caps { total: 1 }
+  expect pin(items, caps, [7], "2 sport", :refuse) fails Overbooked { .. }
+  expect pin(items, caps, [7], ties: :refuse) fails BadPin { index: 7, .. }
+
+  caps_by_section = Caps { total: 2, per_level: [1] }
+  tied = "9 news, 8 news, 5 sport, 5 sport"
+  expect pin(tied, caps_by_section, [0], ties: :refuse) fails Tie { .. }
+  expect pin(tied, caps_by_section, [0, 1], ties: :refuse) fails BadPin { index: 1, .. }
 }
