@@ -5,6 +5,7 @@
 
 import ./caps { name_of }
 import ./exclusions { Limit }
+import ./walk { Candidate }
 
 // A pin that can't be used, though all those before it can.
 pub data BadPin { index: Int, reason: PinProblem }
@@ -26,19 +27,32 @@ BadPin is Shown {
   }
 }
 
-// An item, and the position of its first pin. All that aren't pinned share the turn after the last.
+// Each pin is here once, in the order in which it was first given. It may not be an item's index.
+pub data Pins { indexes: Set<Int> = Set() }
+
+// Returns an item's position among the pins. All that aren't pinned share the turn after the last.
+fn Pins.turn_of(self, index: Size) -> Size { @indexes.position(index) else @indexes.size }
+
+// Given an inconsistent comparison, a sort may misplace any candidate, even one that's pinned. This
+// moves those back to the front.
+pub fn Pins.keep_first(self, edit ranked: [Candidate], is_ahead: fn(Size, Size) -> Bool) {
+  if @indexes.is_empty() { return }
+  for place in 1..ranked.size {
+    index = ranked[place].index
+    if @indexes.has(index) and is_ahead(index, ranked[place - 1].index) {
+      ranked.sort_by_int(each => @turn_of(each.index))
+      return
+    }
+  }
+}
+
+// An item and its turn, since a comparison isn't told the items' indexes.
 pub data Entry<T> { item: read T, turn: Size }
 
-// Returns an entry for each item, in the same order. It passes over pins that aren't indexes.
-pub fn entries_of<T>(items: [T], pins: [Int]) -> List<Entry<T>> {
+pub fn Pins.entries_of<T>(self, items: [T]) -> List<Entry<T>> {
   from items
 
-  var entries = items.map(item => Entry { item, turn: pins.size })
-  for turn, pin in reverse pins {
-    if 0 <= pin < entries.size { entries[pin].turn = turn }
-  }
-
-  entries
+  List.filled_by(items.size, index => Entry { item: items[index], turn: @turn_of(index) })
 }
 
 // The caller's comparison only decides between items that aren't pinned.

@@ -11,20 +11,23 @@ part proofs/pooling
 
 import ./caps { Caps }
 import ./fairness { has_a_place, has_room, pool_limit, replacement_of }
+import ./pins { Pins }
 import ./reserves { Reserves }
 import ./rules { has_no_repeats, is_blocked, is_complete, is_in, is_ranking, is_sorted_by, only }
 import ./walk { Candidate, Walk }
 
 // The candidates are those that the latest walk kept, and then those that have come in since.
-type Pool { candidates: List<Candidate> = [], walk: Walk = Walk.empty() }
+type Pool { candidates: List<Candidate> = [], walk: Walk = Walk.empty(), pins: Pins = Pins {} }
 
-// Returns a walk that has the same picks and replacements as one over all the items.
+// Returns a walk that has the same picks and replacements as one over all the items. `is_ahead`
+// has to put the pins first.
 pub fn walk_best(
   item_count: Size,
   is_ahead: fn(Size, Size) -> Bool,
   path_of: fn(Size) -> List<Text>,
   caps: Caps,
   reserves: Reserves,
+  pins: Pins = Pins {},
 ) -> Walk {
   spec is_booked = has_room(caps, reserves)
 
@@ -56,7 +59,7 @@ pub fn walk_best(
     not has_room(caps, reserves) or held.size <= pool_limit(caps.total, reserves) + 1
   }
 
-  var pool = Pool {}
+  var pool = Pool { pins }
   for index in 0..item_count {
     // This follows from the next one, but the proof that no comparison panics needs it spelled out.
     invariant pool.walk.is_in_range(index) and every each in pool.candidates { each.index < index }
@@ -166,6 +169,7 @@ fn Pool.trim(edit self, is_ahead: fn(Size, Size) -> Bool, caps: Caps, reserves: 
   }
 
   @candidates.sort_with((a, b) => is_ahead(a.index, b.index))
+  @pins.keep_first(edit @candidates, is_ahead)
   @walk = Walk.over(@candidates, caps, reserves)
   spec ranked = @candidates
   prove if has_no_repeats(old @candidates) { has_no_repeats(ranked) }

@@ -13,7 +13,7 @@ import ./fairness {
   has_room, have_same_outcome, is_rival, kinship, limit_of, need_of, picks_of, pool_limit, precedes,
   replacement_of, reserve_of,
 }
-import ./pins as pins_module { Entry, entries_of, outranks }
+import ./pins as pins_module { Pins, outranks }
 import ./pool
 import ./reserves as reserves_module { Reserves }
 import ./rules {
@@ -110,7 +110,7 @@ pub fn select<T>(
     every Walk.over(held, _, _) returned _ { held.size <= 3 * result.picks.size + 1 }
   }
 
-  select_within(items, is_better, categories, caps, Reserves.empty(), ties)
+  select_within(items, is_better, categories, caps, Pins {}, Reserves.empty(), ties)
 }
 
 // Does what `select` does, but passes over an item if taking it would leave some category short of
@@ -161,7 +161,7 @@ pub fn select_with_reserves<T>(
 
   claim before Walk.over(held, _, _) { held.size <= 10 * caps.total + reserves.size + 1 }
 
-  select_within(items, is_better, categories, caps, Reserves.within(caps, reserves), ties)
+  select_within(items, is_better, categories, caps, Pins {}, Reserves.within(caps, reserves), ties)
 }
 
 // Does what `select_with_reserves` does, but the items at the indexes in `pins` come ahead of all
@@ -182,9 +182,10 @@ pub fn select_with_pins<T>(
   require (reserves.get([]) else 0) == 0
 
   checked = Reserves.within(caps, reserves)
-  select_pinned(items, is_better, categories, caps, pins, checked, ties) catch Tie(tie) {
+  pinned = Pins { indexes: Set.of(pins) }
+  select_pinned(items, is_better, categories, caps, pinned, checked, ties) catch Tie(tie) {
     // A bad pin is named first, since the tie may be gone once that's mended.
-    _ = select_pinned(items, is_better, categories, caps, pins, checked, :earlier_wins)
+    _ = select_pinned(items, is_better, categories, caps, pinned, checked, :earlier_wins)
     fail tie
   }
 }
@@ -194,35 +195,31 @@ fn select_pinned<T>(
   is_better: pure fn(T, T) -> Bool,
   categories: pure fn(T) -> List<Text>,
   caps: Caps,
-  pins: [Int],
+  pins: Pins,
   reserves: Reserves,
   ties: Ties,
 ) -> Shortlist fails BadPin | Tie {
-  entries = entries_of(items, pins)
   list = select_within(
-    entries,
+    pins.entries_of(items),
     (a, b) => outranks(a, b, is_better),
     entry => categories(entry.item),
     caps,
+    pins,
     reserves,
     ties,
   )
 
-  refuse_bad_pin(list, entries, pins)
+  refuse_bad_pin(list, pins)
   list
 }
 
 // Fails unless the picks begin with the pinned items.
-fn refuse_bad_pin<T>(list: Shortlist, entries: [Entry<T>], pins: [Int]) fails BadPin {
-  var place = 0
-  for turn, index in pins {
-    entry = entries.get(index) else fail BadPin { index, reason: :no_such_item }
-    if entry.turn < turn { continue }  // It was pinned already.
+fn refuse_bad_pin(list: Shortlist, pins: Pins) fails BadPin {
+  for place, index in pins.indexes.keys() {
+    if not (0 <= index < list.item_count()) { fail BadPin { index, reason: :no_such_item } }
     if list.picks.get(place)?.index != index {
       fail BadPin { index, reason: list.problem_with(index) }
     }
-
-    place += 1
   }
 }
 
@@ -238,6 +235,7 @@ fn select_within<T>(
   is_better: pure fn(T, T) -> Bool,
   categories: pure fn(T) -> List<Text>,
   caps: Caps,
+  pins: Pins,
   reserves: Reserves,
   ties: Ties,
 ) -> Shortlist fails Tie {
@@ -286,14 +284,14 @@ fn select_within<T>(
     }
   }
 
-  walk = walk_items(items, is_better, categories, caps, reserves, ties)
+  walk = walk_items(items, is_better, categories, caps, pins, reserves, ties)
 
   // So the `require` clauses of the calls below can't fail.
   prove walk.picks.all(pick => pick.index < items.size)
     and walk.replacements.all((pick, replacement) => max(pick, replacement) < items.size)
 
   if ties is :refuse {
-    refuse_deciding_tie(walk, items, is_better, categories, caps, reserves)
+    refuse_deciding_tie(walk, items, is_better, categories, caps, pins, reserves)
   }
 
   found = Exclusions.find(items.size, index => categories(items[index]), walk, caps)
@@ -400,6 +398,7 @@ fn refuse_deciding_tie<T>(
   is_better: pure fn(T, T) -> Bool,
   categories: pure fn(T) -> List<Text>,
   caps: Caps,
+  pins: Pins,
   reserves: Reserves,
 ) fails Tie {
   require walk.replacements.all((pick, replacement) => max(pick, replacement) < items.size)
@@ -425,7 +424,7 @@ fn refuse_deciding_tie<T>(
     }
   }
 
-  other_way = walk_items(items, is_better, categories, caps, reserves, :later_wins)
+  other_way = walk_items(items, is_better, categories, caps, pins, reserves, :later_wins)
   deciding = find_deciding(items, is_better, categories, reserves, walk, other_way)
   proof if has_room(caps, reserves) and walk.knows_members() {
     verdict_is_true(deciding, walk, other_way, items, is_better, categories, caps, reserves)
@@ -439,6 +438,7 @@ fn walk_items<T>(
   is_better: pure fn(T, T) -> Bool,
   categories: pure fn(T) -> List<Text>,
   caps: Caps,
+  pins: Pins,
   reserves: Reserves,
   ties: Ties,
 ) -> Walk {
@@ -476,6 +476,7 @@ fn walk_items<T>(
     index => categories(items[index]),
     caps,
     reserves,
+    pins,
   )
 }
 

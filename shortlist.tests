@@ -142,3 +142,10 @@ test "the caps hold and every item gets a reason, even if the comparison makes n
     expect (list.excluded_by(index) is none) == list.indexes().has(index)
   }
 }
+
+test "scores that are NaN can't move a pinned item, or get it refused" {
+  gap = each(2..8)
+  scores = List.filled_by(200, at => if at % gap == 0 { 0.0 / 0.0 } else { F64(at * 37 % 101) })
+  list = select_with_pins(scores, (a, b) => a > b, _ => [], Caps { total: 40 }, [150, 7, 90])
+  expect list.indexes().starts_with([150, 7, 90])
+}

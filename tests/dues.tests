@@ -59,7 +59,7 @@ pub fn dues_of(items: [Item], caps: Caps, reserves: Reserves) -> Reserves {
 
 // Whether more picks could give every category its due. Each pick that's made so far is treated as
 // a category of its own that's due one place, and then nothing may need more than its cap.
-fn can_meet(dues: Reserves, picks: [Item], caps: Caps) -> Bool {
+pub fn can_meet(dues: Reserves, picks: [Item], caps: Caps) -> Bool {
   var promised = copy dues
   for pick in picks { promised[pick.path + ["pick {pick.id}"]] = 1 }
   overbooked(caps, promised).all(each => each.category.any(name => name.starts_with("pick")))
