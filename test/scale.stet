@@ -1,8 +1,9 @@
 // Runs large inputs of several shapes, and compares the picks with a walk down a full sort. It
-// prints how long each of the two took, and then does the same with and without reserves.
+// prints how long each of the two took, and then does the same with and without reserves, and
+// with pins.
 
 import random
-import shortlist { Caps, Pick }
+import shortlist { BadPin, Caps, Pick }
 
 data Article { score: Int, section: Text, author: Text }
 data WrongAnswer { shape: Text }
@@ -91,6 +92,39 @@ fn run_worst_reserved() {
   run_reserved(shape, articles, caps, reserves)
 }
 
+// Times a front page with and without pins, checks that it begins with them, and returns its picks.
+fn run_pinned(shape: Str, articles: [Article], caps: Caps, pins: [Int]) -> List<Pick> {
+  start = Clock.monotonic()
+  plain = shortlist.select(articles, has_higher_score, categories_of, caps)
+  middle = Clock.monotonic()
+  list = shortlist.select_with_pins(articles, has_higher_score, categories_of, caps, pins)
+  end = Clock.monotonic()
+
+  begins_with_pins = list.picks.map(pick => Int(pick.index)).starts_with(pins)
+  if list.picks.size != plain.picks.size or not begins_with_pins { fail WrongAnswer { shape } }
+  Console.print("{shape}: {(end - middle).ms()} ms (no pins: {(middle - start).ms()} ms)")
+  list.picks
+}
+
+// The articles arrive worst first. The very worst is pinned, and then every one of them.
+fn run_worst_pinned() {
+  articles = List.filled_by(article_count, score => Article { score, section: "news", author: "" })
+  caps = Caps { total: 10 }
+  best = List.filled_by(9, place => Pick { index: 999_999 - place, replacement: 999_990 })
+  shape = "the worst is pinned"
+  picks = run_pinned(shape, articles, caps, [0])
+  if picks != [Pick { index: 0, replacement: 999_990 }] + best { fail WrongAnswer { shape } }
+
+  pins = List.filled_by(article_count, index => Int(index))
+  _ = shortlist.select_with_pins(
+    articles, has_higher_score, categories_of, caps, pins,
+  ) catch BadPin { index: 10, .. } {
+    return
+  }
+
+  fail WrongAnswer { shape: "a million pins for ten places" }
+}
+
 fn main() {
   var rng = random.new(2)
   shuffled = articles_with(100_000, _ => rng.below(1 << 40))
@@ -123,4 +157,9 @@ fn main() {
   large = Caps { total: 100_000, per_level: [6000, 1] }
   run_reserved("100,000 picks, all reserved", shuffled, large, in_sections(20, 5000))
   run_worst_reserved()
+
+  _ = run_pinned("one pin, random order", shuffled, page, [500_000])
+  many = List.filled_by(50_000, at => 999_999 - 7 * at)
+  _ = run_pinned("100,000 picks, half pinned", shuffled, Caps { total: 100_000 }, many)
+  run_worst_pinned()
 }
