@@ -29,3 +29,4 @@ run_example() {
 
 run_example 1 'Mayor resigns\nCup final\nnews/Ann has room for 1\n'
 run_example 2 'Mayor resigns\nCup final\nneeded by sport\n'
+run_example 3 'Election night\nMayor resigns\n'
