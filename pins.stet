@@ -5,6 +5,7 @@
 
 import ./caps { name_of }
 import ./exclusions { Limit }
+import ./rules { has_no_repeats, turn_in }
 import ./walk { Candidate }
 
 // A pin that can't be used, though all those before it can.
@@ -30,12 +31,26 @@ BadPin is Shown {
 // Each pin is here once, in the order in which it was first given. It may not be an item's index.
 pub data Pins { indexes: Set<Int> = Set() }
 
+pub fn Pins.of(given: [Int]) -> Pins {
+  claim result.follows(given)
+
+  Pins { indexes: Set.of(given) }
+}
+
 // Returns an item's position among the pins. All that aren't pinned share the turn after the last.
 fn Pins.turn_of(self, index: Size) -> Size { @indexes.position(index) else @indexes.size }
 
 // Given an inconsistent comparison, a sort may misplace any candidate, even one that's pinned. This
 // moves those back to the front.
 pub fn Pins.keep_first(self, edit ranked: [Candidate], is_ahead: fn(Size, Size) -> Bool) {
+  claim ranked.size == (old ranked).size
+  claim every each in ranked { (old ranked).has(each) }
+  claim every each in old ranked { ranked.has(each) }
+  claim if has_no_repeats(old ranked) { has_no_repeats(ranked) }
+  claim if (old ranked).sorted((a, b) => is_ahead(a.index, b.index)) {
+    identical(ranked, old ranked)
+  }
+
   if @indexes.is_empty() { return }
   for place in 1..ranked.size {
     index = ranked[place].index
@@ -52,10 +67,28 @@ pub data Entry<T> { item: read T, turn: Size }
 pub fn Pins.entries_of<T>(self, items: [T]) -> List<Entry<T>> {
   from items
 
+  claim are_entries_of(result, items, self)
+
   List.filled_by(items.size, index => Entry { item: items[index], turn: @turn_of(index) })
 }
 
 // The caller's comparison only decides between items that aren't pinned.
 pub fn outranks<T>(a: Entry<T>, b: Entry<T>, is_better: pure fn(T, T) -> Bool) -> Bool {
   if a.turn == b.turn { is_better(a.item, b.item) } else { a.turn < b.turn }
+}
+
+// The rest of this file defines the terms of the claims above, and isn't compiled.
+
+// These are the pins that were given, each once, in the order of their first turns.
+pub spec fn Pins.follows(self, given: [Int]) -> Bool {
+  order = @indexes.keys()
+  (every index: Int { order.has(index) == given.has(index) }) and every j in 0..order.size {
+    every i in 0..j { turn_in(given, order[i]) < turn_in(given, order[j]) }
+  }
+}
+
+pub spec fn are_entries_of<T>(entries: [Entry<T>], items: [T], pins: Pins) -> Bool {
+  entries.size == items.size and every index, entry in entries {
+    identical(entry.item, items[index]) and entry.turn == turn_in(pins.indexes.keys(), index)
+  }
 }

@@ -172,6 +172,7 @@ fn Pool.trim(edit self, is_ahead: fn(Size, Size) -> Bool, caps: Caps, reserves: 
   @pins.keep_first(edit @candidates, is_ahead)
   @walk = Walk.over(@candidates, caps, reserves)
   spec ranked = @candidates
+  prove every each in ranked { (old @candidates).has(each) }
   prove if has_no_repeats(old @candidates) { has_no_repeats(ranked) }
   prove if was_sound { is_complete(caps, @walk.picks, old @candidates) }
   proof if was_sound { rules.no_room_is_freed(caps, old @walk.picks, @walk.picks) }

@@ -1,5 +1,5 @@
-// What `select` and `select_with_reserves` promise, in the terms of rules.stet and fairness.stet.
-// None of this is compiled.
+// What `select` and its two variants promise, in the terms of rules.stet and fairness.stet. None of
+// this is compiled.
 
 part of shortlist
 
@@ -304,4 +304,87 @@ internal spec fn is_deciding<T>(
           }
       }
     }
+}
+
+// Whether a ranking has the pinned items in the order of their first pins, and then a stable sort
+// of the others.
+internal spec fn is_pinned_sort<T>(
+  ranking: [Candidate],
+  items: [T],
+  is_better: pure fn(T, T) -> Bool,
+  categories: pure fn(T) -> List<Text>,
+  pins: [Int],
+  ties: Ties,
+) -> Bool {
+  lists_the_items(ranking, items, categories) and every j in 0..ranking.size {
+    every i in 0..j {
+      first = ranking[i].index
+      second = ranking[j].index
+      if pins.has(first) or pins.has(second) {
+        turn_in(pins, first) < turn_in(pins, second)
+      } else if is_better(items[first], items[second]) != is_better(items[second], items[first]) {
+        is_better(items[first], items[second])
+      } else if ties is :later_wins {
+        first > second
+      } else {
+        first < second
+      }
+    }
+  }
+}
+
+// Whether the comparison is consistent, and these are the pinned sorts in which the earlier and the
+// later of two equal items win.
+internal spec fn are_both_pinned_sorts<T>(
+  first: [Candidate],
+  last: [Candidate],
+  items: [T],
+  is_better: pure fn(T, T) -> Bool,
+  categories: pure fn(T) -> List<Text>,
+  pins: [Int],
+) -> Bool {
+  is_strict_weak_order(first, (a, b) => is_above(a.index, b.index, items, is_better))
+    and is_pinned_sort(first, items, is_better, categories, pins, :earlier_wins)
+    and is_pinned_sort(last, items, is_better, categories, pins, :later_wins)
+}
+
+// Each pinned item is picked, and only those that were pinned before it are listed before it.
+internal spec fn Shortlist.begins_with(self, pins: [Int]) -> Bool {
+  every pin in pins {
+    any place, pick in @picks {
+      pick.index == pin
+        and every earlier in 0..place { turn_in(pins, @picks[earlier].index) < turn_in(pins, pin) }
+    }
+  }
+}
+
+// Whether any choice of the candidates has all the pins before this turn, keeps the caps, and gives
+// every category its due.
+internal spec fn can_pin(
+  pins: [Int],
+  turn: Int,
+  ranking: [Candidate],
+  caps: Caps,
+  reserves: Reserves,
+) -> Bool {
+  any way: List<Candidate> {
+    fairness.is_allowed(caps, ranking, way)
+      and fairness.gives_dues(caps, reserves, ranking, way)
+      and every pin in pins {
+        turn_in(pins, pin) >= turn or way.any(each => each.index == pin)
+      }
+  }
+}
+
+// The pins before this one could all be used, but not along with it.
+internal spec fn is_first_bad_pin(
+  index: Int,
+  pins: [Int],
+  ranking: [Candidate],
+  caps: Caps,
+  reserves: Reserves,
+) -> Bool {
+  pins.has(index)
+    and can_pin(pins, turn_in(pins, index), ranking, caps, reserves)
+    and not can_pin(pins, turn_in(pins, index) + 1, ranking, caps, reserves)
 }

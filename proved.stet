@@ -5,8 +5,11 @@ part proofs/renumbering
 
 import ./fairness { after_round, after_rounds, have_same_outcome, picks_of }
 import ./reserves { Reserves }
-import ./rules { count_in, without }
-import ./shortlist { Caps, Shortlist, Ties, is_stable_sort }
+import ./rules { count_in, turn_in, without }
+import ./shortlist {
+  BadPin, Caps, Overbooked, Shortlist, Tie, Ties, can_pin, is_first_bad_pin, is_pinned_sort,
+  is_stable_sort,
+}
 import ./walk { Candidate }
 
 pub data Item { score: Int, path: List<Text> }
@@ -85,6 +88,62 @@ pub fn select_by_score_with_reserves(
   )
 }
 
+pub fn select_by_score_with_pins(
+  items: [Item],
+  caps: Caps,
+  pins: [Int],
+  reserves: Map<List<Text>, Size>,
+  ties: Ties,
+  or_equal: Bool,
+) -> Shortlist {
+  require (reserves.get([]) else 0) == 0
+
+  claim if Reserves.within(caps, reserves) returns _ and ties is not :refuse {
+    succeeds or fails BadPin
+  }
+
+  claim if succeeds { result.begins_with(pins) }
+  claim if Reserves.within(caps, reserves) returns checked
+      and sorted_with_pins(items, pins, ties) returns ranking {
+    if fails BadPin { index, .. } {
+      is_first_bad_pin(index, pins, ranking, caps, checked)
+    } else {
+      can_pin(pins, pins.size, ranking, caps, checked)
+        and (fails or result.is_true_to(ranking, caps, checked))
+    }
+  }
+
+  claim if ties is :refuse
+      and not (fails BadPin)
+      and Reserves.within(caps, reserves) returns checked
+      and sorted_with_pins(items, pins, :earlier_wins) returns first
+      and sorted_with_pins(items, pins, :later_wins) returns last {
+    fails == not have_same_outcome(caps, checked, first, last)
+  }
+
+  claim if Reserves.within(caps, reserves) returns checked {
+    every ranking: List<Candidate> {
+      if is_pinned_sort(ranking, items, has_higher_score, path_of, pins, ties) {
+        if fails BadPin { index, .. } {
+          is_first_bad_pin(index, pins, ranking, caps, checked)
+        } else {
+          fails or result.is_true_to(ranking, caps, checked)
+        }
+      }
+    }
+  }
+
+  shortlist.select_with_pins(
+    items,
+    (x, y) => is_better_than(x, y, or_equal),
+    path_of,
+    caps,
+    pins,
+    reserves,
+    ties,
+  )
+}
+
 // Makes a real second call after an item withdraws, in which the later items have moved down by
 // one. If it was a pick, that call takes the other picks and its replacement, and nothing else.
 pub fn select_twice(
@@ -107,7 +166,7 @@ pub fn select_twice(
   ranking = sorted_by_score(items, ties)
   spec withdrawn = Candidate { index: gone, path: items[gone].path }
   proof stays_sorted(ranking, items, rest, withdrawn, ties)
-  proof hands_over(before, after, ranking, items, withdrawn, caps, Reserves.empty(), ties)
+  proof hands_over(before, after, ranking, items, withdrawn, caps, Reserves.empty())
 
   (before, after)
 }
@@ -134,9 +193,63 @@ pub fn select_twice_with_reserves(
   ranking = sorted_by_score(items, ties)
   spec withdrawn = Candidate { index: gone, path: items[gone].path }
   proof stays_sorted(ranking, items, rest, withdrawn, ties)
-  proof hands_over(before, after, ranking, items, withdrawn, caps, checked, ties)
+  proof hands_over(before, after, ranking, items, withdrawn, caps, checked)
 
   (before, after)
+}
+
+// Returns none if the first call refuses a pin. The second never does, whichever item withdraws.
+pub fn select_twice_with_pins(
+  items: [Item],
+  caps: Caps,
+  pins: [Int],
+  reserves: Map<List<Text>, Size>,
+  ties: Ties,
+  or_equal: Bool,
+  gone: Size,
+) -> (Shortlist, Shortlist)? {
+  require gone < items.size, (reserves.get([]) else 0) == 0
+
+  claim succeeds or fails Overbooked or fails Tie
+  claim if Reserves.within(caps, reserves) returns _ and ties is not :refuse { succeeds }
+  claim if succeeds and result is some((before, after)) {
+    is_handed_over(before, after, gone, items.size)
+  }
+
+  checked = Reserves.within(caps, reserves)
+  before = select_by_score_with_pins(items, caps, pins, reserves, ties, or_equal) catch BadPin(_) {
+    return none
+  }
+
+  var rest = copy items
+  rest.remove(gone)
+  remaining = pins_without(pins, gone)
+
+  ranking = sorted_with_pins(items, pins, ties)
+  spec withdrawn = Candidate { index: gone, path: items[gone].path }
+  proof stays_pinned(ranking, items, rest, pins, remaining, withdrawn, ties)
+  proof pins_stay_usable(before, ranking, pins, remaining, withdrawn, caps, checked)
+
+  after = select_by_score_with_pins(rest, caps, remaining, reserves, ties, or_equal)
+  proof hands_over(before, after, ranking, items, withdrawn, caps, checked)
+
+  (before, after)
+}
+
+// The pins on the other items, after the one at `gone` has been removed.
+fn pins_without(pins: [Int], gone: Size) -> List<Int> {
+  claim are_renumbered(result, pins, gone)
+
+  var remaining = List<Int>()
+  for turn, pin in pins {
+    invariant remaining.size <= turn and are_renumbered(remaining, pins[..turn], gone)
+
+    if pin != gone {
+      remaining.push(if pin > gone { pin - 1 } else { pin })
+    }
+  }
+
+  remaining
 }
 
 spec fn is_handed_over(before: Shortlist, after: Shortlist, gone: Int, item_count: Int) -> Bool {
@@ -169,6 +282,14 @@ fn sorted_by_score(items: [Item], ties: Ties) -> List<Candidate> {
   }
 
   ranking.sort_with((a, b) => items[a.index].score > items[b.index].score)
+  ranking
+}
+
+fn sorted_with_pins(items: [Item], pins: [Int], ties: Ties) -> List<Candidate> {
+  claim is_pinned_sort(result, items, has_higher_score, path_of, pins, ties)
+
+  var ranking = sorted_by_score(items, ties)
+  ranking.sort_by_int(each => pins.find(each.index) else pins.size)
   ranking
 }
 
@@ -207,6 +328,27 @@ pub fn select_by_any_comparison_with_reserves(
   }
 
   shortlist.select_with_reserves(rivals, beats, categories_of, caps, reserves, ties)
+}
+
+// Whatever numbers the pins are, they're refused or used without a panic.
+pub fn select_by_any_comparison_with_pins(
+  rivals: [Rival],
+  caps: Caps,
+  pins: [Int],
+  reserves: Map<List<Text>, Size>,
+  ties: Ties,
+) -> Shortlist {
+  require (reserves.get([]) else 0) == 0
+
+  claim never panics
+  claim terminates
+  claim if succeeds {
+    result.begins_with(pins)
+      and result.keeps_caps(rivals, categories_of, caps)
+      and result.accounts_for(rivals, categories_of, caps)
+  }
+
+  shortlist.select_with_pins(rivals, beats, categories_of, caps, pins, reserves, ties)
 }
 
 // Asking about any of the items is safe too.

@@ -130,6 +130,9 @@ pub spec fn only(ranked: [Candidate], kept: [Candidate]) -> [Candidate] {
   ranked.filter(candidate => kept.has(candidate))
 }
 
+// The position of an item's first pin, which is after the last if it has none.
+pub spec fn turn_in(pins: [Int], index: Int) -> Int { pins.find(index) else pins.size }
+
 // Whether the item at index a is strictly better than the one at index b.
 pub spec fn is_above<T>(a: Int, b: Int, items: [T], is_better: pure fn(T, T) -> Bool) -> Bool {
   0 <= a < items.size

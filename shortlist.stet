@@ -5,7 +5,7 @@
 
 pub module
 
-part promises, proofs/selecting, proofs/refusing
+part promises, proofs/selecting, proofs/refusing, proofs/pinning
 
 import ./caps as caps_module
 import ./exclusions { Exclusions }
@@ -17,7 +17,8 @@ import ./pins as pins_module { Pins, outranks }
 import ./pool
 import ./reserves as reserves_module { Reserves }
 import ./rules {
-  cap_of, count_in, follows_order, indexes_in, is_above, is_full, is_in, plain_picks, without,
+  cap_of, count_in, follows_order, indexes_in, is_above, is_full, is_in, plain_picks, turn_in,
+  without,
 }
 import ./ties as ties_module { find_deciding }
 import ./walk { Candidate, Walk }
@@ -181,11 +182,47 @@ pub fn select_with_pins<T>(
 ) -> Shortlist fails BadPin | Overbooked | Tie {
   require (reserves.get([]) else 0) == 0
 
-  checked = Reserves.within(caps, reserves)
-  pinned = Pins { indexes: Set.of(pins) }
-  select_pinned(items, is_better, categories, caps, pinned, checked, ties) catch Tie(tie) {
+  claim if Reserves.within(caps, reserves) returns _ and ties is not :refuse {
+    succeeds or fails BadPin
+  }
+
+  claim if succeeds {
+    result.begins_with(pins)
+      and result.item_count() == items.size
+      and result.keeps_caps(items, categories, caps)
+      and result.accounts_for(items, categories, caps)
+  }
+
+  claim if Reserves.within(caps, reserves) returns checked {
+    every ranking: List<Candidate> {
+      if is_pinned_sort(ranking, items, is_better, categories, pins, ties) {
+        if fails BadPin { index, .. } {
+          is_first_bad_pin(index, pins, ranking, caps, checked)
+        } else {
+          can_pin(pins, pins.size, ranking, caps, checked)
+            and (fails or result.is_true_to(ranking, caps, checked))
+        }
+      }
+    }
+  }
+
+  claim if Reserves.within(caps, reserves) returns checked and not (fails BadPin) {
+    every first: List<Candidate> {
+      every last: List<Candidate> {
+        if ties is :refuse
+            and are_both_pinned_sorts(first, last, items, is_better, categories, pins) {
+          fails == not have_same_outcome(caps, checked, first, last)
+        }
+      }
+    }
+  }
+
+  claim before Walk.over(held, _, _) { held.size <= 10 * caps.total + reserves.size + 1 }
+
+  allowed = Reserves.within(caps, reserves)
+  select_pinned(items, is_better, categories, caps, pins, allowed, ties) catch Tie(tie) {
     // A bad pin is named first, since the tie may be gone once that's mended.
-    _ = select_pinned(items, is_better, categories, caps, pinned, checked, :earlier_wins)
+    _ = select_pinned(items, is_better, categories, caps, pins, allowed, :earlier_wins)
     fail tie
   }
 }
@@ -195,27 +232,83 @@ fn select_pinned<T>(
   is_better: pure fn(T, T) -> Bool,
   categories: pure fn(T) -> List<Text>,
   caps: Caps,
-  pins: Pins,
+  pins: [Int],
   reserves: Reserves,
   ties: Ties,
 ) -> Shortlist fails BadPin | Tie {
+  spec is_booked = has_room(caps, reserves)
+
+  claim if ties is not :refuse { succeeds or fails BadPin }
+  claim if is_booked and succeeds {
+    result.begins_with(pins)
+      and result.item_count() == items.size
+      and result.keeps_caps(items, categories, caps)
+      and result.accounts_for(items, categories, caps)
+  }
+
+  claim every ranking: List<Candidate> {
+    if is_booked and is_pinned_sort(ranking, items, is_better, categories, pins, ties) {
+      if fails BadPin { index, .. } {
+        is_first_bad_pin(index, pins, ranking, caps, reserves)
+      } else {
+        fails
+          or (can_pin(pins, pins.size, ranking, caps, reserves)
+            and result.is_true_to(ranking, caps, reserves))
+      }
+    }
+  }
+
+  claim every first: List<Candidate> {
+    every last: List<Candidate> {
+      if is_booked
+          and ties is :refuse
+          and are_both_pinned_sorts(first, last, items, is_better, categories, pins) {
+        (fails Tie) == not have_same_outcome(caps, reserves, first, last)
+      }
+    }
+  }
+
+  claim before Walk.over(held, _, _) {
+    not has_room(caps, reserves) or held.size <= pool_limit(caps.total, reserves) + 1
+  }
+
+  pinned = Pins.of(pins)
+  entries = pinned.entries_of(items)
+  proof entries_rank_pins_first(entries, items, is_better, categories, pinned, pins)
   list = select_within(
-    pins.entries_of(items),
+    entries,
     (a, b) => outranks(a, b, is_better),
     entry => categories(entry.item),
     caps,
-    pins,
+    pinned,
     reserves,
     ties,
   )
 
-  refuse_bad_pin(list, pins)
+  proof if is_booked {
+    entries_stand_for_items(list, entries, items, categories, caps, pinned)
+    pins_are_judged(list, items, is_better, categories, caps, pinned, pins, reserves, ties)
+  }
+
+  refuse_bad_pin(list, pinned)
   list
 }
 
 // Fails unless the picks begin with the pinned items.
 fn refuse_bad_pin(list: Shortlist, pins: Pins) fails BadPin {
+  spec order = pins.indexes.keys()
+
+  claim if fails BadPin { index, .. } {
+    any place, pin in order {
+      pin == index and list.leads_with(order, place) and not list.leads_with(order, place + 1)
+    }
+  } else {
+    list.leads_with(order, order.size)
+  }
+
   for place, index in pins.indexes.keys() {
+    invariant list.leads_with(pins.indexes.keys(), place)
+
     if not (0 <= index < list.item_count()) { fail BadPin { index, reason: :no_such_item } }
     if list.picks.get(place)?.index != index {
       fail BadPin { index, reason: list.problem_with(index) }

@@ -151,6 +151,126 @@ proof fn stays_sorted(
   }
 }
 
+// The same items are pinned, in the same order, but for the one that's gone.
+spec fn are_renumbered(remaining: [Int], pins: [Int], gone: Int) -> Bool {
+  (every pin in pins { pin == gone or remaining.has(moved(pin, gone)) })
+    and (every pin in remaining {
+      pins.has(if pin >= gone { pin + 1 } else { pin })
+    })
+    and every a in pins {
+      every b in pins {
+        if a != gone and b != gone and turn_in(pins, a) < turn_in(pins, b) {
+          turn_in(remaining, moved(a, gone)) < turn_in(remaining, moved(b, gone))
+        }
+      }
+    }
+}
+
+proof fn stays_pinned(
+  ranking: [Candidate],
+  items: [Item],
+  rest: [Item],
+  pins: [Int],
+  remaining: [Int],
+  withdrawn: Candidate,
+  ties: Ties,
+) {
+  require is_pinned_sort(ranking, items, has_higher_score, path_of, pins, ties),
+    ranking.has(withdrawn)
+  require withdrawn.index < items.size, rest == items.without(withdrawn.index)
+  require are_renumbered(remaining, pins, withdrawn.index)
+
+  spec others = without(ranking, withdrawn)
+  spec after = renumbered(others, withdrawn.index)
+
+  claim is_pinned_sort(after, rest, has_higher_score, path_of, remaining, ties)
+  claim rules.has_no_repeats(ranking)
+
+  gone = withdrawn.index
+  prove rules.has_no_repeats(ranking)
+  prove every other in others { other.index != gone }
+
+  prove every index in 0..rest.size {
+    any each in after { each.index == index }
+  } by {
+    original = if index >= gone { index + 1 } else { index }
+    prove any candidate in ranking { candidate.index == original }
+  }
+
+  prove every j in 0..others.size {
+    every i in 0..j {
+      a = others[i].index
+      b = others[j].index
+      if pins.has(a) or pins.has(b) {
+        turn_in(pins, a) < turn_in(pins, b)
+      } else {
+        items[a].score > items[b].score
+          or (items[a].score == items[b].score and if ties is :later_wins { a > b } else { a < b })
+      }
+    }
+  }
+
+  prove every j in 0..others.size {
+    every i in 0..j {
+      a = others[i].index
+      b = others[j].index
+      if pins.has(a) or pins.has(b) {
+        turn_in(remaining, moved(a, gone)) < turn_in(remaining, moved(b, gone))
+      }
+    }
+  }
+}
+
+// No other pick loses its place, so each remaining pin is still picked.
+proof fn pins_stay_usable(
+  before: Shortlist,
+  ranking: [Candidate],
+  pins: [Int],
+  remaining: [Int],
+  withdrawn: Candidate,
+  caps: Caps,
+  reserves: Reserves,
+) {
+  require fairness.is_contest(caps, reserves, ranking),
+    ranking.size <= 1 << 48,
+    ranking.has(withdrawn)
+  require before.begins_with(pins), before.has_true_picks(ranking, caps, reserves)
+  require are_renumbered(remaining, pins, withdrawn.index)
+
+  spec others = without(ranking, withdrawn)
+  spec after = renumbered(others, withdrawn.index)
+
+  claim every index in remaining {
+    not is_first_bad_pin(index, remaining, after, caps, reserves)
+  } by {
+    shortlist.picked_pins_are_usable(
+      remaining,
+      turn_in(remaining, index) + 1,
+      after,
+      caps,
+      reserves,
+    )
+  }
+
+  gone = withdrawn.index
+  picks = picks_of(caps, reserves, ranking)
+  prove every other in others { other.index != gone }
+  rules.counts_shrink(ranking, withdrawn)
+  prove rules.has_no_repeats(after) and after.size <= ranking.size
+  fairness.withdrawal(caps, reserves, ranking, withdrawn)
+  picks_ignore_numbers(caps, reserves, others, gone)
+  prove every pin in remaining {
+    picks_of(caps, reserves, after).any(each => each.index == pin)
+  } by {
+    original = if pin >= gone { pin + 1 } else { pin }
+    prove moved(original, gone) == pin and pins.has(original)
+    prove picks.any(each => each.index == original)
+    pick = picks.first_where(each => each.index == original) else never
+    prove picks_of(caps, reserves, others).has(pick)
+    prove picks_of(caps, reserves, after).has(renumber(pick, gone))
+  }
+}
+
 proof fn hands_over(
   before: Shortlist,
   after: Shortlist,
@@ -159,9 +279,9 @@ proof fn hands_over(
   withdrawn: Candidate,
   caps: Caps,
   reserves: Reserves,
-  ties: Ties,
 ) {
-  require is_stable_sort(ranking, items, has_higher_score, path_of, ties), ranking.has(withdrawn)
+  require shortlist.lists_the_items(ranking, items, path_of), rules.has_no_repeats(ranking)
+  require ranking.has(withdrawn)
   require before.has_true_picks(ranking, caps, reserves),
     before.has_true_replacements(ranking, caps, reserves)
   require after.has_true_picks(
@@ -175,7 +295,6 @@ proof fn hands_over(
   gone = withdrawn.index
   others = without(ranking, withdrawn)
   prove every other in others { other.index != gone }
-  prove rules.has_no_repeats(ranking)
   picks_ignore_numbers(caps, reserves, others, gone)
   prove after.picks.size == picks_of(caps, reserves, others).size
     and every place, pick in picks_of(caps, reserves, others) {
