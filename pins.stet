@@ -40,25 +40,30 @@ pub fn Pins.of(given: [Int]) -> Pins {
 // Returns an item's position among the pins. All that aren't pinned share the turn after the last.
 fn Pins.turn_of(self, index: Size) -> Size { @indexes.position(index) else @indexes.size }
 
-// Given an inconsistent comparison, a sort may misplace any candidate, even one that's pinned. This
-// moves those back to the front.
-pub fn Pins.keep_first(self, edit ranked: [Candidate], is_ahead: fn(Size, Size) -> Bool) {
+// Given an inconsistent comparison, a sort may misplace any candidate, even one that's pinned.
+// This is inline so that the proof that nothing panics can use what the pool knows of the indexes.
+pub inline fn Pins.is_any_misplaced(
+  self,
+  ranked: [Candidate],
+  is_ahead: fn(Size, Size) -> Bool,
+) -> Bool {
+  if @indexes.is_empty() { return false }
+  for place in 1..ranked.size {
+    index = ranked[place].index
+    if @indexes.has(index) and is_ahead(index, ranked[place - 1].index) { return true }
+  }
+
+  false
+}
+
+// The candidates that aren't pinned keep their order.
+pub fn Pins.move_to_front(self, edit ranked: [Candidate]) {
   claim ranked.size == (old ranked).size
   claim every each in ranked { (old ranked).has(each) }
   claim every each in old ranked { ranked.has(each) }
   claim if has_no_repeats(old ranked) { has_no_repeats(ranked) }
-  claim if (old ranked).sorted((a, b) => is_ahead(a.index, b.index)) {
-    identical(ranked, old ranked)
-  }
 
-  if @indexes.is_empty() { return }
-  for place in 1..ranked.size {
-    index = ranked[place].index
-    if @indexes.has(index) and is_ahead(index, ranked[place - 1].index) {
-      ranked.sort_by_int(each => @turn_of(each.index))
-      return
-    }
-  }
+  ranked.sort_by_int(each => @turn_of(each.index))
 }
 
 // An item and its turn, since a comparison isn't told the items' indexes.

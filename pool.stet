@@ -146,8 +146,7 @@ fn Pool.is_behind_runner_up(
   @walk.runners_up.get(category) is some(runner_up) and is_ahead(runner_up.index, index)
 }
 
-// Walks the candidates, and drops all but the picks, their replacements and the reserves'
-// runners-up.
+// Puts the candidates in order, and drops those that can't be needed.
 fn Pool.trim(edit self, is_ahead: fn(Size, Size) -> Bool, caps: Caps, reserves: Reserves) {
   spec was_sound = has_room(caps, reserves) and (old self).is_sound(caps)
 
@@ -169,11 +168,59 @@ fn Pool.trim(edit self, is_ahead: fn(Size, Size) -> Bool, caps: Caps, reserves: 
   }
 
   @candidates.sort_with((a, b) => is_ahead(a.index, b.index))
-  @pins.keep_first(edit @candidates, is_ahead)
-  @walk = Walk.over(@candidates, caps, reserves)
+
+  // So the comparisons in the next line can't panic.
+  prove every each in @candidates { (old @candidates).has(each) }
+  if @pins.is_any_misplaced(@candidates, is_ahead) { @pins.move_to_front(edit @candidates) }
+
   spec ranked = @candidates
   prove every each in ranked { (old @candidates).has(each) }
+  prove every each in old @candidates { ranked.has(each) }
   prove if has_no_repeats(old @candidates) { has_no_repeats(ranked) }
+  @keep_needed(is_ahead, caps, reserves)
+
+  prove every ranking: List<Candidate> {
+    @is_safe_trim_of(old @candidates, ranking, is_ahead, caps, reserves)
+  } by {
+    if has_room(caps, reserves)
+        and is_sorted_by(ranking, is_ahead)
+        and is_drawn_from(old @candidates, ranking) {
+      can_be_sorted(old @candidates, ranking, is_ahead)
+      prove ranked.sorted((a, b) => is_ahead(a.index, b.index))
+      prove @is_safe_trim_of(ranked, ranking, is_ahead, caps, reserves)
+    }
+  }
+}
+
+// Walks the candidates, and drops all but the picks, their replacements and the reserves'
+// runners-up.
+//
+// Only its claims use `is_ahead`. The proof that nothing panics has to go through every function
+// that calls that, and gives up if this code is in one of them.
+fn Pool.keep_needed(edit self, is_ahead: fn(Size, Size) -> Bool, caps: Caps, reserves: Reserves) {
+  spec was_sound = has_room(caps, reserves) and (old self).is_sound(caps)
+
+  claim if was_sound {
+    @is_sound(caps)
+      and @candidates.size <= 2 * @walk.picks.size + reserves.places.size
+      and old @walk.picks.size <= @walk.picks.size
+      and is_complete(caps, @walk.picks, old @candidates)
+      and every path: List<Text> {
+        if is_blocked(caps, old @walk.picks, path) { is_blocked(caps, @walk.picks, path) }
+      }
+  }
+
+  claim before Walk.over(held, _, _) { held.size == old @candidates.size }
+  claim @walk.names_only(old @candidates)
+  claim every candidate in @candidates + @walk.picks { (old @candidates).has(candidate) }
+  claim if (old @candidates).sorted((a, b) => is_ahead(a.index, b.index)) {
+    every ranking: List<Candidate> {
+      @is_safe_trim_of(old @candidates, ranking, is_ahead, caps, reserves)
+    }
+  }
+
+  @walk = Walk.over(@candidates, caps, reserves)
+  spec ranked = @candidates
   prove if was_sound { is_complete(caps, @walk.picks, old @candidates) }
   proof if was_sound { rules.no_room_is_freed(caps, old @walk.picks, @walk.picks) }
 
@@ -188,13 +235,14 @@ fn Pool.trim(edit self, is_ahead: fn(Size, Size) -> Bool, caps: Caps, reserves: 
   }
 
   prove every ranking: List<Candidate> {
-    @is_safe_trim_of(old @candidates, ranking, is_ahead, caps, reserves)
+    if ranked.sorted((a, b) => is_ahead(a.index, b.index)) {
+      @is_safe_trim_of(ranked, ranking, is_ahead, caps, reserves)
+    }
   } by {
     if has_room(caps, reserves)
         and is_sorted_by(ranking, is_ahead)
-        and is_drawn_from(old @candidates, ranking) {
-      can_be_sorted(old @candidates, ranking, is_ahead)
-      trim_is_safe(self, old @candidates, ranked, ranking, is_ahead, caps, reserves)
+        and is_drawn_from(ranked, ranking) {
+      trim_is_safe(self, ranked, ranked, ranking, is_ahead, caps, reserves)
     }
   }
 }
