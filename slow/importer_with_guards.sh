@@ -1,7 +1,7 @@
 #!/bin/sh
 # A program under `must only panic explicitly` can index its list by a pick, and ask about any of
-# its items. To show that, it proves this package's claims again for its own use, and that can fail
-# where our own proof passed.
+# its items, whichever call and tie policy it uses. To show that, it proves this package's claims
+# again for its own use, and that can fail where our own proof passed.
 #
 # This takes a few minutes. Run it from the package's folder, after a change to the proofs.
 set -eu
@@ -14,7 +14,7 @@ cd "$folder"
 stet new . tool empty
 stet add "$package" editors/shortlist
 rm -f src/main.tests
-cat > src/main.stet <<'END'
+cat > program <<'END'
 must only panic explicitly
 
 import editors/shortlist { Caps }
@@ -44,4 +44,23 @@ fn main() {
 }
 END
 
-stet prove --thorough
+status=0
+
+# Proves the program with this call, and without the lines that the call has no use for.
+prove_call() {
+  for ties in :refuse :earlier_wins :later_wins; do
+    sed "s/select_with_pins/$1/; s/:refuse/$ties/; $2" program > src/main.stet
+    if stet prove --thorough > verdict 2>&1; then
+      echo "$1 with $ties: passed"
+    else
+      cat verdict
+      echo "$1 with $ties: FAILED"
+      status=1
+    fi
+  done
+}
+
+prove_call select_with_pins ''
+prove_call select_with_reserves '/^ *pins/d'
+prove_call select '/^ *pins/d; /^ *reserves/d'
+exit $status
