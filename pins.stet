@@ -87,9 +87,11 @@ pub fn outranks<T>(a: Entry<T>, b: Entry<T>, is_better: pure fn(T, T) -> Bool) -
 // These are the pins that were given, each once, in the order of their first turns.
 pub spec fn Pins.follows(self, given: [Int]) -> Bool {
   order = @indexes.keys()
-  (every index: Int { order.has(index) == given.has(index) }) and every j in 0..order.size {
-    every i in 0..j { turn_in(given, order[i]) < turn_in(given, order[j]) }
-  }
+  (every pin in given { order.has(pin) })
+    and (every pin in order { given.has(pin) })
+    and every j in 0..order.size {
+      every i in 0..j { turn_in(given, order[i]) < turn_in(given, order[j]) }
+    }
 }
 
 pub spec fn are_entries_of<T>(entries: [Entry<T>], items: [T], pins: Pins) -> Bool {

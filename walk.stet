@@ -306,7 +306,7 @@ fn Walk.pair_up(self, reserves: Reserves) -> List<(Size, RunnerUp)> {
 
     invariant if @knows_members() { @has_paired(pairs, @picks[..done], reserves) }
 
-    if @replacement_for(pick.path, reserves) is some(found) { pairs.push((pick.index, found)) }
+    if @replacement_for(pick, reserves) is some(found) { pairs.push((pick.index, found)) }
   }
 
   // This orders the waiting list. It also decides which tie `:refuse` names, if there are several.
@@ -341,38 +341,38 @@ fn in_line(pairs: [(Size, RunnerUp)]) -> List<RunnerUp> {
 
 // Returns the best of the runners-up in a pick's categories. If one of those categories needs the
 // pick, its place stays in there so long as anyone can take it.
-fn Walk.replacement_for(self, path: [Text], reserves: Reserves) -> RunnerUp? {
+fn Walk.replacement_for(self, pick: Candidate, reserves: Reserves) -> RunnerUp? {
   claim if result is some(found) {
     any _, runner_up in @runners_up { runner_up == found }
   }
 
-  claim if result is none { @has_no_runner_up(path, 0) }
-  claim if @knows_members() and result is some(found) { @chooses(path, found, reserves) }
+  claim if result is none { @has_no_runner_up(pick, 0) }
+  claim if @knows_members() and result is some(found) { @chooses(pick, found, reserves) }
 
   var best: RunnerUp? = none
   spec var source = 0
-  for depth in reverse 0..path.size + 1 {
-    invariant if best is none { @has_no_runner_up(path, depth) }
+  for depth in reverse 0..pick.path.size + 1 {
+    invariant if best is none { @has_no_runner_up(pick, depth) }
     invariant if best is some(found) {
-      depth <= source <= path.size
-        and @runners_up.get(path[..source]) == found
-        and @is_best_from(path, depth, found)
+      depth <= source <= pick.path.size
+        and @runners_up.get(pick.path[..source]) == found
+        and @is_best_from(pick, depth, found)
     }
 
-    invariant if @knows_members() { @passes_no_need(path, depth, reserves) }
+    invariant if @knows_members() { @passes_no_need(pick, depth, reserves) }
 
-    if @runners_up.get(path[..depth]) is some(next) and next.place <= (best else next).place {
+    if @runners_up.get(pick.path[..depth]) is some(next) and next.place <= (best else next).place {
       best = next
       spec source = depth
     }
 
-    if best is some(found) and @needs_its_picks(path[..depth], reserves) {
-      prove if @knows_members() { @stops_at(path, depth, found, reserves) }
+    if best is some(found) and @needs_its_picks(pick.path[..depth], reserves) {
+      prove if @knows_members() { @stops_at(pick, depth, found, reserves) }
       return found
     }
   }
 
-  prove if @knows_members() and best is some(found) { @stops_at(path, 0, found, reserves) }
+  prove if @knows_members() and best is some(found) { @stops_at(pick, 0, found, reserves) }
 
   best
 }

@@ -57,37 +57,48 @@ spec fn is_covered(
   }
 }
 
-// No category on a path has a runner-up, from this depth inward.
-spec fn Walk.has_no_runner_up(self, path: [Text], from: Int) -> Bool {
-  every depth in 0..=path.size { depth < from or not @runners_up.has(path[..depth]) }
+// These take a pick and not its path, since a proof's list of names has no limit on their sizes and
+// a Map's key does. An importer's proof can't always infer that limit.
+
+// None of a pick's categories has a runner-up, from this depth inward.
+spec fn Walk.has_no_runner_up(self, pick: Candidate, from: Int) -> Bool {
+  every depth in 0..=pick.path.size { depth < from or not @runners_up.has(pick.path[..depth]) }
 }
 
-spec fn Walk.is_best_from(self, path: [Text], from: Int, best: RunnerUp) -> Bool {
-  every depth in 0..=path.size {
-    if depth >= from and @runners_up.get(path[..depth]) is some(other) { best.place <= other.place }
+spec fn Walk.is_best_from(self, pick: Candidate, from: Int, best: RunnerUp) -> Bool {
+  every depth in 0..=pick.path.size {
+    if depth >= from and @runners_up.get(pick.path[..depth]) is some(other) {
+      best.place <= other.place
+    }
   }
 }
 
-// No tight category on a path has a runner-up in it, from this depth inward.
-spec fn Walk.passes_no_need(self, path: [Text], from: Int, reserves: Reserves) -> Bool {
-  every depth in 0..=path.size {
-    if depth >= from and is_tight(reserves, @picks, path[..depth]) {
-      @has_no_runner_up(path, depth)
+// None of a pick's tight categories has a runner-up in it, from this depth inward.
+spec fn Walk.passes_no_need(self, pick: Candidate, from: Int, reserves: Reserves) -> Bool {
+  every depth in 0..=pick.path.size {
+    if depth >= from and is_tight(reserves, @picks, pick.path[..depth]) {
+      @has_no_runner_up(pick, depth)
     }
   }
 }
 
 // The search went outward to this depth, and found this runner-up to be the best.
-spec fn Walk.stops_at(self, path: [Text], stop: Int, best: RunnerUp, reserves: Reserves) -> Bool {
-  0 <= stop <= path.size
-    and (stop == 0 or is_tight(reserves, @picks, path[..stop]))
-    and @passes_no_need(path, stop + 1, reserves)
-    and @is_best_from(path, stop, best)
-    and any depth in stop..=path.size { @runners_up.get(path[..depth]) == best }
+spec fn Walk.stops_at(
+  self,
+  pick: Candidate,
+  stop: Int,
+  best: RunnerUp,
+  reserves: Reserves,
+) -> Bool {
+  0 <= stop <= pick.path.size
+    and (stop == 0 or is_tight(reserves, @picks, pick.path[..stop]))
+    and @passes_no_need(pick, stop + 1, reserves)
+    and @is_best_from(pick, stop, best)
+    and any depth in stop..=pick.path.size { @runners_up.get(pick.path[..depth]) == best }
 }
 
-spec fn Walk.chooses(self, path: [Text], best: RunnerUp, reserves: Reserves) -> Bool {
-  any stop in 0..=path.size { @stops_at(path, stop, best, reserves) }
+spec fn Walk.chooses(self, pick: Candidate, best: RunnerUp, reserves: Reserves) -> Bool {
+  any stop in 0..=pick.path.size { @stops_at(pick, stop, best, reserves) }
 }
 
 spec fn Walk.has_paired(
@@ -97,12 +108,10 @@ spec fn Walk.has_paired(
   reserves: Reserves,
 ) -> Bool {
   (every pair in pairs {
-    any pick in picks {
-      pick.index == pair.0 and @chooses(pick.path, pair.1, reserves)
-    }
+    any pick in picks { pick.index == pair.0 and @chooses(pick, pair.1, reserves) }
   })
     and every pick in picks {
-      @has_no_runner_up(pick.path, 0) or pairs.any(pair => pair.0 == pick.index)
+      @has_no_runner_up(pick, 0) or pairs.any(pair => pair.0 == pick.index)
     }
 }
 
@@ -156,7 +165,7 @@ proof fn pairs_are_true(
   prove every pair in pairs {
     every pick in walk.picks {
       every stop in 0..=pick.path.size {
-        if walk.stops_at(pick.path, stop, pair.1, reserves) {
+        if walk.stops_at(pick, stop, pair.1, reserves) {
           rules.index_of(replacement_of(caps, reserves, ranked, pick)) == pair.1.index
         }
       }
@@ -173,7 +182,7 @@ proof fn pairs_are_true(
 
   prove every pick in ranked {
     replacement_of(caps, reserves, ranked, pick) is none
-      or (walk.picks.has(pick) and not walk.has_no_runner_up(pick.path, 0))
+      or (walk.picks.has(pick) and not walk.has_no_runner_up(pick, 0))
   } by {
     if replacement_of(caps, reserves, ranked, pick) is some(rival) {
       rival_is_covered(walk, pick, rival, ranked, caps, reserves)
@@ -237,7 +246,7 @@ proof fn choice_is_true(
   reserves: Reserves,
 ) {
   require walk.is_ready_to_pair(ranked, caps, reserves), walk.picks.has(pick)
-  require walk.stops_at(pick.path, stop, best, reserves), stop <= source <= pick.path.size
+  require walk.stops_at(pick, stop, best, reserves), stop <= source <= pick.path.size
   require walk.runners_up.get(pick.path[..source]) == best
 
   claim rules.index_of(replacement_of(caps, reserves, ranked, pick)) == best.index
@@ -259,7 +268,7 @@ proof fn choice_is_true(
   rival_is_covered(walk, pick, first, ranked, caps, reserves)
   prove identical(pick.path[..shared.size], shared)
   prove shared.size >= stop
-  prove not walk.has_no_runner_up(pick.path, shared.size)
+  prove not walk.has_no_runner_up(pick, shared.size)
   prove shared.size == stop
   prove best.place <= fairness.place_of(ranked, first)
   prove first == chosen
