@@ -28,5 +28,17 @@ pub fn Caps.cap_on(self, category: [Text]) -> Size? {
 
 // What a message calls a category.
 pub fn name_of(category: [Text]) -> Text {
+  claim is_one_line(result) and has_visible_ends(result)
+
   if category.is_empty() { "the whole shortlist" } else { category.join("/") }
+}
+
+// Whether a text has no line break, or any other character below U+0020.
+pub spec fn is_one_line(text: Str) -> Bool {
+  every byte in text.bytes { byte >= ' ' }
+}
+
+// Whether a text isn't empty, and has no space at either end.
+spec fn has_visible_ends(text: Str) -> Bool {
+  text.size > 0 and text[0] != ' ' and text[text.size - 1] != ' '
 }

@@ -3,7 +3,7 @@
 // A pin only changes the ranking. So the picks, the replacements and the reasons are found as they
 // always are, and a pin can be used just if its item is then picked.
 
-import ./caps { name_of }
+import ./caps { is_one_line, name_of }
 import ./exclusions { Limit }
 import ./rules { has_no_repeats, turn_in }
 import ./walk { Candidate }
@@ -18,6 +18,8 @@ pub type PinProblem =
 
 BadPin is Shown {
   fn text(self) -> Text {
+    claim is_one_line(result)
+
     match @reason {
       :no_such_item => "pin {@index} isn't in the list"
       :over_cap(limit) => "pin {@index} is over the cap of {limit.cap} on {name_of(limit.category)}"

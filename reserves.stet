@@ -1,6 +1,6 @@
 // Places that are set aside for categories, which are named as they are for caps.
 
-import ./caps { Caps, name_of }
+import ./caps { Caps, is_one_line, name_of }
 import ./fairness { has_room, reserve_of }
 import ./rules { cap_of, count_in }
 import ./walk { Candidate }
@@ -17,6 +17,8 @@ pub data Overbooked {
 
 Overbooked is Shown {
   fn text(self) -> Text {
+    claim is_one_line(result)
+
     "{name_of(@category)} needs {@needs} and has a cap of {@cap}"
   }
 }

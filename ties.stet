@@ -1,5 +1,6 @@
 // Turns the caller's comparison into a ranking, and finds the ties that matter.
 
+import ./caps { is_one_line }
 import ./fairness { need_of }
 import ./reserves { Reserves }
 import ./rules { is_above }
@@ -15,7 +16,11 @@ pub type Ties =
 pub data Tie { earlier: Size, later: Size }
 
 Tie is Shown {
-  fn text(self) -> Text { "items {@earlier} and {@later} tie for one place" }
+  fn text(self) -> Text {
+    claim is_one_line(result)
+
+    "items {@earlier} and {@later} tie for one place"
+  }
 }
 
 // Whether a is strictly better than b. Asking both ways lets a comparison use >= as well as >.

@@ -75,3 +75,70 @@ test "ten reserves are named and the rest are counted, though the reason lists t
   expect "{crowd_out(numbered(12))}" == "{ten} or 2 more"
   expect crowd_out(numbered(12)).reason == :reserved_for(numbered(12))
 }
+
+// What names are made of. Every character below U+0020 can be drawn.
+type Piece = control(Control) | space | letter | accent | slash | quote | backslash
+type Control = u8 where it < 32
+
+fn spell(pieces: [Piece]) -> Text {
+  pieces
+    .map(piece => match piece {
+      :control(code) => "{Char(code)}"
+      :space => " "
+      :letter => "n"
+      :accent => "ë"
+      :slash => "/"
+      :quote => "\""
+      :backslash => "\\"
+    })
+    .join("")
+}
+
+// Has a category refused in each of the three ways, and returns what each text calls it.
+fn names_for(category: List<Text>) -> List<Text> {
+  shut_out = Caps { total: 1, exceptions: Map.of_pairs([(category, 0)]) }
+  overbooked = refusal([], shut_out, [], [(category, 1)])
+  over_cap = refusal([category], shut_out, [0])
+  reserved = "{crowd_out([category])}"
+  [
+    overbooked.strip_suffix(" needs 1 and has a cap of 0") else panic("{overbooked}"),
+    over_cap.strip_prefix("pin 0 is over the cap of 0 on ") else panic("{over_cap}"),
+    reserved.strip_prefix("pin 0 would take a place that's reserved for ") else panic("{reserved}"),
+  ]
+}
+
+test "any name can be seen, on one line, and only an odd one is changed" (pieces: List<Piece>) {
+  name = spell(pieces)
+  is_odd = name == "" or name.trim() != name or pieces.any(piece => piece is :control(_))
+  for shown in names_for([name]) {
+    expect not shown.is_blank() and shown.trim() == shown
+    expect not shown.bytes.any(byte => byte < 32)
+    if is_odd {
+      expect shown.starts_with("\"") and shown.ends_with("\"") and shown.size >= name.size + 2
+      if not pieces.any(piece => piece is :control(_)) { expect shown == "\"{name}\"" }
+    } else {
+      expect shown == name
+    }
+  }
+}
+
+test "each level's name is treated by itself" (outer: List<Piece>, inner: List<List<Piece>>) {
+  category = [spell(outer)] + inner.first_items(3).map(spell)
+  expected = category.map(name => names_for([name])[0]).join("/")
+  expect names_for(category) == [expected, expected, expected]
+}
+
+test "however many reserves are in a pin's way, at most ten are named" (more: u8) {
+  sections = numbered(1 + Size(more))
+  bad = crowd_out(sections)
+  expect bad.reason == :reserved_for(sections)
+
+  words = "{bad}".words().map(word => "{word}")
+  named = sections.filter(section => words.has(section[0]))
+  expect named == sections.first_items(10)
+  expect if named == sections {
+    not words.has("more")
+  } else {
+    "{bad}".ends_with(" or {sections.size - named.size} more")
+  }
+}
