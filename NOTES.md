@@ -1,7 +1,7 @@
 # Notes
 
 ## Open questions about the spec
-- **Should a pin outrank a cap or a reserve?** It's taken not to, since rules 1 and 3 must always hold. With two places and one reserved for sport, a second news pin is refused, unless there's no sport to pick. The alternative is to pick it anyway, and report a shortfall.
+- **Should a refusal quote names with Unicode's other spaces and line breaks?** It's taken not to, since the ticket says that all other names are shown as they were. So rule 12 is about U+0020 and the characters below it. A name that's only a no-break space still looks blank, and a viewer that breaks lines at U+0085 or U+2028 shows two.
 
 ## Rules that must always hold
 1. No cap is ever exceeded.
@@ -15,6 +15,7 @@
 9. Reserves that need more places than a cap allows are refused, whatever the items. That's a failure that my program can catch, however large the numbers are.
 10. Any shortlist that I get back begins with all of my pinned items, each once, in the order in which I first gave them.
 11. A pin can't be used if it isn't an index in my list, or if along with the pins before it, it would exceed a cap or leave a category short of its due. The first such pin is refused, with the reason, and no other pin is. That's a failure that my program can catch, whatever the numbers are.
+12. A refusal's text is always one line, and no category's name in it is blank. Its fields are exact and complete.
 
 ## Other rules
 - Categories are compared exactly, so "Sport" and "sport" are two.
@@ -25,3 +26,4 @@
 - Shortfalls are listed in the order in which I gave the reserves.
 - Under `:refuse`, a pick that ties with an item counts as ahead of it if it's earlier in my list.
 - If a pin would both exceed a cap and take a reserved place, the cap is the reason that's given.
+- Inside a quoted name, a double quote or a backslash is left as it is. So the text can't always be read back into a category, and a program should use the fields.

@@ -30,7 +30,30 @@ pub fn Caps.cap_on(self, category: [Text]) -> Size? {
 pub fn name_of(category: [Text]) -> Text {
   claim is_one_line(result) and has_visible_ends(result)
 
-  if category.is_empty() { "the whole shortlist" } else { category.join("/") }
+  if category.is_empty() { "the whole shortlist" } else { category.map(readable).join("/") }
+}
+
+// Puts a name in quotes if it would otherwise be hard to see, or could break the line.
+fn readable(name: Text) -> Text {
+  claim is_one_line(result) and has_visible_ends(result)
+
+  is_plain = not (name.is_empty() or name.starts_with(" ") or name.ends_with(" "))
+  if is_plain and name.bytes.all(byte => byte >= ' ') { return name }
+
+  var quoted = "\""
+  for letter in name.chars {
+    invariant is_one_line(quoted)
+
+    match letter {
+      '\n' => quoted.add(`\n`)
+      '\r' => quoted.add(`\r`)
+      '\t' => quoted.add(`\t`)
+      _ if letter < ' ' => quoted.add("\\x{Int(letter).hex(2)}")
+      else => quoted.push_char(letter)
+    }
+  }
+
+  quoted + "\""
 }
 
 // Whether a text has no line break, or any other character below U+0020.

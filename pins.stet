@@ -24,9 +24,23 @@ BadPin is Shown {
       :no_such_item => "pin {@index} isn't in the list"
       :over_cap(limit) => "pin {@index} is over the cap of {limit.cap} on {name_of(limit.category)}"
       :reserved_for(needy) => {
-        "pin {@index} would take a place that's reserved for {needy.map(name_of).join(" or ")}"
+        "pin {@index} would take a place that's reserved for {names_of(needy)}"
       }
     }
+  }
+}
+
+const most_named = 10  // A refusal only counts any categories beyond these.
+
+// What a message calls a choice of categories, as in "news or sport".
+fn names_of(categories: [List<Text>]) -> Text {
+  claim is_one_line(result)
+
+  named = categories.first_items(most_named).map(name_of).join(" or ")
+  if categories.size > most_named {
+    "{named} or {categories.size - most_named} more"
+  } else {
+    named
   }
 }
 

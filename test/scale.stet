@@ -125,6 +125,27 @@ fn run_worst_pinned() {
   fail WrongAnswer { shape: "a million pins for ten places" }
 }
 
+// Each article is in a section of its own, and all but the pinned one have a reserve.
+fn run_crowded_pin() {
+  articles = List.filled_by(20_001, at => Article { score: -at, section: "s\n{at}", author: "" })
+  reserves = Map.of(articles[1..], article => (List.filled(1, article.section), Size(1)))
+  shape = "20,000 reserves in a pin's way"
+  _ = shortlist.select_with_pins(
+    articles,
+    has_higher_score,
+    categories_of,
+    Caps { total: 20_000 },
+    [0],
+    reserves,
+  ) catch BadPin(bad) {
+    is_complete = bad.reason == :reserved_for(reserves.keys())
+    if is_complete and "{bad}".ends_with(` or "s\n10" or 19990 more`) { return }
+    fail WrongAnswer { shape }
+  }
+
+  fail WrongAnswer { shape }
+}
+
 fn main() {
   var rng = random.new(2)
   shuffled = articles_with(100_000, _ => rng.below(1 << 40))
@@ -162,4 +183,5 @@ fn main() {
   many = List.filled_by(50_000, at => 999_999 - 7 * at)
   _ = run_pinned("100,000 picks, half pinned", shuffled, Caps { total: 100_000 }, many)
   run_worst_pinned()
+  run_crowded_pin()
 }

@@ -142,3 +142,8 @@ test "however many reserves are in a pin's way, at most ten are named" (more: u8
     "{bad}".ends_with(" or {sections.size - named.size} more")
   }
 }
+
+test "each character below U+0020 has its own visible form" {
+  expect names_for([" é\n\r\t\u{0}\u{1b}\u{1f} "])[0] == `" é\n\r\t\x00\x1b\x1f "`
+  expect Set.of(List.filled_by(32, code => names_for(["{Char(u8(code))}"])[0])).size == 32
+}
