@@ -18,7 +18,6 @@
 12. A refusal's text is always one line, and no category's name in it is blank. Its fields are exact and complete.
 
 ## Other rules
-- Categories are compared exactly, so "Sport" and "sport" are two.
 - An exception replaces the cap of that one category. The caps around it and inside it still apply.
 - A limit that's named needn't be the only one in the way: lifting it may leave the item out under an outer one.
 - With an inconsistent comparison, it's unspecified which items are picked, which ties are refused, and which of a limit's picks count as behind an item.

@@ -267,3 +267,36 @@ test "overbooked reserves are refused before a bad pin, and that before a tie" {
   expect pin(tied, caps_by_section, [0], ties: :refuse) fails Tie { .. }
   expect pin(tied, caps_by_section, [0, 1], ties: :refuse) fails BadPin { index: 1, .. }
 }
+
+fn picks_without(shut_out: List<Text>) -> Text {
+  caps = Caps { total: 1, exceptions: Map.of_pairs([(shut_out, 0)]) }
+  picks(pin("9 opinion/Ann, 5 news/Bo", caps, []))
+}
+
+test "an exception that matches no item is ignored" {
+  expect picks_without(["opinion"]) == "B"
+  expect picks_without(["opinion", "Ann"]) == "B"
+  expect picks_without(["Opinion"]) == "A"
+  expect picks_without(["opinion/Ann"]) == "A"
+}
+
+test "a new item can get a pin refused, and dropping that pin mends it" {
+  caps = Caps { total: 2 }
+  expect picks(pin("9 news, 8 news", caps, [0, 1], "1 sport")) == "AB"
+
+  with_sport = "9 news, 8 news, 0 sport"
+  expect pin(with_sport, caps, [0, 1], "1 sport") fails BadPin {
+    index: 1,
+    reason: :reserved_for([["sport"]]),
+  }
+
+  expect picks(pin(with_sport, caps, [0], "1 sport")) == "AC"
+}
+
+test "of nested reserves, a refusal names only the innermost" {
+  items = "9 news, 5 sport/golf"
+  expect refusal(items, Caps { total: 1 }, [0], "1 sport, 1 sport/golf")
+    == "pin 0 would take a place that's reserved for sport/golf"
+  expect refusal(items, Caps { total: 1 }, [0], "1 sport")
+    == "pin 0 would take a place that's reserved for sport"
+}
