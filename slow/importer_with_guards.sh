@@ -3,7 +3,7 @@
 # its items, whichever call and tie policy it uses. To show that, it proves this package's claims
 # again for its own use, and that can fail where our own proof passed.
 #
-# This takes a few minutes. Run it from the package's folder, after a change to the proofs.
+# This takes a minute or two. Run it from the package's folder, after a change to the proofs.
 set -eu
 
 package=$PWD
