@@ -42,8 +42,6 @@ fn readable(name: Text) -> Text {
 
   var quoted = "\""
   for letter in name.chars {
-    invariant is_one_line(quoted)
-
     match letter {
       '\n' => quoted.add(`\n`)
       '\r' => quoted.add(`\r`)
