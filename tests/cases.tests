@@ -1,16 +1,18 @@
-// Worked cases with reserves and pins. Each item is named by a letter, from A for the first.
+// Worked cases. Each item is named by a letter, from A for the first.
 
 import shortlist { BadPin, Caps, Limit, Overbooked, Shortfall, Shortlist, Tie, Ties }
 
-// Items are written as "9 news/Ann, 8 sport", and reserves as "2 sport".
+// Items are written as "9 news/Ann, 8 sport, 7", and reserves as "2 sport".
 fn parse(text: Str) -> List<(List<Text>, Size)> {
+  if text.is_empty() { return [] }
   text.split_text(", ").map(entry => {
-    [number, path] = entry.words().list() else panic("expected a number and a category")
-    (path.split('/').map(name => "{name}"), Size(number.to_int() else panic("expected a number")))
+    (number, category) = entry.cut(' ')
+    path = category.map(names => names.split('/').map(name => "{name}")) else List<Text>()
+    (path, Size(number.to_int() else panic("expected a number")))
   })
 }
 
-fn select(items: Str, caps: Caps, reserves: Str, ties: Ties = :earlier_wins) -> Shortlist {
+fn select(items: Str, caps: Caps, reserves: Str = "", ties: Ties = :earlier_wins) -> Shortlist {
   shortlist.select_with_reserves(
     parse(items),
     (a, b) => a.1 > b.1,
@@ -42,6 +44,32 @@ fn reason(list: Shortlist, letter: u8) -> Text {
   name = if limit.category.is_empty() { "total" } else { limit.category.join("/") }
   ahead = letters(list.filled_ahead_of(index))
   "{name}: {ahead}({letters([index])}){letters(list.filled_behind(index))}"
+}
+
+test "an exception leaves the caps inside it in force" {
+  caps = Caps { total: 5, per_level: [2, 1], exceptions: Map.of_pairs([(["news"], 3)]) }
+  list = select("9 news/Ann, 8 news/Ann, 7 news/Bo, 6 news/Cy, 5 news/Di, 4 sport/Ed", caps)
+  expect picks(list) == "ACDF"
+  expect list.excluded_by(1) == Limit { category: ["news", "Ann"], cap: 1, filled_by: [0] }
+  expect list.excluded_by(4) == Limit { category: ["news"], cap: 3, filled_by: [0, 2, 3] }
+}
+
+test "items may have different numbers of levels" {
+  list = select("9, 8 news, 7 news, 6 news/Ann, 5", Caps { total: 3, per_level: [2, 1] })
+  expect picks(list) == "ABC"
+  expect replacements(list) == "EDD"
+  expect letters(list.waiting) == "DE"
+  expect reason(list, 'D') == "news: BC(D)"
+  expect reason(list, 'E') == "total: ABC(E)"
+}
+
+test "the limit that's named needn't be the only one in the way" {
+  items = "9 news/Ann, 8 news/Ann"
+  caps = Caps { total: 1, per_level: [none, 1] }
+  expect reason(select(items, caps), 'B') == "news/Ann: A(B)"
+
+  lifted = Caps { ..caps, exceptions: Map.of_pairs([(["news", "Ann"], 2)]) }
+  expect reason(select(items, lifted), 'B') == "total: A(B)"
 }
 
 test "a reserve gets a category onto the page" {
@@ -104,11 +132,32 @@ test "a pick counts toward the reserve of every category that it's in" {
   expect reason(list, 'D') == "news: C(D)E"
 }
 
+test "shortfalls follow the order of the reserves" {
+  items = "9 news, 5 sport"
+  sport = Shortfall { category: ["sport"], reserved: 2, picked: 1 }
+  arts = Shortfall { category: ["arts"], reserved: 1, picked: 0 }
+  expect select(items, Caps { total: 5 }, "2 sport, 1 news, 1 arts").shortfalls == [sport, arts]
+  expect select(items, Caps { total: 5 }, "1 arts, 1 news, 2 sport").shortfalls == [arts, sport]
+}
+
+test "the deepest overbooked category is named, even if it's in another section" {
+  caps = Caps { total: 10, per_level: [2, 1] }
+  reserves = each("3 news, 2 sport/Ann", "2 sport/Ann, 3 news")
+  expect refusal("", caps, [], reserves) == "sport/Ann needs 2 and has a cap of 1"
+  expect refusal("", caps, [], "3 news") == "news needs 3 and has a cap of 2"
+}
+
+test "under :refuse, a pick that ties with an item is ahead of it just if it's earlier" {
+  caps = Caps { total: 2 }
+  expect reason(select("9 news, 5 news, 5 sport", caps, "1 sport", :refuse), 'B') == "total: A(B)C"
+  expect reason(select("9 news, 5 sport, 5 news", caps, "1 sport", :refuse), 'C') == "total: AB(C)"
+}
+
 test "a tie that a reserve settles isn't refused" {
   list = select("9 news, 5 news, 5 sport", Caps { total: 2 }, "1 sport", :refuse)
   expect picks(list) == "AC"
   expect replacements(list) == "BB"
-  expect select("9 news, 5 news, 5 sport", Caps { total: 2 }, "0 sport", :refuse) fails Tie {
+  expect select("9 news, 5 news, 5 sport", Caps { total: 2 }, ties: :refuse) fails Tie {
     earlier: 1,
     later: 2,
   }
@@ -127,7 +176,7 @@ fn pin(
   items: Str,
   caps: Caps,
   pins: [Int],
-  reserves: Str = "0 sport",
+  reserves: Str = "",
   ties: Ties = :earlier_wins,
 ) -> Shortlist {
   shortlist.select_with_pins(
@@ -141,9 +190,9 @@ fn pin(
   )
 }
 
-// What an editor would be told about these pins.
-fn refusal(items: Str, caps: Caps, pins: [Int], reserves: Str = "0 sport") -> Text {
-  _ = pin(items, caps, pins, reserves) catch BadPin(bad) { return "{bad}" }
+// What an editor would be told about these pins and reserves.
+fn refusal(items: Str, caps: Caps, pins: [Int], reserves: Str = "") -> Text {
+  _ = pin(items, caps, pins, reserves) catch failure { return "{failure}" }
   "accepted"
 }
 
@@ -243,6 +292,14 @@ test "a pin that would leave a category short of its due is refused" {
     == "pin 2 would take a place that's reserved for sport"
   expect refusal(by_author, caps, [1], "1 sport, 1 news/Ann")
     == "pin 1 would take a place that's reserved for news/Ann or sport"
+}
+
+test "a pin that breaks both a cap and a reserve is told of the cap" {
+  items = "9 news, 8 news, 5 sport"
+  expect refusal(items, Caps { total: 2, per_level: [1] }, [0, 1], "1 sport")
+    == "pin 1 is over the cap of 1 on news"
+  expect refusal(items, Caps { total: 2 }, [0, 1], "1 sport")
+    == "pin 1 would take a place that's reserved for sport"
 }
 
 test "a pin can have a reserved place that its category can't fill" {

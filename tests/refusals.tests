@@ -54,6 +54,11 @@ test "a slash, an apostrophe or an accent needs no quotes" {
     == "Film/TV/Zoë O'Neil needs 2 and has a cap of 1"
 }
 
+test "a no-break space doesn't get a name quoted, and a quote inside a name isn't escaped" {
+  expect refusal([], one_per_section, [], [(["\u{a0}"], 2)]) == "\u{a0} needs 2 and has a cap of 1"
+  expect refusal([], one_per_section, [], [([`a"b `], 2)]) == `"a"b " needs 2 and has a cap of 1`
+}
+
 // Pins a news item, when each of these sections has one item and reserves one of the places.
 fn crowd_out(sections: [List<Text>]) -> BadPin {
   reserves = sections.map(section => (section, Size(1)))
