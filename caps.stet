@@ -25,41 +25,3 @@ pub fn Caps.cap_on(self, category: [Text]) -> Size? {
   if @exceptions.get(category) is some(cap) { return cap }
   if category.size <= @per_level.size { @per_level[category.size - 1] } else { none }
 }
-
-// What a message calls a category.
-pub fn name_of(category: [Text]) -> Text {
-  claim is_one_line(result) and has_visible_ends(result)
-
-  if category.is_empty() { "the whole shortlist" } else { category.map(readable).join("/") }
-}
-
-// Puts a name in quotes if it would otherwise be hard to see, or could break the line.
-fn readable(name: Text) -> Text {
-  claim is_one_line(result) and has_visible_ends(result)
-
-  is_plain = not (name.is_empty() or name.starts_with(" ") or name.ends_with(" "))
-  if is_plain and name.bytes.all(byte => byte >= ' ') { return name }
-
-  var quoted = "\""
-  for letter in name.chars {
-    match letter {
-      '\n' => quoted.add(`\n`)
-      '\r' => quoted.add(`\r`)
-      '\t' => quoted.add(`\t`)
-      _ if letter < ' ' => quoted.add("\\x{Int(letter).hex(2)}")
-      else => quoted.push_char(letter)
-    }
-  }
-
-  quoted + "\""
-}
-
-// Whether a text has no line break, or any other character below U+0020.
-pub spec fn is_one_line(text: Str) -> Bool {
-  every byte in text.bytes { byte >= ' ' }
-}
-
-// Whether a text isn't empty, and has no space at either end.
-spec fn has_visible_ends(text: Str) -> Bool {
-  text.size > 0 and text[0] != ' ' and text[text.size - 1] != ' '
-}

@@ -3,46 +3,8 @@
 // A pin only changes the ranking. So the picks, the replacements and the reasons are found as they
 // always are, and a pin can be used just if its item is then picked.
 
-import ./caps { is_one_line, name_of }
-import ./exclusions { Limit }
 import ./rules { has_no_repeats, turn_in }
 import ./walk { Candidate }
-
-// A pin that can't be used, though all those before it can.
-pub data BadPin { index: Int, reason: PinProblem }
-
-pub type PinProblem =
-  | no_such_item                    // It isn't an index in the list.
-  | over_cap(Limit)                 // Earlier pins fill this limit, or its cap is 0.
-  | reserved_for(List<List<Text>>)  // These categories need all the places that it could have.
-
-BadPin is Shown {
-  fn text(self) -> Text {
-    claim is_one_line(result)
-
-    match @reason {
-      :no_such_item => "pin {@index} isn't in the list"
-      :over_cap(limit) => "pin {@index} is over the cap of {limit.cap} on {name_of(limit.category)}"
-      :reserved_for(needy) => {
-        "pin {@index} would take a place that's reserved for {names_of(needy)}"
-      }
-    }
-  }
-}
-
-const most_named = 10  // A refusal only counts any categories beyond these.
-
-// What a message calls a choice of categories, as in "news or sport".
-fn names_of(categories: [List<Text>]) -> Text {
-  claim is_one_line(result)
-
-  named = categories.first_items(most_named).map(name_of).join(" or ")
-  if categories.size > most_named {
-    "{named} or {categories.size - most_named} more"
-  } else {
-    named
-  }
-}
 
 // Each pin is here once, in the order in which it was first given. It may not be an item's index.
 pub data Pins { indexes: Set<Int> = Set() }

@@ -1,27 +1,10 @@
 // Places that are set aside for categories, which are named as they are for caps.
 
-import ./caps { Caps, is_one_line, name_of }
+import ./caps { Caps }
 import ./fairness { has_room, reserve_of }
+import ./refusals { Overbooked }
 import ./rules { cap_of, count_in }
 import ./walk { Candidate }
-
-// A category needs more places than its cap allows. None of the categories inside it does.
-pub data Overbooked {
-  // Its path, outermost first, which is empty for the whole shortlist.
-  category: List<Text>,
-
-  // This is a sum of reserves, so it may be too large for an Int.
-  needs: i128,
-  cap: Size,
-}
-
-Overbooked is Shown {
-  fn text(self) -> Text {
-    claim is_one_line(result)
-
-    "{name_of(@category)} needs {@needs} and has a cap of {@cap}"
-  }
-}
 
 pub type Reserves {
   // The categories that have a reserve of 1 or more, in the caller's order.

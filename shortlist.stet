@@ -15,7 +15,8 @@ import ./fairness {
 }
 import ./pins as pins_module { Pins, outranks }
 import ./pool
-import ./reserves as reserves_module { Reserves }
+import ./refusals
+import ./reserves { Reserves }
 import ./rules {
   cap_of, count_in, follows_order, indexes_in, is_above, is_full, is_in, plain_picks, turn_in,
   without,
@@ -23,13 +24,13 @@ import ./rules {
 import ./ties as ties_module { find_deciding }
 import ./walk { Candidate, Walk }
 
-pub type BadPin = pins_module.BadPin
+pub type BadPin = refusals.BadPin
 pub type Caps = caps_module.Caps
 pub type Limit = exclusions.Limit
-pub type Overbooked = reserves_module.Overbooked
-pub type PinProblem = pins_module.PinProblem
+pub type Overbooked = refusals.Overbooked
+pub type PinProblem = refusals.PinProblem
 pub type Ties = ties_module.Ties
-pub type Tie = ties_module.Tie
+pub type Tie = refusals.Tie
 
 pub data Pick {
   index: Size,

@@ -1,7 +1,7 @@
 // Turns the caller's comparison into a ranking, and finds the ties that matter.
 
-import ./caps { is_one_line }
 import ./fairness { need_of }
+import ./refusals { Tie }
 import ./reserves { Reserves }
 import ./rules { is_above }
 import ./walk { Candidate, Walk }
@@ -11,17 +11,6 @@ pub type Ties =
   | earlier_wins  // The one that's earlier in the list comes first, as in a stable sort.
   | later_wins    // The one that's later in the list comes first.
   | refuse        // Fail if a tie would decide a pick or a replacement. Otherwise as earlier_wins.
-
-// The indexes of two items that tie for one place, either as a pick or as a pick's replacement.
-pub data Tie { earlier: Size, later: Size }
-
-Tie is Shown {
-  fn text(self) -> Text {
-    claim is_one_line(result)
-
-    "items {@earlier} and {@later} tie for one place"
-  }
-}
 
 // Whether a is strictly better than b. Asking both ways lets a comparison use >= as well as >.
 pub fn beats<T>(a: T, b: T, is_better: pure fn(T, T) -> Bool) -> Bool {
