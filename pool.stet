@@ -10,7 +10,7 @@
 part proofs/pooling
 
 import ./caps { Caps }
-import ./fairness { has_a_place, has_room, pool_limit, replacement_of }
+import ./reserve_rules { has_a_place, has_room, pool_bound, replacement_of }
 import ./pins { Pins }
 import ./reserves { Reserves }
 import ./rules { has_no_repeats, is_blocked, is_complete, is_in, is_ranking, is_sorted_by, only }
@@ -51,12 +51,12 @@ pub fn walk_best(
   // The pool only shrinks when it's walked, so the longest walk is the most that it ever holds.
   claim if is_booked {
     every Walk.over(held, _, _) returned _ {
-      held.size <= pool_limit(result.picks.size, reserves) + 1
+      held.size <= pool_bound(result.picks.size, reserves) + 1
     }
   }
 
   claim before Walk.over(held, _, _) {
-    not has_room(caps, reserves) or held.size <= pool_limit(caps.total, reserves) + 1
+    not has_room(caps, reserves) or held.size <= pool_bound(caps.total, reserves) + 1
   }
 
   var pool = Pool { pins }
@@ -66,7 +66,7 @@ pub fn walk_best(
     invariant if has_room(caps, reserves) { pool.is_ready(index, path_of, caps, reserves) }
     invariant if has_room(caps, reserves) {
       every Walk.over(held, _, _) returned _ {
-        held.size <= pool_limit(pool.walk.picks.size, reserves) + 1
+        held.size <= pool_bound(pool.walk.picks.size, reserves) + 1
       }
     }
 
@@ -131,7 +131,7 @@ fn Pool.offer(
 // for each pick spreads its cost over enough newcomers that each pays for only a few steps of the
 // sort. A walk with reserves costs more, so it waits for longer.
 fn capacity(pick_count: Size, reserves: Reserves) -> Int {
-  claim result == pool_limit(pick_count, reserves)
+  claim result == pool_bound(pick_count, reserves)
 
   if reserves.is_empty() { 3 * pick_count } else { 10 * pick_count + reserves.places.size }
 }
@@ -230,7 +230,7 @@ fn Pool.keep_needed(edit self, is_ahead: fn(Size, Size) -> Bool, caps: Caps, res
   @candidates.retain(candidate => needed.has(candidate.index))
 
   proof if was_sound { few_are_kept(@candidates, @walk, spares) }
-  proof if fairness.is_contest(caps, reserves, ranked) {
+  proof if reserve_rules.is_contest(caps, reserves, ranked) {
     all_needed_are_kept(@candidates, @walk, ranked, caps, reserves)
   }
 

@@ -1,5 +1,5 @@
-// What `select` and its two variants promise, in the terms of rules.stet and fairness.stet. None of
-// this is compiled.
+// What `select` and its two variants promise, in the terms of rules.stet and reserve_rules.stet.
+// None of this is compiled.
 
 part of shortlist
 
@@ -105,8 +105,8 @@ internal spec fn Shortlist.has_true_picks(
   picks = picks_of(caps, reserves, ranking)
   @picks.size == picks.size
     and (every place, pick in picks { @picks[place].index == pick.index })
-    and fairness.is_reserved_walk(caps, reserves, ranking, picks)
-    and fairness.gives_dues(caps, reserves, ranking, picks)
+    and reserve_rules.is_reserved_walk(caps, reserves, ranking, picks)
+    and reserve_rules.gives_dues(caps, reserves, ranking, picks)
     and picks.size == plain_picks(caps, ranking).size
 }
 
@@ -368,8 +368,8 @@ internal spec fn can_pin(
   reserves: Reserves,
 ) -> Bool {
   any way: List<Candidate> {
-    fairness.is_allowed(caps, ranking, way)
-      and fairness.gives_dues(caps, reserves, ranking, way)
+    reserve_rules.is_allowed(caps, ranking, way)
+      and reserve_rules.gives_dues(caps, reserves, ranking, way)
       and every pin in pins {
         turn_in(pins, pin) >= turn or way.any(each => each.index == pin)
       }

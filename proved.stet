@@ -3,7 +3,7 @@
 
 part proofs/renumbering
 
-import ./fairness { after_round, after_rounds, have_same_outcome, picks_of }
+import ./reserve_rules { after_round, after_rounds, have_same_outcome, picks_of }
 import ./reserves { Reserves }
 import ./rules { count_in, turn_in, without }
 import ./shortlist {

@@ -1,7 +1,7 @@
 // Places that are set aside for categories, which are named as they are for caps.
 
 import ./caps { Caps }
-import ./fairness { has_room, reserve_of }
+import ./reserve_rules { has_room, reserve_of }
 import ./refusals { Overbooked }
 import ./rules { cap_of, count_in }
 import ./walk { Candidate }

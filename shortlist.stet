@@ -9,8 +9,8 @@ part promises, proofs/selecting, proofs/refusing, proofs/pinning
 
 import ./caps as caps_module
 import ./exclusions { Exclusions }
-import ./fairness {
-  has_room, have_same_outcome, is_rival, kinship, limit_of, need_of, picks_of, pool_limit, precedes,
+import ./reserve_rules {
+  has_room, have_same_outcome, is_rival, kinship, limit_of, need_of, picks_of, pool_bound, precedes,
   replacement_of, reserve_of,
 }
 import ./pins as pins_module { Pins, outranks }
@@ -270,7 +270,7 @@ fn select_pinned<T>(
   }
 
   claim before Walk.over(held, _, _) {
-    not has_room(caps, reserves) or held.size <= pool_limit(caps.total, reserves) + 1
+    not has_room(caps, reserves) or held.size <= pool_bound(caps.total, reserves) + 1
   }
 
   pinned = Pins.of(pins)
@@ -369,12 +369,12 @@ fn select_within<T>(
   }
 
   claim before Walk.over(held, _, _) {
-    not has_room(caps, reserves) or held.size <= pool_limit(caps.total, reserves) + 1
+    not has_room(caps, reserves) or held.size <= pool_bound(caps.total, reserves) + 1
   }
 
   claim if is_booked and succeeds and ties is not :refuse {
     every Walk.over(held, _, _) returned _ {
-      held.size <= pool_limit(result.picks.size, reserves) + 1
+      held.size <= pool_bound(result.picks.size, reserves) + 1
     }
   }
 
@@ -498,7 +498,7 @@ fn refuse_deciding_tie<T>(
   require walk.replacements.all((pick, replacement) => max(pick, replacement) < items.size)
 
   claim before Walk.over(held, _, _) {
-    not has_room(caps, reserves) or held.size <= pool_limit(caps.total, reserves) + 1
+    not has_room(caps, reserves) or held.size <= pool_bound(caps.total, reserves) + 1
   }
 
   claim every first: List<Candidate> {
@@ -540,12 +540,12 @@ fn walk_items<T>(
 
   claim result.is_in_range(items.size)
   claim before Walk.over(held, _, _) {
-    not has_room(caps, reserves) or held.size <= pool_limit(caps.total, reserves) + 1
+    not has_room(caps, reserves) or held.size <= pool_bound(caps.total, reserves) + 1
   }
 
   claim if is_booked {
     every Walk.over(held, _, _) returned _ {
-      held.size <= pool_limit(result.picks.size, reserves) + 1
+      held.size <= pool_bound(result.picks.size, reserves) + 1
     }
   }
 

@@ -1,6 +1,6 @@
 // Turns the caller's comparison into a ranking, and finds the ties that matter.
 
-import ./fairness { need_of }
+import ./reserve_rules { need_of }
 import ./refusals { Tie }
 import ./reserves { Reserves }
 import ./rules { is_above }

@@ -4,7 +4,7 @@
 part proofs/walking
 
 import ./caps { Caps }
-import ./fairness {
+import ./reserve_rules {
   after_round, after_rounds, is_contender, is_contest, is_tight, limit_of, need_of, picks_of,
   replacement_of, reserve_of,
 }
@@ -64,8 +64,8 @@ pub fn Walk.over(ranked: [Candidate], caps: Caps, reserves: Reserves) -> Walk {
   prove walk.records(pairs)
   prove walk.names_only(ranked)
   proof if is_contest(caps, reserves, ranked) {
-    fairness.picks_are_fair(caps, reserves, ranked)
-    fairness.fair_is_complete(caps, reserves, ranked, walk.picks)
+    reserve_rules.picks_are_fair(caps, reserves, ranked)
+    reserve_rules.fair_is_complete(caps, reserves, ranked, walk.picks)
     pairs_are_true(unpaired, pairs, ranked, caps, reserves)
     pairs_are_recorded(walk, pairs, line, ranked, caps, reserves)
     line_is_in_order(line, ranked)
@@ -99,7 +99,7 @@ fn choose(ranked: [Candidate], caps: Caps, reserves: Reserves) -> (Walk, List<Bo
   spec taken = walk.picks
   if not reserves.is_empty() { walk = Walk.of_picks(ranked, is_picked, proof_only(taken)) }
   proof if has_no_repeats(ranked) and reserves.is_empty() {
-    fairness.picks_are_plain(caps, reserves, ranked)
+    reserve_rules.picks_are_plain(caps, reserves, ranked)
   }
 
   (walk, is_picked)
@@ -140,7 +140,8 @@ fn Walk.take_round(
 fn Walk.is_wanted(self, path: [Text], depth: Size, reserves: Reserves) -> Bool {
   claim if @knows_members() {
     result
-      == (depth == 0 or (depth <= path.size and fairness.is_short(reserves, @picks, path[..depth])))
+      == (depth == 0
+        or (depth <= path.size and reserve_rules.is_short(reserves, @picks, path[..depth])))
   }
 
   depth == 0 or (depth <= path.size and @picks_in(path[..depth]).size < reserves.on(path[..depth]))
@@ -252,7 +253,7 @@ fn Walk.find_runners_up(
     }
 
     if is_picked[place] { continue }
-    proof fairness.fits_unless_limited(caps, @picks, candidate)
+    proof reserve_rules.fits_unless_limited(caps, @picks, candidate)
     full = @innermost_full(candidate.path, caps) else continue
     prove if @knows_members() {
       full == limit_of(caps, @picks, candidate).size

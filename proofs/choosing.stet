@@ -1,6 +1,6 @@
 // Why a round for each level of reserves, innermost first, ends with fair picks.
 
-part of fairness
+part of reserve_rules
 
 // What holds in the round at this depth, once this many candidates have had their turn.
 spec fn is_on_course(

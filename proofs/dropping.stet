@@ -1,6 +1,6 @@
 // Why a candidate that has no place among some of the items can be dropped for good.
 
-part of fairness
+part of reserve_rules
 
 // A pick is still a pick after any number of others have withdrawn, which they do one at a time.
 proof fn stays_picked(

@@ -1,6 +1,6 @@
 // Why fair picks give every category its due, and why no other picks are fair.
 
-part of fairness
+part of reserve_rules
 
 // These are the rules for the picks, in the owner's words.
 pub proof fn picks_follow_the_rules(caps: Caps, reserves: Reserves, ranked: [Candidate]) {

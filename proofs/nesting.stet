@@ -1,6 +1,6 @@
 // Small facts about categories and rankings, which the other proofs share.
 
-part of fairness
+part of reserve_rules
 
 // Of two categories that share a candidate, the deeper is inside the other.
 pub proof fn nested(shared: Candidate, outer: [Text], inner: [Text]) {

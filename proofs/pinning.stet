@@ -141,7 +141,7 @@ proof fn leads_just_if_usable(
   pins: [Int],
   reserves: Reserves,
 ) {
-  require fairness.is_contest(caps, reserves, ranking), ranking.size <= 1 << 48
+  require reserve_rules.is_contest(caps, reserves, ranking), ranking.size <= 1 << 48
   require pinned.follows(pins), has_pins_first(ranking, pins)
   require list.has_true_picks(ranking, caps, reserves),
     every each in ranking { each.index < list.item_count() }
@@ -186,18 +186,18 @@ internal proof fn picked_pins_are_usable(
 ) {
   spec picks = picks_of(caps, reserves, ranking)
 
-  require fairness.is_contest(caps, reserves, ranking), ranking.size <= 1 << 48
+  require reserve_rules.is_contest(caps, reserves, ranking), ranking.size <= 1 << 48
   require every pin in pins {
     turn_in(pins, pin) >= turn or picks.any(each => each.index == pin)
   }
 
   claim can_pin(pins, turn, ranking, caps, reserves)
 
-  fairness.picks_are_fair(caps, reserves, ranking)
-  fairness.picks_follow_the_rules(caps, reserves, ranking)
+  reserve_rules.picks_are_fair(caps, reserves, ranking)
+  reserve_rules.picks_follow_the_rules(caps, reserves, ranking)
   prove picks.size <= ranking.size
-  prove fairness.is_allowed(caps, ranking, picks)
-    and fairness.gives_dues(caps, reserves, ranking, picks)
+  prove reserve_rules.is_allowed(caps, ranking, picks)
+    and reserve_rules.gives_dues(caps, reserves, ranking, picks)
 }
 
 proof fn picked_pin_is_in_place(
@@ -211,7 +211,7 @@ proof fn picked_pin_is_in_place(
   spec order = pinned.indexes.keys()
   spec picks = picks_of(caps, reserves, ranking)
 
-  require fairness.is_contest(caps, reserves, ranking),
+  require reserve_rules.is_contest(caps, reserves, ranking),
     pinned.follows(pins),
     has_pins_first(ranking, pins)
   require 0 <= place < order.size, place <= picks.size
@@ -220,8 +220,8 @@ proof fn picked_pin_is_in_place(
   claim every at, pick in picks { pick.index != order[place] or at == place }
 
   turns_agree(pinned, pins)
-  fairness.picks_are_fair(caps, reserves, ranking)
-  fairness.picks_are_in_order(caps, reserves, ranking)
+  reserve_rules.picks_are_fair(caps, reserves, ranking)
+  reserve_rules.picks_are_in_order(caps, reserves, ranking)
   prove every at, pick in picks { pick.index != order[place] or at <= place } by {
     if pick.index == order[place] and at > place {
       // Whatever has its place would be an earlier pin, and those are all in their own.
@@ -244,16 +244,16 @@ proof fn unpicked_pin_is_unusable(
   spec picks = picks_of(caps, reserves, ranking)
 
   require rules.has_no_repeats(ranking), has_pins_first(ranking, pins)
-  require fairness.is_reserved_walk(caps, reserves, ranking, picks)
+  require reserve_rules.is_reserved_walk(caps, reserves, ranking, picks)
   require pins.has(pin), not picks.any(each => each.index == pin)
 
   claim not can_pin(pins, turn_in(pins, pin) + 1, ranking, caps, reserves)
 
   prove every way: List<Candidate> {
-    if fairness.is_allowed(caps, ranking, way) and every each in pins {
+    if reserve_rules.is_allowed(caps, ranking, way) and every each in pins {
       turn_in(pins, each) > turn_in(pins, pin) or way.any(one => one.index == each)
     } {
-      not fairness.gives_dues(caps, reserves, ranking, way)
+      not reserve_rules.gives_dues(caps, reserves, ranking, way)
     }
   } by {
     next = with_index(way, pin)
@@ -265,6 +265,6 @@ proof fn unpicked_pin_is_unusable(
       }
     }
 
-    prove not fairness.can_join(caps, reserves, ranking, picks, next)
+    prove not reserve_rules.can_join(caps, reserves, ranking, picks, next)
   }
 }

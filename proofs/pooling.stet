@@ -12,7 +12,7 @@ spec fn Pool.is_ready(
   reserves: Reserves,
 ) -> Bool {
   has_room(caps, reserves)
-    and @candidates.size <= pool_limit(@walk.picks.size, reserves)
+    and @candidates.size <= pool_bound(@walk.picks.size, reserves)
     and @is_sound(caps)
     and @holds_items(offered, path_of)
     and @accounts_for(offered, path_of, caps)
@@ -73,7 +73,7 @@ spec fn Pool.turns_away_safely(
 ) -> Bool {
   every category, runner_up in @walk.runners_up {
     every candidate in ranking {
-      if fairness.has_no_reserve_inside(reserves, candidate, category)
+      if reserve_rules.has_no_reserve_inside(reserves, candidate, category)
           and is_ahead(runner_up.index, candidate.index) {
         not has_a_place(caps, reserves, ranking, candidate)
       }
@@ -195,7 +195,7 @@ proof fn trim_is_safe(
       has_a_place(caps, reserves, ranked, candidate)
     }
   } by {
-    fairness.keeps_its_place(caps, reserves, ranking, ranked, candidate)
+    reserve_rules.keeps_its_place(caps, reserves, ranking, ranked, candidate)
   }
 
   if has_all_needed(before, ranking, caps, reserves) {
@@ -235,21 +235,21 @@ proof fn runners_up_are_safe(
   require has_room(caps, reserves), is_sorted_by(ranking, is_ahead), has_no_repeats(ranking)
   require identical(only(ranking, ranked), ranked)
   require pool.walk.knows_runners_up(ranked, caps),
-    pool.walk.picks == fairness.picks_of(caps, reserves, ranked)
+    pool.walk.picks == reserve_rules.picks_of(caps, reserves, ranked)
 
   claim pool.turns_away_safely(ranking, is_ahead, caps, reserves)
 
   prove every category, runner_up in pool.walk.runners_up {
     every candidate in ranking {
-      if fairness.has_no_reserve_inside(reserves, candidate, category)
+      if reserve_rules.has_no_reserve_inside(reserves, candidate, category)
           and is_ahead(runner_up.index, candidate.index) {
         not has_a_place(caps, reserves, ranking, candidate)
       }
     }
   } by {
     ahead = ranked[runner_up.place]
-    prove ranking.has(ahead) and fairness.precedes(ranking, ahead, candidate)
-    fairness.is_outdone(caps, reserves, ranking, ranked, ahead, candidate, category)
+    prove ranking.has(ahead) and reserve_rules.precedes(ranking, ahead, candidate)
+    reserve_rules.is_outdone(caps, reserves, ranking, ranked, ahead, candidate, category)
   }
 }
 
@@ -269,7 +269,7 @@ proof fn walk_agrees(
   claim walk.agrees_with(ranking, caps, reserves)
 
   if ranking.size > 0 {
-    fairness.places_are_enough(caps, reserves, ranking, ranked, ranking[0])
+    reserve_rules.places_are_enough(caps, reserves, ranking, ranked, ranking[0])
   }
 
   prove every candidate in ranked { ranking.has(candidate) }
@@ -277,6 +277,6 @@ proof fn walk_agrees(
     walk.replacements.get(candidate.index)
       == rules.index_of(replacement_of(caps, reserves, ranking, candidate))
   } by {
-    fairness.places_are_enough(caps, reserves, ranking, ranked, candidate)
+    reserve_rules.places_are_enough(caps, reserves, ranking, ranked, candidate)
   }
 }

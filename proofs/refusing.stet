@@ -71,7 +71,7 @@ proof fn refusal_is_true<T>(
   claim not have_same_outcome(caps, reserves, first, last)
 
   stable_sorts_differ_in_ties(first, last, items, is_better, categories)
-  fairness.compare_orders(caps, reserves, first, last)
+  reserve_rules.compare_orders(caps, reserves, first, last)
   picks = picks_of(caps, reserves, first)
   if walk.replacements.get(tie.earlier) == tie.later
       and not ties_module.has_clear_lead(
@@ -80,14 +80,14 @@ proof fn refusal_is_true<T>(
     // A pick ties with its replacement, which would be ahead of it if the later item won.
     pick = with_index(first, tie.earlier)
     other = replacement_of(caps, reserves, first, pick) else never
-    fairness.picks_are_fair(caps, reserves, first)
-    fairness.unseating_is_closest(caps, reserves, picks, other, pick)
+    reserve_rules.picks_are_fair(caps, reserves, first)
+    reserve_rules.unseating_is_closest(caps, reserves, picks, other, pick)
     prove pick == Candidate { index: tie.earlier, path: categories(items[tie.earlier]) }
-    prove other.index == tie.later and fairness.can_unseat(caps, reserves, picks, other, pick)
+    prove other.index == tie.later and reserve_rules.can_unseat(caps, reserves, picks, other, pick)
     prove precedes(first, pick, other)
     prove tie.earlier < tie.later and not is_above(tie.later, tie.earlier, items, is_better)
     prove last.has(other) and precedes(last, other, pick)
-    prove not fairness.passes_nobody(caps, reserves, last, picks)
+    prove not reserve_rules.passes_nobody(caps, reserves, last, picks)
     tie_is_deciding(tie, pick, pick, other, first, items, is_better, caps, reserves)
   } else {
     // The picks are the same, but each ranking has a different rival first.
@@ -101,7 +101,7 @@ proof fn refusal_is_true<T>(
     two = replacement_of(caps, reserves, last, pick) else never
     prove last.has(pick)
     prove one.index == tie.earlier and two.index == tie.later
-    fairness.compare_replacements(caps, reserves, first, last, pick)
+    reserve_rules.compare_replacements(caps, reserves, first, last, pick)
     prove precedes(first, one, two) and precedes(last, two, one)
     prove tie.earlier < tie.later
       and not is_above(tie.later, tie.earlier, items, is_better)
@@ -164,11 +164,11 @@ proof fn acceptance_is_true<T>(
 
   stable_sorts_differ_in_ties(first, last, items, is_better, categories)
   clear_leads_keep_picks(walk, first, last, items, is_better, categories, caps, reserves)
-  fairness.compare_orders(caps, reserves, first, last)
+  reserve_rules.compare_orders(caps, reserves, first, last)
   prove every pick in first {
     replacement_of(caps, reserves, first, pick) == replacement_of(caps, reserves, last, pick)
   } by {
-    fairness.compare_replacements(caps, reserves, first, last, pick)
+    reserve_rules.compare_replacements(caps, reserves, first, last, pick)
     prove last.has(pick)
   }
 
@@ -178,7 +178,7 @@ proof fn acceptance_is_true<T>(
     }
   } by {
     any_sort_keeps_leads(first, order, items, is_better, categories)
-    fairness.orders_between_agree(caps, reserves, first, last, order)
+    reserve_rules.orders_between_agree(caps, reserves, first, last, order)
   }
 }
 
@@ -200,20 +200,20 @@ proof fn clear_leads_keep_picks<T>(
 
   spec picks = picks_of(caps, reserves, first)
 
-  claim fairness.passes_nobody(caps, reserves, last, picks)
+  claim reserve_rules.passes_nobody(caps, reserves, last, picks)
 
   stable_sorts_differ_in_ties(first, last, items, is_better, categories)
   prove every other in last {
     every pick in picks {
-      if not picks.has(other) and fairness.can_unseat(caps, reserves, picks, other, pick) {
+      if not picks.has(other) and reserve_rules.can_unseat(caps, reserves, picks, other, pick) {
         precedes(last, pick, other)
       }
     }
   } by {
     prove first.has(other) and is_rival(caps, picks, other, pick)
     best = replacement_of(caps, reserves, first, pick) else never
-    fairness.unseating_is_closest(caps, reserves, picks, other, pick)
-    fairness.unseating_is_closest(caps, reserves, picks, best, pick)
+    reserve_rules.unseating_is_closest(caps, reserves, picks, other, pick)
+    reserve_rules.unseating_is_closest(caps, reserves, picks, best, pick)
     prove is_in(best, need_of(reserves, picks, pick)) and not precedes(first, other, best)
     prove pick == Candidate { index: pick.index, path: categories(items[pick.index]) }
     prove ties_module.has_clear_lead(
@@ -249,8 +249,8 @@ proof fn stable_sorts_differ_in_ties<T>(
 
   prove rules.is_reordering(first, last)
 
-  fairness.places_are_positions(first)
-  fairness.places_are_positions(last)
+  reserve_rules.places_are_positions(first)
+  reserve_rules.places_are_positions(last)
 }
 
 proof fn any_sort_keeps_leads<T>(
@@ -272,5 +272,5 @@ proof fn any_sort_keeps_leads<T>(
 
   prove rules.is_reordering(first, order)
 
-  fairness.places_are_positions(order)
+  reserve_rules.places_are_positions(order)
 }

@@ -47,8 +47,8 @@ proof fn round_ignores_numbers(
     prove identical(renumbered(ranked, gone)[..rest.size], renumbered(rest, gone))
     prove rules.fits(caps, renumbered(picks, gone), renumber(last, gone))
       == rules.fits(caps, picks, last)
-    prove fairness.is_wanted(reserves, renumbered(picks, gone), renumber(last, gone), depth)
-      == fairness.is_wanted(reserves, picks, last, depth)
+    prove reserve_rules.is_wanted(reserves, renumbered(picks, gone), renumber(last, gone), depth)
+      == reserve_rules.is_wanted(reserves, picks, last, depth)
   }
 }
 
@@ -231,7 +231,7 @@ proof fn pins_stay_usable(
   caps: Caps,
   reserves: Reserves,
 ) {
-  require fairness.is_contest(caps, reserves, ranking),
+  require reserve_rules.is_contest(caps, reserves, ranking),
     ranking.size <= 1 << 48,
     ranking.has(withdrawn)
   require before.begins_with(pins), before.has_true_picks(ranking, caps, reserves)
@@ -257,7 +257,7 @@ proof fn pins_stay_usable(
   prove every other in others { other.index != gone }
   rules.counts_shrink(ranking, withdrawn)
   prove rules.has_no_repeats(after) and after.size <= ranking.size
-  fairness.withdrawal(caps, reserves, ranking, withdrawn)
+  reserve_rules.withdrawal(caps, reserves, ranking, withdrawn)
   picks_ignore_numbers(caps, reserves, others, gone)
   prove every pin in remaining {
     picks_of(caps, reserves, after).any(each => each.index == pin)

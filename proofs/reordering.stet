@@ -1,6 +1,6 @@
 // When two orders of the same candidates lead to the same picks and replacements.
 
-part of fairness
+part of reserve_rules
 
 // Two orders have the same picks just if the second puts no candidate ahead of a pick that it could
 // unseat. Then they have the same rivals.

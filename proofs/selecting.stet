@@ -98,7 +98,7 @@ proof fn answer_is_true(
   caps: Caps,
   reserves: Reserves,
 ) {
-  require fairness.is_contest(caps, reserves, ranking), ranking.size <= 1 << 48
+  require reserve_rules.is_contest(caps, reserves, ranking), ranking.size <= 1 << 48
   require walk.is_sound(caps), walk.agrees_with(ranking, caps, reserves)
   require list.reports(walk), list.has_limits_of(walk, ranking, caps)
   require are_needs(list.needs, walk.picks, walk.picks, reserves),
@@ -114,13 +114,13 @@ proof fn answer_is_true(
     list.has_plain_picks(ranking, caps) and list.has_true_reasons(ranking, caps)
   }
 
-  fairness.picks_follow_the_rules(caps, reserves, ranking)
+  reserve_rules.picks_follow_the_rules(caps, reserves, ranking)
   prove list.has_true_picks(ranking, caps, reserves)
   replacements_are_true(list, walk, ranking, caps, reserves)
   needs_are_true(list, walk.picks, ranking, reserves)
   limits_are_true(list, walk, ranking, caps, reserves)
   if reserves.is_empty() {
-    fairness.picks_are_plain(caps, reserves, ranking)
+    reserve_rules.picks_are_plain(caps, reserves, ranking)
     reasons_are_true(list, walk, ranking, caps)
   }
 }
@@ -156,7 +156,7 @@ proof fn members_are_in_order(
   }
 
   picks = picks_of(caps, reserves, ranking)
-  fairness.picks_are_in_order(caps, reserves, ranking)
+  reserve_rules.picks_are_in_order(caps, reserves, ranking)
 }
 
 proof fn counts_are_true<T>(
@@ -179,7 +179,7 @@ proof fn counts_are_true<T>(
 
   claim list.has_true_counts(walk.picks, ranking)
 
-  fairness.places_are_positions(ranking)
+  reserve_rules.places_are_positions(ranking)
   prove every a in ranking {
     every b in ranking {
       a == b or ties.ranks_above(items, is_better, a.index, b.index) == precedes(ranking, a, b)
@@ -215,7 +215,7 @@ proof fn limits_are_true(
   caps: Caps,
   reserves: Reserves,
 ) {
-  require fairness.is_contest(caps, reserves, ranking)
+  require reserve_rules.is_contest(caps, reserves, ranking)
   require walk.knows_members(),
     walk.picks == picks_of(caps, reserves, ranking),
     list.has_limits_of(walk, ranking, caps)
@@ -228,7 +228,7 @@ proof fn limits_are_true(
   claim list.has_true_limits(ranking, caps, reserves)
 
   picks = walk.picks
-  fairness.picks_are_fair(caps, reserves, ranking)
+  reserve_rules.picks_are_fair(caps, reserves, ranking)
   prove every item in ranking {
     picks.has(item) == picks.any(pick => pick.index == item.index)
   }
@@ -304,7 +304,8 @@ proof fn replacements_are_true(
   reserves: Reserves,
 ) {
   require list.reports(walk), walk.knows_waiting()
-  require fairness.is_contest(caps, reserves, ranking), walk.agrees_with(ranking, caps, reserves)
+  require reserve_rules.is_contest(caps, reserves, ranking),
+    walk.agrees_with(ranking, caps, reserves)
 
   claim list.has_true_replacements(ranking, caps, reserves)
 
@@ -319,7 +320,7 @@ proof fn replacements_are_true(
       }
     }
   } by {
-    fairness.withdrawal(caps, reserves, ranking, gone)
+    reserve_rules.withdrawal(caps, reserves, ranking, gone)
   }
 
   prove every gone, index in walk.replacements {

@@ -198,7 +198,7 @@ spec fn contested_depth(
   caps: Caps,
   reserves: Reserves,
 ) -> Int {
-  max(limit_of(caps, picks, rival).size, fairness.kinship(reserves, picks, rival, pick))
+  max(limit_of(caps, picks, rival).size, reserve_rules.kinship(reserves, picks, rival, pick))
 }
 
 proof fn rival_is_covered(
@@ -210,23 +210,23 @@ proof fn rival_is_covered(
   reserves: Reserves,
 ) {
   require walk.is_ready_to_pair(ranked, caps, reserves)
-  require ranked.has(rival), fairness.is_rival(caps, walk.picks, rival, pick)
+  require ranked.has(rival), reserve_rules.is_rival(caps, walk.picks, rival, pick)
 
   spec depth = contested_depth(walk.picks, pick, rival, caps, reserves)
 
   claim 0 <= depth <= pick.path.size
     and walk.runners_up.get(pick.path[..depth]) is some(runner_up)
-    and runner_up.place <= fairness.place_of(ranked, rival)
+    and runner_up.place <= reserve_rules.place_of(ranked, rival)
 
   limit = limit_of(caps, walk.picks, rival)
-  shared = fairness.shared_need(reserves, walk.picks, pick, rival)
+  shared = reserve_rules.shared_need(reserves, walk.picks, pick, rival)
   category = if shared.size > limit.size { shared } else { limit }
-  fairness.picks_are_fair(caps, reserves, ranked)
+  reserve_rules.picks_are_fair(caps, reserves, ranked)
   prove is_full(caps, walk.picks, limit)
   prove is_covered(
     walk.runners_up,
     ranked,
-    fairness.place_of(ranked, rival),
+    reserve_rules.place_of(ranked, rival),
     walk.picks,
     caps,
     reserves,
@@ -256,21 +256,21 @@ proof fn choice_is_true(
   prove is_placed(best, ranked)
   chosen = ranked[best.place]
   prove is_contender(caps, picks, chosen, category)
-  fairness.places_are_positions(ranked)
-  fairness.nested(chosen, limit_of(caps, picks, chosen), category)
-  fairness.nested(pick, pick.path[..stop], category)
-  prove fairness.is_rival(caps, picks, chosen, pick)
-  prove fairness.kinship(reserves, picks, chosen, pick) >= stop
+  reserve_rules.places_are_positions(ranked)
+  reserve_rules.nested(chosen, limit_of(caps, picks, chosen), category)
+  reserve_rules.nested(pick, pick.path[..stop], category)
+  prove reserve_rules.is_rival(caps, picks, chosen, pick)
+  prove reserve_rules.kinship(reserves, picks, chosen, pick) >= stop
 
   // The first rival is no closer, or the search would have stopped sooner, and it's no better.
   first = replacement_of(caps, reserves, ranked, pick) else never
-  shared = fairness.shared_need(reserves, picks, pick, first)
+  shared = reserve_rules.shared_need(reserves, picks, pick, first)
   rival_is_covered(walk, pick, first, ranked, caps, reserves)
   prove identical(pick.path[..shared.size], shared)
   prove shared.size >= stop
   prove not walk.has_no_runner_up(pick, shared.size)
   prove shared.size == stop
-  prove best.place <= fairness.place_of(ranked, first)
+  prove best.place <= reserve_rules.place_of(ranked, first)
   prove first == chosen
 }
 

@@ -1,6 +1,6 @@
 // What happens to the picks when one candidate withdraws.
 
-part of fairness
+part of reserve_rules
 
 // When a candidate withdraws, its replacement is picked, and nothing else changes.
 pub proof fn withdrawal(caps: Caps, reserves: Reserves, ranked: [Candidate], gone: Candidate) {

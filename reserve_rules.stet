@@ -434,6 +434,6 @@ pub spec fn have_same_outcome(
 }
 
 // The most candidates that may be held between offers, for this many picks.
-pub spec fn pool_limit(pick_count: Int, reserves: Reserves) -> Int {
+pub spec fn pool_bound(pick_count: Int, reserves: Reserves) -> Int {
   if reserves.places.size == 0 { 3 * pick_count } else { 10 * pick_count + reserves.places.size }
 }
