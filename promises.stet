@@ -90,7 +90,7 @@ internal spec fn Shortlist.is_true_to(
   @has_true_picks(ranking, caps, reserves)
     and @has_true_replacements(ranking, caps, reserves)
     and @has_true_limits(ranking, caps, reserves)
-    and @has_true_needs(ranking, picks, reserves)
+    and @has_true_needed_by(ranking, picks, reserves)
     and are_shortfalls(@shortfalls, picks, reserves)
 }
 
@@ -132,7 +132,7 @@ internal spec fn Shortlist.has_true_limits(
           and every pick in picks {
             is_behind = is_in(pick, limit.category) and precedes(ranking, item, pick)
             @filled_behind(item.index).has(pick.index) == is_behind
-              and (not is_behind or not is_in(item, need_of(reserves, picks, pick)))
+              and (not is_behind or not is_in(item, needy_category(reserves, picks, pick)))
           }
       } else {
         picks.has(item)
@@ -141,7 +141,7 @@ internal spec fn Shortlist.has_true_limits(
 }
 
 // A pick is needed by the innermost of its categories that has no more picks than its reserve.
-internal spec fn Shortlist.has_true_needs(
+internal spec fn Shortlist.has_true_needed_by(
   self,
   ranking: [Candidate],
   picks: [Candidate],
@@ -150,12 +150,12 @@ internal spec fn Shortlist.has_true_needs(
   opaque
 
   every item in ranking {
-    need = need_of(reserves, picks, item)
+    needy = needy_category(reserves, picks, item)
     item.index < @item_count()
       and if @needed_by(item.index) is some(category) {
-        picks.has(item) and need.size > 0 and category == need
+        picks.has(item) and needy.size > 0 and category == needy
       } else {
-        not picks.has(item) or need.size == 0
+        not picks.has(item) or needy.size == 0
       }
   }
 }

@@ -84,7 +84,7 @@ pub spec fn is_short(reserves: Reserves, picks: [Candidate], category: [Text]) -
 }
 
 // The innermost tight category that has both of these, or else the whole shortlist.
-pub spec fn shared_need(
+pub spec fn shared_needy_category(
   reserves: Reserves,
   picks: [Candidate],
   a: Candidate,
@@ -126,8 +126,8 @@ spec fn tight_depth(
 }
 
 // The category that needs a pick, or else the whole shortlist.
-pub spec fn need_of(reserves: Reserves, picks: [Candidate], pick: Candidate) -> [Text] {
-  shared_need(reserves, picks, pick, pick)
+pub spec fn needy_category(reserves: Reserves, picks: [Candidate], pick: Candidate) -> [Text] {
+  shared_needy_category(reserves, picks, pick, pick)
 }
 
 // Whether these are some of the candidates, each once, within the caps.
@@ -210,7 +210,7 @@ pub spec fn can_unseat(
   other: Candidate,
   pick: Candidate,
 ) -> Bool {
-  is_in(pick, limit_of(caps, picks, other)) and is_in(other, need_of(reserves, picks, pick))
+  is_in(pick, limit_of(caps, picks, other)) and is_in(other, needy_category(reserves, picks, pick))
 }
 
 // Nobody who's left out could take the place of a pick that's behind them.
@@ -310,7 +310,7 @@ pub spec fn kinship(
   other: Candidate,
   pick: Candidate,
 ) -> Int {
-  shared_need(reserves, picks, pick, other).size
+  shared_needy_category(reserves, picks, pick, other).size
 }
 
 // Whether a rival is as close to a pick as any is, and is the best of those.

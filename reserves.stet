@@ -42,7 +42,7 @@ pub fn Reserves.within(caps: Caps, wanted: Map<List<Text>, Size>) -> Reserves fa
   }
 
   places = wanted.filter((_, reserve) => reserve > 0)
-  (needed, stand_ins) = needs_of(places)
+  (needed, stand_ins) = places_needed(places)
 
   var overbooked = List<Overbooked>()
   for category, needs in needed {
@@ -71,7 +71,9 @@ pub fn Reserves.within(caps: Caps, wanted: Map<List<Text>, Size>) -> Reserves fa
 }
 
 // A category needs the larger of its own reserve and the sum of what those directly inside it need.
-fn needs_of(places: Map<List<Text>, Size>) -> (Map<List<Text>, i128>, ProofOnly<List<Candidate>>) {
+fn places_needed(
+  places: Map<List<Text>, Size>,
+) -> (Map<List<Text>, i128>, ProofOnly<List<Candidate>>) {
   claim every category: List<Text> {
     (result.0.get(category) else 0) == count_in(result.1, category)
   }

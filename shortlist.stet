@@ -10,8 +10,8 @@ part promises, proofs/selecting, proofs/refusing, proofs/pinning
 import ./caps as caps_module
 import ./exclusions { Exclusions }
 import ./reserve_rules {
-  has_room, have_same_outcome, is_rival, kinship, limit_of, need_of, picks_of, pool_bound, precedes,
-  replacement_of, reserve_of,
+  has_room, have_same_outcome, is_rival, kinship, limit_of, needy_category, picks_of, pool_bound,
+  precedes, replacement_of, reserve_of,
 }
 import ./pins as pins_module { Pins, outranks }
 import ./pool
@@ -53,7 +53,7 @@ pub type Shortlist {
   pub readonly shortfalls: List<Shortfall>,
 
   // From the index of a pick to the category that needs it, if there is one.
-  needs: Map<Size, List<Text>>,
+  needy_categories: Map<Size, List<Text>>,
 
   exclusions: Exclusions,
 
@@ -321,7 +321,7 @@ fn refuse_bad_pin(list: Shortlist, pins: Pins) fails BadPin {
 fn Shortlist.problem_with(self, pin: Size) -> PinProblem {
   behind = @filled_behind(pin)
   if behind.is_empty() and @excluded_by(pin) is some(limit) { return :over_cap(limit) }
-  :reserved_for(Set.of(behind.filter_map(pick => @needs.get(pick))).keys())
+  :reserved_for(Set.of(behind.filter_map(pick => @needy_categories.get(pick))).keys())
 }
 
 fn select_within<T>(
@@ -408,7 +408,7 @@ fn select_within<T>(
     }),
     waiting: walk.waiting,
     shortfalls: shortfalls_of(walk, reserves),
-    needs: needs_of(walk, reserves),
+    needy_categories: needy_categories_of(walk, reserves),
     exclusions: limits,
     ahead_counts,
   }
@@ -467,22 +467,24 @@ fn shortfalls_of(walk: Walk, reserves: Reserves) -> List<Shortfall> {
   counts.filter(each => each.picked < each.reserved)
 }
 
-fn needs_of(walk: Walk, reserves: Reserves) -> Map<Size, List<Text>> {
+fn needy_categories_of(walk: Walk, reserves: Reserves) -> Map<Size, List<Text>> {
   spec is_sound = walk.knows_members() and rules.has_no_repeats(walk.picks)
 
-  claim if is_sound { are_needs(result, walk.picks, walk.picks, reserves) }
+  claim if is_sound {
+    are_needy_categories(result, walk.picks, walk.picks, reserves)
+  }
 
-  var needs = Map<Size, List<Text>>()
+  var needy_categories = Map<Size, List<Text>>()
   for done, pick in walk.picks {
     invariant if walk.knows_members() and rules.has_no_repeats(walk.picks) {
-      are_needs(needs, walk.picks[..done], walk.picks, reserves)
+      are_needy_categories(needy_categories, walk.picks[..done], walk.picks, reserves)
     }
 
     category = walk.needing(pick, reserves)
-    if not category.is_empty() { needs[pick.index] = category }
+    if not category.is_empty() { needy_categories[pick.index] = category }
   }
 
-  needs
+  needy_categories
 }
 
 // Fails if a tie decided any of this walk's picks or replacements.
@@ -609,7 +611,7 @@ pub fn Shortlist.filled_behind(self, index: Size) -> [Size] {
 pub fn Shortlist.needed_by(self, index: Size) -> [Text]? {
   require index < @item_count()
 
-  try @needs.get(index)
+  try @needy_categories.get(index)
 }
 
 // Returns how many items the shortlist was chosen from.

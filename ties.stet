@@ -1,6 +1,6 @@
 // Turns the caller's comparison into a ranking, and finds the ties that matter.
 
-import ./reserve_rules { need_of }
+import ./reserve_rules { needy_category }
 import ./refusals { Tie }
 import ./reserves { Reserves }
 import ./rules { is_above }
@@ -131,8 +131,10 @@ pub spec fn has_clear_lead<T>(
   pick < items.size
     and replacement < items.size
     and (is_above(pick, replacement, items, is_better)
-      or not need_of(reserves, walk.picks, Candidate { index: pick, path: categories(items[pick]) })
-        .is_prefix_of(categories(items[replacement])))
+      or not needy_category(reserves, walk.picks, Candidate {
+        index: pick,
+        path: categories(items[pick]),
+      }).is_prefix_of(categories(items[replacement])))
 }
 
 pub spec fn has_clear_leads<T>(

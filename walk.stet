@@ -5,7 +5,7 @@ part proofs/walking
 
 import ./caps { Caps }
 import ./reserve_rules {
-  after_round, after_rounds, is_contender, is_contest, is_tight, limit_of, need_of, picks_of,
+  after_round, after_rounds, is_contender, is_contest, is_tight, limit_of, needy_category, picks_of,
   replacement_of, reserve_of,
 }
 import ./reserves { Reserves }
@@ -360,7 +360,7 @@ fn Walk.replacement_for(self, pick: Candidate, reserves: Reserves) -> RunnerUp? 
         and @is_best_from(pick, depth, found)
     }
 
-    invariant if @knows_members() { @passes_no_need(pick, depth, reserves) }
+    invariant if @knows_members() { @passes_no_needy_category(pick, depth, reserves) }
 
     if @runners_up.get(pick.path[..depth]) is some(next) and next.place <= (best else next).place {
       best = next
@@ -382,12 +382,12 @@ fn Walk.replacement_for(self, pick: Candidate, reserves: Reserves) -> RunnerUp? 
 pub fn Walk.needing(self, pick: Candidate, reserves: Reserves) -> [Text] {
   from pick
 
-  claim if @knows_members() { result == need_of(reserves, @picks, pick) }
+  claim if @knows_members() { result == needy_category(reserves, @picks, pick) }
 
-  spec need = need_of(reserves, @picks, pick)
-  prove identical(pick.path[..need.size], need)
+  spec needy = needy_category(reserves, @picks, pick)
+  prove identical(pick.path[..needy.size], needy)
   for depth in reverse 1..pick.path.size + 1 {
-    invariant if @knows_members() { need.size < depth }
+    invariant if @knows_members() { needy.size < depth }
 
     if @needs_its_picks(pick.path[..depth], reserves) { return pick.path[..depth] }
   }

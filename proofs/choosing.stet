@@ -27,7 +27,7 @@ spec fn is_on_course(
 }
 
 spec fn are_all_needed(reserves: Reserves, picks: [Candidate], depth: Int) -> Bool {
-  every pick in picks { need_of(reserves, picks, pick).size >= depth }
+  every pick in picks { needy_category(reserves, picks, pick).size >= depth }
 }
 
 // A cap keeps the candidate out of each category that still wants picks, from this depth inward.
@@ -185,9 +185,9 @@ proof fn only_inner_caps_block(
     rules.counts_grow(picks, next)
     all_stay_needed(reserves, picks, next, depth)
     extra = rules.extra_of(after, reserves.stand_ins, limit)
-    need = need_of(reserves, after, extra)
-    prove need.size >= depth
-    prove count_in(reserves.stand_ins, need) < count_in(after, need)
+    needy = needy_category(reserves, after, extra)
+    prove needy.size >= depth
+    prove count_in(reserves.stand_ins, needy) < count_in(after, needy)
   }
 }
 
@@ -202,10 +202,10 @@ proof fn all_stay_needed(reserves: Reserves, picks: [Candidate], next: Candidate
     wanted = next.path[..depth]
     rules.counts_grow(picks, next)
     prove is_in(next, wanted) and is_tight(reserves, after, wanted)
-    prove every pick in picks { need_of(reserves, after, pick).size >= depth } by {
-      need = need_of(reserves, picks, pick)
-      nested(next, wanted, need)
-      prove is_in(pick, wanted) or is_tight(reserves, after, need)
+    prove every pick in picks { needy_category(reserves, after, pick).size >= depth } by {
+      needy = needy_category(reserves, picks, pick)
+      nested(next, wanted, needy)
+      prove is_in(pick, wanted) or is_tight(reserves, after, needy)
     }
   }
 }
@@ -267,7 +267,10 @@ proof fn taking_stays_on_course(
       fits_unless_limited(caps, picks, next)
 
       // If the new pick is in the category that needs the old one, it comes behind it.
-      prove if is_in(next, need_of(reserves, picks, pick)) { not precedes(ranked, next, pick) }
+      prove if is_in(next, needy_category(reserves, picks, pick)) {
+        not precedes(ranked, next, pick)
+      }
+
       old_pick_is_safe(caps, reserves, picks, next, other, pick, depth)
     }
   }
@@ -316,7 +319,7 @@ proof fn new_pick_is_safe(
     prove is_full(caps, picks, limit)
   } else {
     prove is_in(next, wanted) and is_tight(reserves, after, wanted)
-    nested(next, wanted, need_of(reserves, after, next))
+    nested(next, wanted, needy_category(reserves, after, next))
   }
 }
 
@@ -329,11 +332,11 @@ proof fn old_pick_is_safe(
   pick: Candidate,
   depth: Int,
 ) {
-  spec need = need_of(reserves, picks, pick)
+  spec needy = needy_category(reserves, picks, pick)
 
-  require is_wanted(reserves, picks, next, depth), fits(caps, picks, next), need.size >= depth
+  require is_wanted(reserves, picks, next, depth), fits(caps, picks, next), needy.size >= depth
   require not can_unseat(caps, reserves, picks, other, pick)
-  require if is_in(next, need) { is_blocked_from(caps, reserves, picks, other, depth) }
+  require if is_in(next, needy) { is_blocked_from(caps, reserves, picks, other, depth) }
 
   spec after = picks + [next]
 
@@ -345,19 +348,19 @@ proof fn old_pick_is_safe(
   stays_blocked(caps, reserves, picks, next, other, depth)
   nested(other, limit, limit_of(caps, after, other))
   if is_in(pick, limit) {
-    prove not is_in(other, need)
-    if not is_in(next, need) {
-      prove is_tight(reserves, after, need)
-      nested(pick, need, need_of(reserves, after, pick))
+    prove not is_in(other, needy)
+    if not is_in(next, needy) {
+      prove is_tight(reserves, after, needy)
+      nested(pick, needy, needy_category(reserves, after, pick))
     } else {
-      nested(pick, limit, need)
-      nested(pick, need, limit)
+      nested(pick, limit, needy)
+      nested(pick, needy, limit)
       rules.full_category_blocks(caps, picks, next, limit)
       prove not is_full(caps, picks, limit)
-      nested(next, wanted, need)
+      nested(next, wanted, needy)
       prove not is_in(other, wanted)
       prove is_in(pick, wanted) and is_tight(reserves, after, wanted)
-      nested(pick, wanted, need_of(reserves, after, pick))
+      nested(pick, wanted, needy_category(reserves, after, pick))
     }
   }
 }

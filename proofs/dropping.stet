@@ -206,8 +206,8 @@ proof fn does_no_better(
   claim is_shut_out(caps, reserves, picks, next) and can_unseat(caps, reserves, picks, ahead, next)
   claim every pick in picks {
     (not is_in(pick, limit_of(caps, picks, next)) or is_in(pick, limit))
-      and (not is_in(next, need_of(reserves, picks, pick))
-        or is_in(ahead, need_of(reserves, picks, pick)))
+      and (not is_in(next, needy_category(reserves, picks, pick))
+        or is_in(ahead, needy_category(reserves, picks, pick)))
       and kinship(reserves, picks, next, pick) <= kinship(reserves, picks, ahead, pick)
   }
 
@@ -221,5 +221,7 @@ proof fn does_no_better(
     nested(next, reserved, category)
   }
 
-  prove every pick in picks { is_in(ahead, shared_need(reserves, picks, pick, next)) }
+  prove every pick in picks {
+    is_in(ahead, shared_needy_category(reserves, picks, pick, next))
+  }
 }

@@ -134,13 +134,13 @@ spec fn lost_due(
   proof rules.counts_shrink(way, next)
   prove is_shut_out(caps, reserves, picks, next) and is_within_cap(caps, way, limit)
   ousted = rules.extra_of(picks, without(way, next), limit)
-  need = need_of(reserves, picks, ousted)
+  needy = needy_category(reserves, picks, ousted)
   prove not way.has(ousted)
   prove precedes(ranked, next, ousted)
-  prove not is_in(next, need)
-  proof nested(ousted, need, limit)
-  prove count_in(without(way, next), need) < count_in(picks, need)
-  need
+  prove not is_in(next, needy)
+  proof nested(ousted, needy, limit)
+  prove count_in(without(way, next), needy) < count_in(picks, needy)
+  needy
 }
 
 // To show that some picks are the real ones, it's enough to show that they're fair.

@@ -71,7 +71,10 @@ pub proof fn order_is_ignored(caps: Caps, reserves: Reserves, one: [Candidate], 
 
   claim every a: Candidate {
     every b: Candidate {
-      identical(shared_need(reserves, one, a, b), shared_need(reserves, two, a, b))
+      identical(
+        shared_needy_category(reserves, one, a, b),
+        shared_needy_category(reserves, two, a, b),
+      )
     }
   }
 
@@ -89,11 +92,19 @@ pub proof fn order_is_ignored(caps: Caps, reserves: Reserves, one: [Candidate], 
 
   prove every a: Candidate {
     every b: Candidate {
-      identical(shared_need(reserves, one, a, b), shared_need(reserves, two, a, b))
+      identical(
+        shared_needy_category(reserves, one, a, b),
+        shared_needy_category(reserves, two, a, b),
+      )
     }
   } by {
-    prove shared_need(reserves, one, a, b).size == shared_need(reserves, two, a, b).size
-    nested(a, shared_need(reserves, one, a, b), shared_need(reserves, two, a, b))
+    prove shared_needy_category(reserves, one, a, b).size
+      == shared_needy_category(reserves, two, a, b).size
+    nested(
+      a,
+      shared_needy_category(reserves, one, a, b),
+      shared_needy_category(reserves, two, a, b),
+    )
   }
 }
 

@@ -214,7 +214,7 @@ proof fn clear_leads_keep_picks<T>(
     best = replacement_of(caps, reserves, first, pick) else never
     reserve_rules.unseating_is_closest(caps, reserves, picks, other, pick)
     reserve_rules.unseating_is_closest(caps, reserves, picks, best, pick)
-    prove is_in(best, need_of(reserves, picks, pick)) and not precedes(first, other, best)
+    prove is_in(best, needy_category(reserves, picks, pick)) and not precedes(first, other, best)
     prove pick == Candidate { index: pick.index, path: categories(items[pick.index]) }
     prove ties_module.has_clear_lead(
       pick.index, best.index, items, is_better, categories, reserves, walk,

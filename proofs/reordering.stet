@@ -43,12 +43,12 @@ pub proof fn unseating_is_closest(
   other: Candidate,
   pick: Candidate,
 ) {
-  spec need = need_of(reserves, picks, pick)
+  spec needy = needy_category(reserves, picks, pick)
 
-  claim kinship(reserves, picks, other, pick) <= need.size
-  claim is_in(other, need) == (kinship(reserves, picks, other, pick) == need.size)
+  claim kinship(reserves, picks, other, pick) <= needy.size
+  claim is_in(other, needy) == (kinship(reserves, picks, other, pick) == needy.size)
 
-  nested(pick, need, shared_need(reserves, picks, pick, other))
+  nested(pick, needy, shared_needy_category(reserves, picks, pick, other))
 }
 
 // With the same picks, a pick has a replacement in both orders or in neither, and each order has

@@ -10,20 +10,21 @@ spec fn Shortlist.reports(self, walk: Walk) -> Bool {
 }
 
 // The Map has just the categories that need these of the picks.
-spec fn are_needs(
-  needs: Map<Size, List<Text>>,
+spec fn are_needy_categories(
+  needy_categories: Map<Size, List<Text>>,
   done: [Candidate],
   picks: [Candidate],
   reserves: Reserves,
 ) -> Bool {
-  (every index, _ in needs { done.any(pick => pick.index == index) }) and every pick in done {
-    need = need_of(reserves, picks, pick)
-    if needs.get(pick.index) is some(category) {
-      need.size > 0 and category == need
-    } else {
-      need.size == 0
+  (every index, _ in needy_categories { done.any(pick => pick.index == index) })
+    and every pick in done {
+      needy = needy_category(reserves, picks, pick)
+      if needy_categories.get(pick.index) is some(category) {
+        needy.size > 0 and category == needy
+      } else {
+        needy.size == 0
+      }
     }
-  }
 }
 
 spec fn Shortlist.has_limits_of(self, walk: Walk, ranking: [Candidate], caps: Caps) -> Bool {
@@ -101,7 +102,7 @@ proof fn answer_is_true(
   require reserve_rules.is_contest(caps, reserves, ranking), ranking.size <= 1 << 48
   require walk.is_sound(caps), walk.agrees_with(ranking, caps, reserves)
   require list.reports(walk), list.has_limits_of(walk, ranking, caps)
-  require are_needs(list.needs, walk.picks, walk.picks, reserves),
+  require are_needy_categories(list.needy_categories, walk.picks, walk.picks, reserves),
     are_shortfalls(list.shortfalls, walk.picks, reserves)
   require if reserves.is_empty() {
     list.ahead_counts.is_empty()
@@ -117,7 +118,7 @@ proof fn answer_is_true(
   reserve_rules.picks_follow_the_rules(caps, reserves, ranking)
   prove list.has_true_picks(ranking, caps, reserves)
   replacements_are_true(list, walk, ranking, caps, reserves)
-  needs_are_true(list, walk.picks, ranking, reserves)
+  needed_by_is_true(list, walk.picks, ranking, reserves)
   limits_are_true(list, walk, ranking, caps, reserves)
   if reserves.is_empty() {
     reserve_rules.picks_are_plain(caps, reserves, ranking)
@@ -125,19 +126,19 @@ proof fn answer_is_true(
   }
 }
 
-proof fn needs_are_true(
+proof fn needed_by_is_true(
   list: Shortlist,
   picks: [Candidate],
   ranking: [Candidate],
   reserves: Reserves,
 ) {
   require rules.has_no_repeats(ranking), every pick in picks { ranking.has(pick) }
-  require are_needs(list.needs, picks, picks, reserves),
+  require are_needy_categories(list.needy_categories, picks, picks, reserves),
     every item in ranking { item.index < list.item_count() }
 
-  claim list.has_true_needs(ranking, picks, reserves)
+  claim list.has_true_needed_by(ranking, picks, reserves)
 
-  prove every item in ranking { picks.has(item) or not list.needs.has(item.index) }
+  prove every item in ranking { picks.has(item) or not list.needy_categories.has(item.index) }
 }
 
 // A category's picks are listed in the ranking's order.
@@ -240,7 +241,7 @@ proof fn limits_are_true(
         and every pick in picks {
           is_behind = is_in(pick, limit.category) and precedes(ranking, item, pick)
           list.filled_behind(item.index).has(pick.index) == is_behind
-            and (not is_behind or not is_in(item, need_of(reserves, picks, pick)))
+            and (not is_behind or not is_in(item, needy_category(reserves, picks, pick)))
         }
     }
   } by {
@@ -253,7 +254,7 @@ proof fn limits_are_true(
       prove found.category == innermost
       prove found.filled_by == members.map(pick => pick.index)
       prove every pick in members {
-        not precedes(ranking, item, pick) or not is_in(item, need_of(reserves, picks, pick))
+        not precedes(ranking, item, pick) or not is_in(item, needy_category(reserves, picks, pick))
       }
 
       prove is_turn_of(item, at, members, ranking)

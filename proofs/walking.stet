@@ -74,7 +74,12 @@ spec fn Walk.is_best_from(self, pick: Candidate, from: Int, best: RunnerUp) -> B
 }
 
 // None of a pick's tight categories has a runner-up in it, from this depth inward.
-spec fn Walk.passes_no_need(self, pick: Candidate, from: Int, reserves: Reserves) -> Bool {
+spec fn Walk.passes_no_needy_category(
+  self,
+  pick: Candidate,
+  from: Int,
+  reserves: Reserves,
+) -> Bool {
   every depth in 0..=pick.path.size {
     if depth >= from and is_tight(reserves, @picks, pick.path[..depth]) {
       @has_no_runner_up(pick, depth)
@@ -92,7 +97,7 @@ spec fn Walk.stops_at(
 ) -> Bool {
   0 <= stop <= pick.path.size
     and (stop == 0 or is_tight(reserves, @picks, pick.path[..stop]))
-    and @passes_no_need(pick, stop + 1, reserves)
+    and @passes_no_needy_category(pick, stop + 1, reserves)
     and @is_best_from(pick, stop, best)
     and any depth in stop..=pick.path.size { @runners_up.get(pick.path[..depth]) == best }
 }
@@ -219,7 +224,7 @@ proof fn rival_is_covered(
     and runner_up.place <= reserve_rules.place_of(ranked, rival)
 
   limit = limit_of(caps, walk.picks, rival)
-  shared = reserve_rules.shared_need(reserves, walk.picks, pick, rival)
+  shared = reserve_rules.shared_needy_category(reserves, walk.picks, pick, rival)
   category = if shared.size > limit.size { shared } else { limit }
   reserve_rules.picks_are_fair(caps, reserves, ranked)
   prove is_full(caps, walk.picks, limit)
@@ -264,7 +269,7 @@ proof fn choice_is_true(
 
   // The first rival is no closer, or the search would have stopped sooner, and it's no better.
   first = replacement_of(caps, reserves, ranked, pick) else never
-  shared = reserve_rules.shared_need(reserves, picks, pick, first)
+  shared = reserve_rules.shared_needy_category(reserves, picks, pick, first)
   rival_is_covered(walk, pick, first, ranked, caps, reserves)
   prove identical(pick.path[..shared.size], shared)
   prove shared.size >= stop

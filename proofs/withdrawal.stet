@@ -90,13 +90,13 @@ proof fn gap_is_fair(
 
   prove every pick in after {
     every other in ranked {
-      if is_in(other, need_of(reserves, after, pick)) {
-        is_in(other, need_of(reserves, before, pick))
+      if is_in(other, needy_category(reserves, after, pick)) {
+        is_in(other, needy_category(reserves, before, pick))
       }
     }
   } by {
-    prove need_of(reserves, before, pick).size <= need_of(reserves, after, pick).size
-    nested(pick, need_of(reserves, before, pick), need_of(reserves, after, pick))
+    prove needy_category(reserves, before, pick).size <= needy_category(reserves, after, pick).size
+    nested(pick, needy_category(reserves, before, pick), needy_category(reserves, after, pick))
   }
 
   prove every other in ranked {
@@ -270,7 +270,7 @@ proof fn stays_out_of_swap(
     if is_in(gone, limit) and is_in(gone, category) {
       // It's a rival in a tight category, so the replacement is in there too.
       prove is_tight(reserves, before, category)
-      nested(gone, category, shared_need(reserves, before, gone, added))
+      nested(gone, category, shared_needy_category(reserves, before, gone, added))
       prove is_in(added, category) and is_short(reserves, before, category)
     } else if is_in(gone, category) {
       nested(other, limit, category)
@@ -302,9 +302,9 @@ proof fn replacement_is_safe(
   claim not can_unseat(caps, reserves, after, other, added)
 
   if is_in(gone, limit) {
-    shared = shared_need(reserves, before, gone, added)
+    shared = shared_needy_category(reserves, before, gone, added)
     prove is_tight(reserves, after, shared) and not is_in(other, shared)
-    nested(added, shared, need_of(reserves, after, added))
+    nested(added, shared, needy_category(reserves, after, added))
   } else {
     nested(added, limit, sealed)
     prove not is_in(added, limit)
@@ -333,34 +333,34 @@ proof fn other_pick_is_safe(
   limit = limit_of(caps, before, other)
   sealed = limit_of(caps, before, added)
   new_limit = limit_of(caps, after, other)
-  need = need_of(reserves, before, pick)
-  new_need = need_of(reserves, after, pick)
-  shared = shared_need(reserves, before, gone, added)
+  needy = needy_category(reserves, before, pick)
+  new_needy = needy_category(reserves, after, pick)
+  shared = shared_needy_category(reserves, before, gone, added)
   prove is_full(caps, before, limit) and is_full(caps, before, sealed)
   prove not can_unseat(caps, reserves, before, other, pick)
   limit_after_swap(caps, before, after, gone, added, other)
   if is_in(pick, limit) {
-    prove not is_in(other, need) and is_tight(reserves, before, need)
-    if is_in(added, need) and not is_in(gone, need) {
+    prove not is_in(other, needy) and is_tight(reserves, before, needy)
+    if is_in(added, needy) and not is_in(gone, needy) {
       // The replacement gives that category a pick to spare, but it was chosen for one further out.
-      nested(added, need, sealed)
-      nested(added, sealed, need)
+      nested(added, needy, sealed)
+      nested(added, sealed, needy)
       prove can_unseat(caps, reserves, before, added, pick)
       prove precedes(ranked, other, added)
-      nested(pick, need, limit)
-      nested(pick, limit, need)
+      nested(pick, needy, limit)
+      nested(pick, limit, needy)
       prove is_in(added, limit)
       nested(added, limit, sealed)
       prove is_rival(caps, before, other, gone)
       prove kinship(reserves, before, other, gone) < shared.size
       prove is_tight(reserves, after, shared) and not is_in(other, shared)
-      nested(added, need, shared)
-      nested(added, shared, need)
+      nested(added, needy, shared)
+      nested(added, shared, needy)
       prove is_in(pick, shared)
-      nested(pick, shared, new_need)
+      nested(pick, shared, new_needy)
     } else {
-      prove is_tight(reserves, after, need)
-      nested(pick, need, new_need)
+      prove is_tight(reserves, after, needy)
+      nested(pick, needy, new_needy)
     }
   } else if is_in(gone, limit) and not is_in(added, limit) {
     // Its limit has opened up, but the replacement was ahead of it, and couldn't unseat this pick.
@@ -372,13 +372,13 @@ proof fn other_pick_is_safe(
       prove is_in(other, shared)
       prove kinship(reserves, before, other, gone) == shared.size
       prove precedes(ranked, added, pick)
-      prove not is_in(added, need) and is_tight(reserves, before, need)
-      prove is_tight(reserves, after, need)
-      nested(other, limit, need)
-      nested(other, need, limit)
-      nested(gone, need, shared)
-      prove not is_in(other, need)
-      nested(pick, need, new_need)
+      prove not is_in(added, needy) and is_tight(reserves, before, needy)
+      prove is_tight(reserves, after, needy)
+      nested(other, limit, needy)
+      nested(other, needy, limit)
+      nested(gone, needy, shared)
+      prove not is_in(other, needy)
+      nested(pick, needy, new_needy)
     }
   } else {
     nested(other, limit, new_limit)
