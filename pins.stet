@@ -20,15 +20,15 @@ fn Pins.turn_of(self, index: Size) -> Size { @indexes.position(index) else @inde
 
 // Given an inconsistent comparison, a sort may misplace any candidate, even one that's pinned.
 // This is inline so that the proof that nothing panics can use what the pool knows of the indexes.
-pub inline fn Pins.is_any_misplaced(
+pub inline fn Pins.is_any_out_of_order(
   self,
   ranked: [Candidate],
   is_ahead: fn(Size, Size) -> Bool,
 ) -> Bool {
   if @indexes.is_empty() { return false }
-  for place in 1..ranked.size {
-    index = ranked[place].index
-    if @indexes.has(index) and is_ahead(index, ranked[place - 1].index) { return true }
+  for rank in 1..ranked.size {
+    index = ranked[rank].index
+    if @indexes.has(index) and is_ahead(index, ranked[rank - 1].index) { return true }
   }
 
   false

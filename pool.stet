@@ -171,7 +171,7 @@ fn Pool.trim(edit self, is_ahead: fn(Size, Size) -> Bool, caps: Caps, reserves: 
 
   // So the comparisons in the next line can't panic.
   prove every each in @candidates { (old @candidates).has(each) }
-  if @pins.is_any_misplaced(@candidates, is_ahead) { @pins.move_to_front(edit @candidates) }
+  if @pins.is_any_out_of_order(@candidates, is_ahead) { @pins.move_to_front(edit @candidates) }
 
   spec ranked = @candidates
   prove every each in ranked { (old @candidates).has(each) }

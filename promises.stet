@@ -214,14 +214,14 @@ internal spec fn Shortlist.has_true_replacements(
 // the picks in there that rank above it, which are as many as the cap. None of its categories
 // further in ever fills.
 internal spec fn Shortlist.has_true_reasons(self, ranking: [Candidate], caps: Caps) -> Bool {
-  every turn, item in ranking {
+  every rank, item in ranking {
     item.index < @item_count()
       and if @excluded_by(item.index) is some(limit) {
         not plain_picks(caps, ranking).has(item)
           and is_in(item, limit.category)
           and cap_of(caps, limit.category) == limit.cap
           and limit.filled_by.size == limit.cap
-          and limit.filled_by == indexes_in(plain_picks(caps, ranking[..turn]), limit.category)
+          and limit.filled_by == indexes_in(plain_picks(caps, ranking[..rank]), limit.category)
           and every depth in limit.category.size + 1..=item.path.size {
             not is_full(caps, plain_picks(caps, ranking), item.path[..depth])
           }

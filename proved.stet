@@ -271,8 +271,8 @@ spec fn moved(index: Int, gone: Int) -> Int {
 fn sorted_by_score(items: [Item], ties: Ties) -> List<Candidate> {
   claim is_stable_sort(result, items, has_higher_score, path_of, ties)
 
-  var ranking = List.filled_by(items.size, place => {
-    index = if ties is :later_wins { items.size - 1 - place } else { place }
+  var ranking = List.filled_by(items.size, position => {
+    index = if ties is :later_wins { items.size - 1 - position } else { position }
     Candidate { index, path: items[index].path }
   })
 

@@ -35,7 +35,7 @@ pub spec fn has_room(caps: Caps, reserves: Reserves) -> Bool {
 }
 
 // A candidate's position in a ranking, from 0 for the best.
-pub spec fn place_of(ranked: [Candidate], candidate: Candidate) -> Int {
+pub spec fn rank_of(ranked: [Candidate], candidate: Candidate) -> Int {
   opaque
 
   claim 0 <= result <= ranked.size
@@ -45,7 +45,7 @@ pub spec fn place_of(ranked: [Candidate], candidate: Candidate) -> Int {
 }
 
 pub spec fn precedes(ranked: [Candidate], a: Candidate, b: Candidate) -> Bool {
-  place_of(ranked, a) < place_of(ranked, b)
+  rank_of(ranked, a) < rank_of(ranked, b)
 }
 
 // The innermost of a candidate's categories that's full, or else the whole shortlist.

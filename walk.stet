@@ -14,8 +14,8 @@ import ./rules { follows_order, has_no_repeats, indexes_in, is_full, is_in, only
 // An item's position in the caller's list, and the categories that it's in, outermost first.
 pub data Candidate { index: Size, path: List<Text> }
 
-// A candidate that was left out, with its place among all those that were walked, from 0.
-pub data RunnerUp { place: Size, index: Size }
+// A candidate that was left out, with its rank among all those that were walked, from 0.
+pub data RunnerUp { rank: Size, index: Size }
 
 pub type Walk {
   // The candidates that were taken, best first.
@@ -54,7 +54,7 @@ pub fn Walk.over(ranked: [Candidate], caps: Caps, reserves: Reserves) -> Walk {
   var (walk, is_picked) = choose(ranked, caps, reserves)
   walk.runners_up = walk.find_runners_up(ranked, is_picked, caps, reserves)
   pairs = walk.pair_up(reserves)
-  prove every pair in pairs { is_placed(pair.1, ranked) }
+  prove every pair in pairs { has_true_rank(pair.1, ranked) }
 
   spec unpaired = walk
   walk.replacements = Map.of(pairs, pair => (pair.0, pair.1.index))
@@ -120,18 +120,18 @@ fn Walk.take_round(
     @picks == after_round(caps, reserves, old @picks, ranked, depth)
   }
 
-  for place, candidate in ranked {
+  for rank, candidate in ranked {
     invariant if (old self).has_marked(old is_picked, ranked) { @has_marked(is_picked, ranked) }
     invariant if (old self).has_marked(old is_picked, ranked) and has_no_repeats(ranked) {
-      @picks == after_round(caps, reserves, old @picks, ranked[..place], depth)
+      @picks == after_round(caps, reserves, old @picks, ranked[..rank], depth)
     }
 
-    prove identical(ranked[..place + 1][..place], ranked[..place])
-    if not is_picked[place]
+    prove identical(ranked[..rank + 1][..rank], ranked[..rank])
+    if not is_picked[rank]
         and @is_wanted(candidate.path, depth, reserves)
         and @has_room_for(candidate.path, caps) {
       @pick(candidate)
-      is_picked[place] = true
+      is_picked[rank] = true
     }
   }
 }
@@ -165,11 +165,11 @@ fn Walk.of_picks(
   claim if marks(is_picked, ranked, taken) { result.picks == only(ranked, taken) }
 
   var walk = Walk.empty()
-  for place, candidate in ranked {
+  for rank, candidate in ranked {
     invariant walk.knows_members() and every pick in walk.picks { ranked.has(pick) }
-    invariant if marks(is_picked, ranked, taken) { walk.picks == only(ranked[..place], taken) }
+    invariant if marks(is_picked, ranked, taken) { walk.picks == only(ranked[..rank], taken) }
 
-    if is_picked[place] { walk.pick(candidate) }
+    if is_picked[rank] { walk.pick(candidate) }
   }
 
   walk
@@ -232,27 +232,26 @@ fn Walk.find_runners_up(
 ) -> Map<List<Text>, RunnerUp> {
   spec is_marked = @has_marked(is_picked, ranked) and has_no_repeats(ranked)
 
-  claim every _, runner_up in result { is_placed(runner_up, ranked) }
+  claim every _, runner_up in result { has_true_rank(runner_up, ranked) }
   claim if reserves.is_empty() { result.size <= ranked.size }
   claim if is_marked {
-    are_contenders(result, ranked, @picks, caps) and every place in 0..ranked.size {
-      is_covered(result, ranked, place, @picks, caps, reserves)
-    }
+    are_contenders(result, ranked, @picks, caps)
+      and every rank in 0..ranked.size { is_covered(result, ranked, rank, @picks, caps, reserves) }
   }
 
   var found = Map<List<Text>, RunnerUp>()
-  for place, candidate in ranked {
+  for rank, candidate in ranked {
     invariant every _, runner_up in found {
-      runner_up.place < place and is_placed(runner_up, ranked)
+      runner_up.rank < rank and has_true_rank(runner_up, ranked)
     }
 
-    invariant if reserves.is_empty() { found.size <= place }
+    invariant if reserves.is_empty() { found.size <= rank }
     invariant if @has_marked(is_picked, ranked) and has_no_repeats(ranked) {
       are_contenders(found, ranked, @picks, caps)
-        and every done in 0..place { is_covered(found, ranked, done, @picks, caps, reserves) }
+        and every done in 0..rank { is_covered(found, ranked, done, @picks, caps, reserves) }
     }
 
-    if is_picked[place] { continue }
+    if is_picked[rank] { continue }
     proof reserve_rules.fits_unless_limited(caps, @picks, candidate)
     full = @innermost_full(candidate.path, caps) else continue
     prove if @knows_members() {
@@ -260,7 +259,7 @@ fn Walk.find_runners_up(
         and is_full(caps, @picks, limit_of(caps, @picks, candidate))
     }
 
-    enter(edit found, RunnerUp { place, index: candidate.index }, candidate.path, full, reserves)
+    enter(edit found, RunnerUp { rank, index: candidate.index }, candidate.path, full, reserves)
   }
 
   found
@@ -290,7 +289,7 @@ fn enter(
 
 // Returns the index of each pick that has a replacement, along with that.
 fn Walk.pair_up(self, reserves: Reserves) -> List<(Size, RunnerUp)> {
-  claim result.size <= @picks.size and result.sorted((a, b) => a.1.place < b.1.place)
+  claim result.size <= @picks.size and result.sorted((a, b) => a.1.rank < b.1.rank)
   claim every pair in result {
     @picks.any(pick => pick.index == pair.0)
       and any _, runner_up in @runners_up { runner_up == pair.1 }
@@ -311,7 +310,7 @@ fn Walk.pair_up(self, reserves: Reserves) -> List<(Size, RunnerUp)> {
   }
 
   // This orders the waiting list. It also decides which tie `:refuse` names, if there are several.
-  pairs.sort_by_int(pair => pair.1.place)
+  pairs.sort_by_int(pair => pair.1.rank)
   pairs
 }
 
@@ -321,17 +320,15 @@ fn in_line(pairs: [(Size, RunnerUp)]) -> List<RunnerUp> {
   claim every pair in pairs { result.has(pair.1) }
   claim every each in result { pairs.any(pair => pair.1 == each) }
   claim every j in 1..result.size { result[j - 1] != result[j] }
-  claim if pairs.sorted((a, b) => a.1.place < b.1.place) {
-    result.sorted((a, b) => a.place < b.place)
-  }
+  claim if pairs.sorted((a, b) => a.1.rank < b.1.rank) { result.sorted((a, b) => a.rank < b.rank) }
 
   var line = List<RunnerUp>()
   for done, pair in pairs {
     invariant line.size <= done and every earlier in pairs[..done] { line.has(earlier.1) }
     invariant every each in line { pairs[..done].any(earlier => earlier.1 == each) }
     invariant every j in 1..line.size { line[j - 1] != line[j] }
-    invariant if pairs.sorted((a, b) => a.1.place < b.1.place) {
-      line.sorted((a, b) => a.place < b.place)
+    invariant if pairs.sorted((a, b) => a.1.rank < b.1.rank) {
+      line.sorted((a, b) => a.rank < b.rank)
     }
 
     if line.last() != pair.1 { line.push(pair.1) }
@@ -362,7 +359,7 @@ fn Walk.replacement_for(self, pick: Candidate, reserves: Reserves) -> RunnerUp? 
 
     invariant if @knows_members() { @passes_no_needy_category(pick, depth, reserves) }
 
-    if @runners_up.get(pick.path[..depth]) is some(next) and next.place <= (best else next).place {
+    if @runners_up.get(pick.path[..depth]) is some(next) and next.rank <= (best else next).rank {
       best = next
       spec source = depth
     }
@@ -438,14 +435,14 @@ pub spec fn are_contenders(
   caps: Caps,
 ) -> Bool {
   every category, runner_up in runners_up {
-    is_placed(runner_up, ranked)
-      and is_contender(caps, picks, ranked[runner_up.place], category)
-      and is_full(caps, picks, limit_of(caps, picks, ranked[runner_up.place]))
+    has_true_rank(runner_up, ranked)
+      and is_contender(caps, picks, ranked[runner_up.rank], category)
+      and is_full(caps, picks, limit_of(caps, picks, ranked[runner_up.rank]))
   }
 }
 
-pub spec fn is_placed(runner_up: RunnerUp, ranked: [Candidate]) -> Bool {
-  runner_up.place < ranked.size and ranked[runner_up.place].index == runner_up.index
+pub spec fn has_true_rank(runner_up: RunnerUp, ranked: [Candidate]) -> Bool {
+  runner_up.rank < ranked.size and ranked[runner_up.rank].index == runner_up.index
 }
 
 // The waiting list has just the replacements.

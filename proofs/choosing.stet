@@ -2,14 +2,14 @@
 
 part of reserve_rules
 
-// What holds in the round at this depth, once this many candidates have had their turn.
+// What holds in the round at this depth, once this many candidates have been walked.
 spec fn is_on_course(
   caps: Caps,
   reserves: Reserves,
   ranked: [Candidate],
   picks: [Candidate],
   depth: Int,
-  turns: Int,
+  walked: Int,
 ) -> Bool {
   is_allowed(caps, ranked, picks)
     and are_all_needed(reserves, picks, depth)
@@ -20,7 +20,7 @@ spec fn is_on_course(
           reserves,
           picks,
           other,
-          if place_of(ranked, other) < turns { depth } else { depth + 1 },
+          if rank_of(ranked, other) < walked { depth } else { depth + 1 },
         )
     })
     and passes_nobody(caps, reserves, ranked, picks)
@@ -89,28 +89,28 @@ proof fn round_stays_on_course(
   ranked: [Candidate],
   before: [Candidate],
   depth: Int,
-  turns: Int,
+  walked: Int,
 ) {
-  require is_contest(caps, reserves, ranked), depth >= 0, 0 <= turns <= ranked.size
+  require is_contest(caps, reserves, ranked), depth >= 0, 0 <= walked <= ranked.size
   require is_on_course(caps, reserves, ranked, before, depth, 0)
-  decreases turns
+  decreases walked
 
   claim is_on_course(
     caps,
     reserves,
     ranked,
-    after_round(caps, reserves, before, ranked[..turns], depth),
+    after_round(caps, reserves, before, ranked[..walked], depth),
     depth,
-    turns,
+    walked,
   )
 
-  if turns > 0 {
-    next = ranked[turns - 1]
-    picks = after_round(caps, reserves, before, ranked[..turns - 1], depth)
-    after = after_round(caps, reserves, before, ranked[..turns], depth)
-    round_stays_on_course(caps, reserves, ranked, before, depth, turns - 1)
-    places_are_positions(ranked)
-    prove identical(ranked[..turns][..turns - 1], ranked[..turns - 1])
+  if walked > 0 {
+    next = ranked[walked - 1]
+    picks = after_round(caps, reserves, before, ranked[..walked - 1], depth)
+    after = after_round(caps, reserves, before, ranked[..walked], depth)
+    round_stays_on_course(caps, reserves, ranked, before, depth, walked - 1)
+    ranks_are_positions(ranked)
+    prove identical(ranked[..walked][..walked - 1], ranked[..walked - 1])
     if not picks.has(next) and is_wanted(reserves, picks, next, depth) and fits(caps, picks, next) {
       prove identical(after, picks + [next])
       taking_stays_on_course(caps, reserves, ranked, picks, next, depth)
@@ -130,12 +130,12 @@ proof fn passing_stays_on_course(
   depth: Int,
 ) {
   require is_contest(caps, reserves, ranked), depth >= 0, ranked.has(next)
-  require is_on_course(caps, reserves, ranked, picks, depth, place_of(ranked, next))
+  require is_on_course(caps, reserves, ranked, picks, depth, rank_of(ranked, next))
   require picks.has(next)
     or not is_wanted(reserves, picks, next, depth)
     or not fits(caps, picks, next)
 
-  claim is_on_course(caps, reserves, ranked, picks, depth, place_of(ranked, next) + 1)
+  claim is_on_course(caps, reserves, ranked, picks, depth, rank_of(ranked, next) + 1)
 
   if not picks.has(next) {
     fits_unless_limited(caps, picks, next)
@@ -219,12 +219,12 @@ proof fn taking_stays_on_course(
   depth: Int,
 ) {
   require has_no_repeats(ranked), depth >= 0, ranked.has(next)
-  require is_on_course(caps, reserves, ranked, picks, depth, place_of(ranked, next))
+  require is_on_course(caps, reserves, ranked, picks, depth, rank_of(ranked, next))
   require not picks.has(next), is_wanted(reserves, picks, next, depth), fits(caps, picks, next)
 
   spec after = picks + [next]
 
-  claim is_on_course(caps, reserves, ranked, after, depth, place_of(ranked, next) + 1)
+  claim is_on_course(caps, reserves, ranked, after, depth, rank_of(ranked, next) + 1)
 
   rules.counts_grow(picks, next)
   stays_distinct(ranked, picks, next)
@@ -240,7 +240,7 @@ proof fn taking_stays_on_course(
         reserves,
         after,
         other,
-        if place_of(ranked, other) < place_of(ranked, next) + 1 { depth } else { depth + 1 },
+        if rank_of(ranked, other) < rank_of(ranked, next) + 1 { depth } else { depth + 1 },
       )
   } by {
     stays_blocked(
@@ -249,7 +249,7 @@ proof fn taking_stays_on_course(
       picks,
       next,
       other,
-      if place_of(ranked, other) < place_of(ranked, next) { depth } else { depth + 1 },
+      if rank_of(ranked, other) < rank_of(ranked, next) { depth } else { depth + 1 },
     )
   }
 

@@ -171,13 +171,13 @@ proof fn fair_picks_agree(
   decreases size
 
   claim every each in ranked {
-    place_of(ranked, each) >= size or one.has(each) == two.has(each)
+    rank_of(ranked, each) >= size or one.has(each) == two.has(each)
   }
 
   if size > 0 {
     next = ranked[size - 1]
     fair_picks_agree(caps, reserves, ranked, one, two, size - 1)
-    places_are_positions(ranked)
+    ranks_are_positions(ranked)
     if two.has(next) and not one.has(next) {
       due_is_given(
         caps,

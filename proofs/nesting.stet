@@ -17,10 +17,10 @@ pub proof fn fits_unless_limited(caps: Caps, picks: [Candidate], candidate: Cand
   rules.full_category_blocks(caps, picks, candidate, limit_of(caps, picks, candidate))
 }
 
-pub proof fn places_are_positions(ranked: [Candidate]) {
+pub proof fn ranks_are_positions(ranked: [Candidate]) {
   require has_no_repeats(ranked)
 
-  claim every place, candidate in ranked { place_of(ranked, candidate) == place }
+  claim every rank, candidate in ranked { rank_of(ranked, candidate) == rank }
 }
 
 pub proof fn filtering_keeps_order(ranked: [Candidate], kept: [Candidate]) {
@@ -34,10 +34,10 @@ pub proof fn filtering_keeps_order(ranked: [Candidate], kept: [Candidate]) {
   }
 
   prove has_no_repeats(part)
-  places_are_positions(ranked)
-  places_are_positions(part)
+  ranks_are_positions(ranked)
+  ranks_are_positions(part)
   prove every j in 0..part.size {
-    every i in 0..j { place_of(ranked, part[i]) < place_of(ranked, part[j]) }
+    every i in 0..j { rank_of(ranked, part[i]) < rank_of(ranked, part[j]) }
   }
 }
 
@@ -51,7 +51,7 @@ pub proof fn picks_are_in_order(caps: Caps, reserves: Reserves, ranked: [Candida
   }
 
   filtering_keeps_order(ranked, after_rounds(caps, reserves, ranked, 0))
-  places_are_positions(picks)
+  ranks_are_positions(picks)
 }
 
 pub spec fn are_alike(one: [Candidate], two: [Candidate]) -> Bool {

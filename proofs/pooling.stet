@@ -247,7 +247,7 @@ proof fn runners_up_are_safe(
       }
     }
   } by {
-    ahead = ranked[runner_up.place]
+    ahead = ranked[runner_up.rank]
     prove ranking.has(ahead) and reserve_rules.precedes(ranking, ahead, candidate)
     reserve_rules.is_outdone(caps, reserves, ranking, ranked, ahead, candidate, category)
   }

@@ -249,8 +249,8 @@ proof fn stable_sorts_differ_in_ties<T>(
 
   prove rules.is_reordering(first, last)
 
-  reserve_rules.places_are_positions(first)
-  reserve_rules.places_are_positions(last)
+  reserve_rules.ranks_are_positions(first)
+  reserve_rules.ranks_are_positions(last)
 }
 
 proof fn any_sort_keeps_leads<T>(
@@ -272,5 +272,5 @@ proof fn any_sort_keeps_leads<T>(
 
   prove rules.is_reordering(first, order)
 
-  reserve_rules.places_are_positions(order)
+  reserve_rules.ranks_are_positions(order)
 }

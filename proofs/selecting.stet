@@ -41,7 +41,7 @@ spec fn Shortlist.has_limits_of(self, walk: Walk, ranking: [Candidate], caps: Ca
 }
 
 // The picks before this position are ahead of the item, and the rest are behind it.
-spec fn is_turn_of(item: Candidate, at: Int, picks: [Candidate], ranking: [Candidate]) -> Bool {
+spec fn is_split_by(item: Candidate, at: Int, picks: [Candidate], ranking: [Candidate]) -> Bool {
   0 <= at <= picks.size
     and every place, pick in picks { precedes(ranking, item, pick) == (place >= at) }
 }
@@ -87,7 +87,7 @@ spec fn Shortlist.has_true_counts(self, picks: [Candidate], ranking: [Candidate]
   every item in ranking {
     if item.index < @item_count() and @exclusions.limit_on(item.index) is some(limit) {
       at = @ahead_counts.get(item.index) else limit.filled_by.size
-      is_turn_of(item, at, members_of(picks, limit.category), ranking)
+      is_split_by(item, at, members_of(picks, limit.category), ranking)
     }
   }
 }
@@ -180,7 +180,7 @@ proof fn counts_are_true<T>(
 
   claim list.has_true_counts(walk.picks, ranking)
 
-  reserve_rules.places_are_positions(ranking)
+  reserve_rules.ranks_are_positions(ranking)
   prove every a in ranking {
     every b in ranking {
       a == b or ties.ranks_above(items, is_better, a.index, b.index) == precedes(ranking, a, b)
@@ -189,7 +189,7 @@ proof fn counts_are_true<T>(
 
   prove every item in ranking {
     if list.exclusions.limit_on(item.index) is some(limit) {
-      is_turn_of(
+      is_split_by(
         item,
         list.ahead_counts[item.index],
         members_of(walk.picks, limit.category),
@@ -257,7 +257,7 @@ proof fn limits_are_true(
         not precedes(ranking, item, pick) or not is_in(item, needy_category(reserves, picks, pick))
       }
 
-      prove is_turn_of(item, at, members, ranking)
+      prove is_split_by(item, at, members, ranking)
       prove list.filled_ahead_of(item.index) == found.filled_by[..at]
       prove list.filled_behind(item.index) == found.filled_by[at..]
       tail_is_behind(item, at, picks, found.category, ranking)
@@ -274,7 +274,7 @@ proof fn tail_is_behind(
 ) {
   spec members = members_of(picks, category)
 
-  require rules.has_no_repeats(picks), is_turn_of(item, at, members, ranking)
+  require rules.has_no_repeats(picks), is_split_by(item, at, members, ranking)
 
   claim every pick in picks {
     members.map(each => each.index)[at..].has(pick.index)
@@ -345,14 +345,14 @@ proof fn reasons_are_true(list: Shortlist, walk: Walk, ranking: [Candidate], cap
 
   claim list.has_true_reasons(ranking, caps)
 
-  prove every turn, item in ranking {
+  prove every rank, item in ranking {
     if list.exclusions.limit_on(item.index) is some(limit) {
       cap_of(caps, limit.category) == limit.cap
-        and limit.filled_by == indexes_in(plain_picks(caps, ranking[..turn]), limit.category)
+        and limit.filled_by == indexes_in(plain_picks(caps, ranking[..rank]), limit.category)
     }
   } by {
     if list.exclusions.limit_on(item.index) is some(found) {
-      rules.innermost_was_full(caps, ranking, turn, found.category.size)
+      rules.innermost_was_full(caps, ranking, rank, found.category.size)
     }
   }
 }

@@ -4,7 +4,7 @@ part of walk
 
 spec fn marks(is_picked: [Bool], ranked: [Candidate], picks: [Candidate]) -> Bool {
   is_picked.size == ranked.size
-    and every place, candidate in ranked { is_picked[place] == picks.has(candidate) }
+    and every rank, candidate in ranked { is_picked[rank] == picks.has(candidate) }
 }
 
 // The picks are some of the candidates, and `is_picked` says which.
@@ -38,21 +38,21 @@ spec fn has_entered(
   }
 }
 
-// Each category that the candidate at this place contends for has a runner-up that's no worse.
+// Each category that the candidate at this rank contends for has a runner-up that's no worse.
 spec fn is_covered(
   runners_up: Map<List<Text>, RunnerUp>,
   ranked: [Candidate],
-  place: Int,
+  rank: Int,
   picks: [Candidate],
   caps: Caps,
   reserves: Reserves,
 ) -> Bool {
-  other = ranked.get(place) else return true
+  other = ranked.get(rank) else return true
   limit = limit_of(caps, picks, other)
   not is_full(caps, picks, limit) or every category: List<Text> {
     if is_contender(caps, picks, other, category)
         and (category.size == limit.size or reserve_of(reserves, category) > 0) {
-      runners_up.get(category) is some(runner_up) and runner_up.place <= place
+      runners_up.get(category) is some(runner_up) and runner_up.rank <= rank
     }
   }
 }
@@ -68,7 +68,7 @@ spec fn Walk.has_no_runner_up(self, pick: Candidate, from: Int) -> Bool {
 spec fn Walk.is_best_from(self, pick: Candidate, from: Int, best: RunnerUp) -> Bool {
   every depth in 0..=pick.path.size {
     if depth >= from and @runners_up.get(pick.path[..depth]) is some(other) {
-      best.place <= other.place
+      best.rank <= other.rank
     }
   }
 }
@@ -131,8 +131,8 @@ spec fn Walk.is_ready_to_pair(self, ranked: [Candidate], caps: Caps, reserves: R
   is_contest(caps, reserves, ranked)
     and identical(@picks, picks_of(caps, reserves, ranked))
     and @knows_runners_up(ranked, caps)
-    and every place in 0..ranked.size {
-      is_covered(@runners_up, ranked, place, @picks, caps, reserves)
+    and every rank in 0..ranked.size {
+      is_covered(@runners_up, ranked, rank, @picks, caps, reserves)
     }
 }
 
@@ -221,7 +221,7 @@ proof fn rival_is_covered(
 
   claim 0 <= depth <= pick.path.size
     and walk.runners_up.get(pick.path[..depth]) is some(runner_up)
-    and runner_up.place <= reserve_rules.place_of(ranked, rival)
+    and runner_up.rank <= reserve_rules.rank_of(ranked, rival)
 
   limit = limit_of(caps, walk.picks, rival)
   shared = reserve_rules.shared_needy_category(reserves, walk.picks, pick, rival)
@@ -231,7 +231,7 @@ proof fn rival_is_covered(
   prove is_covered(
     walk.runners_up,
     ranked,
-    reserve_rules.place_of(ranked, rival),
+    reserve_rules.rank_of(ranked, rival),
     walk.picks,
     caps,
     reserves,
@@ -258,10 +258,10 @@ proof fn choice_is_true(
 
   picks = walk.picks
   category = pick.path[..source]
-  prove is_placed(best, ranked)
-  chosen = ranked[best.place]
+  prove has_true_rank(best, ranked)
+  chosen = ranked[best.rank]
   prove is_contender(caps, picks, chosen, category)
-  reserve_rules.places_are_positions(ranked)
+  reserve_rules.ranks_are_positions(ranked)
   reserve_rules.nested(chosen, limit_of(caps, picks, chosen), category)
   reserve_rules.nested(pick, pick.path[..stop], category)
   prove reserve_rules.is_rival(caps, picks, chosen, pick)
@@ -275,7 +275,7 @@ proof fn choice_is_true(
   prove shared.size >= stop
   prove not walk.has_no_runner_up(pick, shared.size)
   prove shared.size == stop
-  prove best.place <= reserve_rules.place_of(ranked, first)
+  prove best.rank <= reserve_rules.rank_of(ranked, first)
   prove first == chosen
 }
 
@@ -307,15 +307,14 @@ proof fn pairs_are_recorded(
 }
 
 proof fn line_is_in_order(line: [RunnerUp], ranked: [Candidate]) {
-  require has_no_repeats(ranked), every each in line { is_placed(each, ranked) }
-  require line.sorted((a, b) => a.place < b.place),
-    every j in 1..line.size { line[j - 1] != line[j] }
+  require has_no_repeats(ranked), every each in line { has_true_rank(each, ranked) }
+  require line.sorted((a, b) => a.rank < b.rank), every j in 1..line.size { line[j - 1] != line[j] }
 
   claim follows_order(line.map(each => each.index), ranked)
 
-  prove every j in 1..line.size { line[j - 1].place < line[j].place }
+  prove every j in 1..line.size { line[j - 1].rank < line[j].rank }
   prove every j in 0..line.size {
-    every i in 0..j { line[i].place < line[j].place }
+    every i in 0..j { line[i].rank < line[j].rank }
   }
 }
 
@@ -327,7 +326,7 @@ proof fn runners_up_are_blocked(walk: Walk, ranked: [Candidate], caps: Caps) {
   prove every category, runner_up in walk.runners_up {
     rules.is_blocked(caps, walk.picks, category)
   } by {
-    limit = limit_of(caps, walk.picks, ranked[runner_up.place])
+    limit = limit_of(caps, walk.picks, ranked[runner_up.rank])
     prove identical(category[..limit.size], limit)
   }
 }
