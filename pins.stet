@@ -2,6 +2,13 @@
 //
 // A pin only changes the ranking. So the picks, the replacements and the reasons are found as they
 // always are, and a pin can be used just if its item is then picked.
+//
+// The ranking is changed in two ways, and both are needed:
+// - Each item is wrapped in an Entry, and compared by `outranks`. Every comparison then puts the
+//   pins first, whether it's for a sort, to turn an item away, to find a tie or to split a limit.
+// - The pool is given the Pins too, and moves them to the front if its sort hasn't. A sort doesn't
+//   compare every pair, so if the caller's comparison is inconsistent, as it is with a NaN, a pin
+//   can end up behind another item. It would then be refused, though it could be used.
 
 import ./rules { has_no_repeats, turn_in }
 import ./walk { Candidate }
@@ -15,10 +22,10 @@ pub fn Pins.of(given: [Int]) -> Pins {
   Pins { indexes: Set.of(given) }
 }
 
-// Returns an item's position among the pins. All that aren't pinned share the turn after the last.
+// An item's turn is its position among the pins. All that aren't pinned share the turn after those.
 fn Pins.turn_of(self, index: Size) -> Size { @indexes.position(index) else @indexes.size }
 
-// Given an inconsistent comparison, a sort may misplace any candidate, even one that's pinned.
+// Whether a sort has left a pinned candidate behind one that it outranks.
 // This is inline so that the proof that nothing panics can use what the pool knows of the indexes.
 pub inline fn Pins.is_any_out_of_order(
   self,

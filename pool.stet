@@ -20,7 +20,7 @@ import ./walk { Candidate, Walk }
 type Pool { candidates: List<Candidate> = [], walk: Walk = Walk.empty(), pins: Pins = Pins {} }
 
 // Returns a walk that has the same picks and replacements as one over all the items. `is_ahead`
-// has to put the pins first.
+// has to put the pins first, and pins.stet says why they're passed as well.
 pub fn walk_best(
   item_count: Size,
   is_ahead: fn(Size, Size) -> Bool,

@@ -17,19 +17,23 @@ internal spec fn lists_the_items<T>(
     })
 }
 
-// Whether a ranking has each item once, with better items first and ties in the policy's order.
-internal spec fn is_stable_sort<T>(
+// Whether a ranking has each item once. The pinned items are first, in the order of their turns.
+// The others follow with the better ones first, and ties in the policy's order.
+internal spec fn is_pinned_sort<T>(
   ranking: [Candidate],
   items: [T],
   is_better: pure fn(T, T) -> Bool,
   categories: pure fn(T) -> List<Text>,
+  pins: [Int],
   ties: Ties,
 ) -> Bool {
   lists_the_items(ranking, items, categories) and every j in 0..ranking.size {
     every i in 0..j {
       first = ranking[i].index
       second = ranking[j].index
-      if is_better(items[first], items[second]) != is_better(items[second], items[first]) {
+      if pins.has(first) or pins.has(second) {
+        turn_in(pins, first) < turn_in(pins, second)
+      } else if is_better(items[first], items[second]) != is_better(items[second], items[first]) {
         is_better(items[first], items[second])
       } else if ties is :later_wins {
         first > second
@@ -38,6 +42,16 @@ internal spec fn is_stable_sort<T>(
       }
     }
   }
+}
+
+internal spec fn is_stable_sort<T>(
+  ranking: [Candidate],
+  items: [T],
+  is_better: pure fn(T, T) -> Bool,
+  categories: pure fn(T) -> List<Text>,
+  ties: Ties,
+) -> Bool {
+  is_pinned_sort(ranking, items, is_better, categories, [], ties)
 }
 
 // No category has more picks than its cap.
@@ -231,8 +245,21 @@ internal spec fn Shortlist.has_true_reasons(self, ranking: [Candidate], caps: Ca
   }
 }
 
-// Whether the comparison is consistent, and these are the stable sorts in which the earlier and the
+// Whether the comparison is consistent, and these are the pinned sorts in which the earlier and the
 // later of two equal items win.
+internal spec fn are_both_pinned_sorts<T>(
+  first: [Candidate],
+  last: [Candidate],
+  items: [T],
+  is_better: pure fn(T, T) -> Bool,
+  categories: pure fn(T) -> List<Text>,
+  pins: [Int],
+) -> Bool {
+  is_strict_weak_order(first, (a, b) => is_above(a.index, b.index, items, is_better))
+    and is_pinned_sort(first, items, is_better, categories, pins, :earlier_wins)
+    and is_pinned_sort(last, items, is_better, categories, pins, :later_wins)
+}
+
 internal spec fn are_both_stable_sorts<T>(
   first: [Candidate],
   last: [Candidate],
@@ -240,9 +267,7 @@ internal spec fn are_both_stable_sorts<T>(
   is_better: pure fn(T, T) -> Bool,
   categories: pure fn(T) -> List<Text>,
 ) -> Bool {
-  is_strict_weak_order(first, (a, b) => is_above(a.index, b.index, items, is_better))
-    and is_stable_sort(first, items, is_better, categories, :earlier_wins)
-    and is_stable_sort(last, items, is_better, categories, :later_wins)
+  are_both_pinned_sorts(first, last, items, is_better, categories, [])
 }
 
 // Whether an order has each item once, with better items first and ties in any order.
@@ -304,48 +329,6 @@ internal spec fn is_deciding<T>(
           }
       }
     }
-}
-
-// Whether a ranking has the pinned items in the order of their first pins, and then a stable sort
-// of the others.
-internal spec fn is_pinned_sort<T>(
-  ranking: [Candidate],
-  items: [T],
-  is_better: pure fn(T, T) -> Bool,
-  categories: pure fn(T) -> List<Text>,
-  pins: [Int],
-  ties: Ties,
-) -> Bool {
-  lists_the_items(ranking, items, categories) and every j in 0..ranking.size {
-    every i in 0..j {
-      first = ranking[i].index
-      second = ranking[j].index
-      if pins.has(first) or pins.has(second) {
-        turn_in(pins, first) < turn_in(pins, second)
-      } else if is_better(items[first], items[second]) != is_better(items[second], items[first]) {
-        is_better(items[first], items[second])
-      } else if ties is :later_wins {
-        first > second
-      } else {
-        first < second
-      }
-    }
-  }
-}
-
-// Whether the comparison is consistent, and these are the pinned sorts in which the earlier and the
-// later of two equal items win.
-internal spec fn are_both_pinned_sorts<T>(
-  first: [Candidate],
-  last: [Candidate],
-  items: [T],
-  is_better: pure fn(T, T) -> Bool,
-  categories: pure fn(T) -> List<Text>,
-  pins: [Int],
-) -> Bool {
-  is_strict_weak_order(first, (a, b) => is_above(a.index, b.index, items, is_better))
-    and is_pinned_sort(first, items, is_better, categories, pins, :earlier_wins)
-    and is_pinned_sort(last, items, is_better, categories, pins, :later_wins)
 }
 
 // Each pinned item is picked, and only those that were pinned before it are listed before it.

@@ -130,7 +130,7 @@ pub spec fn only(ranked: [Candidate], kept: [Candidate]) -> [Candidate] {
   ranked.filter(candidate => kept.has(candidate))
 }
 
-// The position of an item's first pin, which is after the last if it has none.
+// An item's turn is the position of its first pin, which is after the last if it has none.
 pub spec fn turn_in(pins: [Int], index: Int) -> Int { pins.find(index) else pins.size }
 
 // Whether the item at index a is strictly better than the one at index b.
