@@ -245,6 +245,31 @@ internal spec fn Shortlist.has_true_reasons(self, ranking: [Candidate], caps: Ca
   }
 }
 
+// What `:refuse` promises of a call that fails with this Tie, or with none. A refusal names a tie
+// that really changes the outcome. Otherwise no way of breaking ties would.
+internal spec fn is_true_verdict<T>(
+  refused: Tie?,
+  items: [T],
+  is_better: pure fn(T, T) -> Bool,
+  categories: pure fn(T) -> List<Text>,
+  caps: Caps,
+  reserves: Reserves,
+) -> Bool {
+  every first: List<Candidate> {
+    every last: List<Candidate> {
+      if are_both_stable_sorts(first, last, items, is_better, categories) {
+        if refused is some(tie) {
+          is_deciding(tie, first, items, is_better, caps, reserves)
+            and not have_same_outcome(caps, reserves, first, last)
+        } else {
+          no_tie_matters(first, items, is_better, categories, caps, reserves)
+            and have_same_outcome(caps, reserves, first, last)
+        }
+      }
+    }
+  }
+}
+
 // Whether the comparison is consistent, and these are the pinned sorts in which the earlier and the
 // later of two equal items win.
 internal spec fn are_both_pinned_sorts<T>(

@@ -74,6 +74,8 @@ pub fn select<T>(
   caps: Caps,
   ties: Ties = :earlier_wins,
 ) -> Shortlist fails Tie {
+  spec refused = if fails Tie(tie) { some(tie) } else { none }
+
   claim if ties is not :refuse { succeeds }
   claim if succeeds {
     result.item_count() == items.size
@@ -91,19 +93,8 @@ pub fn select<T>(
     }
   }
 
-  // A refusal names a tie that really changes the outcome. Otherwise no way of breaking ties would.
-  claim every first: List<Candidate> {
-    every last: List<Candidate> {
-      if ties is :refuse and are_both_stable_sorts(first, last, items, is_better, categories) {
-        if fails Tie { earlier, later } {
-          is_deciding(Tie { earlier, later }, first, items, is_better, caps, Reserves.empty())
-            and not have_same_outcome(caps, Reserves.empty(), first, last)
-        } else {
-          no_tie_matters(first, items, is_better, categories, caps, Reserves.empty())
-            and have_same_outcome(caps, Reserves.empty(), first, last)
-        }
-      }
-    }
+  claim if ties is :refuse {
+    is_true_verdict(refused, items, is_better, categories, caps, Reserves.empty())
   }
 
   // The candidates that are held at any one time are never many more than the picks.
@@ -130,6 +121,8 @@ pub fn select_with_reserves<T>(
 ) -> Shortlist fails Overbooked | Tie {
   require (reserves.get([]) else 0) == 0
 
+  spec refused = if fails Tie(tie) { some(tie) } else { none }
+
   claim if Reserves.within(caps, reserves) returns _ and ties is not :refuse { succeeds }
   claim if succeeds {
     result.item_count() == items.size
@@ -145,20 +138,8 @@ pub fn select_with_reserves<T>(
     }
   }
 
-  claim if Reserves.within(caps, reserves) returns checked {
-    every first: List<Candidate> {
-      every last: List<Candidate> {
-        if ties is :refuse and are_both_stable_sorts(first, last, items, is_better, categories) {
-          if fails Tie { earlier, later } {
-            is_deciding(Tie { earlier, later }, first, items, is_better, caps, checked)
-              and not have_same_outcome(caps, checked, first, last)
-          } else {
-            no_tie_matters(first, items, is_better, categories, caps, checked)
-              and have_same_outcome(caps, checked, first, last)
-          }
-        }
-      }
-    }
+  claim if ties is :refuse and Reserves.within(caps, reserves) returns checked {
+    is_true_verdict(refused, items, is_better, categories, caps, checked)
   }
 
   claim before Walk.over(held, _, _) { held.size <= 10 * caps.total + reserves.size + 1 }
@@ -334,6 +315,7 @@ fn select_within<T>(
   ties: Ties,
 ) -> Shortlist fails Tie {
   spec is_booked = has_room(caps, reserves)
+  spec refused = if fails Tie(tie) { some(tie) } else { none }
 
   claim if ties is not :refuse { succeeds }
   claim if is_booked and succeeds {
@@ -352,20 +334,8 @@ fn select_within<T>(
     }
   }
 
-  claim every first: List<Candidate> {
-    every last: List<Candidate> {
-      if is_booked
-          and ties is :refuse
-          and are_both_stable_sorts(first, last, items, is_better, categories) {
-        if fails Tie { earlier, later } {
-          is_deciding(Tie { earlier, later }, first, items, is_better, caps, reserves)
-            and not have_same_outcome(caps, reserves, first, last)
-        } else {
-          no_tie_matters(first, items, is_better, categories, caps, reserves)
-            and have_same_outcome(caps, reserves, first, last)
-        }
-      }
-    }
+  claim if is_booked and ties is :refuse {
+    is_true_verdict(refused, items, is_better, categories, caps, reserves)
   }
 
   claim before Walk.over(held, _, _) {
@@ -499,25 +469,19 @@ fn refuse_deciding_tie<T>(
 ) fails Tie {
   require walk.replacements.all((pick, replacement) => max(pick, replacement) < items.size)
 
+  spec refused = if fails Tie(tie) { some(tie) } else { none }
+  spec is_true_walk = every first: List<Candidate> {
+    if is_stable_sort(first, items, is_better, categories, :earlier_wins) {
+      walk.agrees_with(first, caps, reserves)
+    }
+  }
+
   claim before Walk.over(held, _, _) {
     not has_room(caps, reserves) or held.size <= pool_bound(caps.total, reserves) + 1
   }
 
-  claim every first: List<Candidate> {
-    every last: List<Candidate> {
-      if has_room(caps, reserves)
-          and walk.knows_members()
-          and walk.agrees_with(first, caps, reserves)
-          and are_both_stable_sorts(first, last, items, is_better, categories) {
-        if fails Tie { earlier, later } {
-          is_deciding(Tie { earlier, later }, first, items, is_better, caps, reserves)
-            and not have_same_outcome(caps, reserves, first, last)
-        } else {
-          no_tie_matters(first, items, is_better, categories, caps, reserves)
-            and have_same_outcome(caps, reserves, first, last)
-        }
-      }
-    }
+  claim if has_room(caps, reserves) and walk.knows_members() and is_true_walk {
+    is_true_verdict(refused, items, is_better, categories, caps, reserves)
   }
 
   other_way = walk_items(items, is_better, categories, caps, pins, reserves, :later_wins)
@@ -526,7 +490,7 @@ fn refuse_deciding_tie<T>(
     verdict_is_true(deciding, walk, other_way, items, is_better, categories, caps, reserves)
   }
 
-  if deciding is some(tie) { fail tie }
+  if deciding is some(found) { fail found }
 }
 
 fn walk_items<T>(
