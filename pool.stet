@@ -148,21 +148,8 @@ fn Pool.is_behind_runner_up(
 
 // Puts the candidates in order, and drops those that can't be needed.
 fn Pool.trim(edit self, is_ahead: fn(Size, Size) -> Bool, caps: Caps, reserves: Reserves) {
-  spec was_sound = has_room(caps, reserves) and (old self).is_sound(caps)
-
-  claim if was_sound {
-    @is_sound(caps)
-      and @candidates.size <= 2 * @walk.picks.size + reserves.places.size
-      and old @walk.picks.size <= @walk.picks.size
-      and is_complete(caps, @walk.picks, old @candidates)
-      and every path: List<Text> {
-        if is_blocked(caps, old @walk.picks, path) { is_blocked(caps, @walk.picks, path) }
-      }
-  }
-
+  claim @is_trim_of(old self, caps, reserves)
   claim before Walk.over(held, _, _) { held.size == old @candidates.size }
-  claim @walk.names_only(old @candidates)
-  claim every candidate in @candidates + @walk.picks { (old @candidates).has(candidate) }
   claim every ranking: List<Candidate> {
     @is_safe_trim_of(old @candidates, ranking, is_ahead, caps, reserves)
   }
@@ -200,19 +187,8 @@ fn Pool.trim(edit self, is_ahead: fn(Size, Size) -> Bool, caps: Caps, reserves: 
 fn Pool.keep_needed(edit self, is_ahead: fn(Size, Size) -> Bool, caps: Caps, reserves: Reserves) {
   spec was_sound = has_room(caps, reserves) and (old self).is_sound(caps)
 
-  claim if was_sound {
-    @is_sound(caps)
-      and @candidates.size <= 2 * @walk.picks.size + reserves.places.size
-      and old @walk.picks.size <= @walk.picks.size
-      and is_complete(caps, @walk.picks, old @candidates)
-      and every path: List<Text> {
-        if is_blocked(caps, old @walk.picks, path) { is_blocked(caps, @walk.picks, path) }
-      }
-  }
-
+  claim @is_trim_of(old self, caps, reserves)
   claim before Walk.over(held, _, _) { held.size == old @candidates.size }
-  claim @walk.names_only(old @candidates)
-  claim every candidate in @candidates + @walk.picks { (old @candidates).has(candidate) }
   claim if (old @candidates).sorted((a, b) => is_ahead(a.index, b.index)) {
     every ranking: List<Candidate> {
       @is_safe_trim_of(old @candidates, ranking, is_ahead, caps, reserves)
