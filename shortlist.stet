@@ -5,7 +5,8 @@
 
 pub module
 
-part promises, proofs/selecting, proofs/refusing, proofs/pinning
+part selecting, answering, pinning, promises
+part proofs/answering, proofs/refusing, proofs/pinning
 
 import ./caps as caps_module
 import ./exclusions { Exclusions }
@@ -207,337 +208,6 @@ pub fn select_with_pins<T>(
     _ = select_pinned(items, is_better, categories, caps, pins, allowed, :earlier_wins)
     fail tie
   }
-}
-
-fn select_pinned<T>(
-  items: [T],
-  is_better: pure fn(T, T) -> Bool,
-  categories: pure fn(T) -> List<Text>,
-  caps: Caps,
-  pins: [Int],
-  reserves: Reserves,
-  ties: Ties,
-) -> Shortlist fails BadPin | Tie {
-  spec is_booked = has_room(caps, reserves)
-
-  claim if ties is not :refuse { succeeds or fails BadPin }
-  claim if is_booked and succeeds {
-    result.begins_with(pins)
-      and result.item_count() == items.size
-      and result.keeps_caps(items, categories, caps)
-      and result.accounts_for(items, categories, caps)
-  }
-
-  claim every ranking: List<Candidate> {
-    if is_booked and is_pinned_sort(ranking, items, is_better, categories, pins, ties) {
-      if fails BadPin { index, .. } {
-        is_first_bad_pin(index, pins, ranking, caps, reserves)
-      } else {
-        fails
-          or (can_pin(pins, pins.size, ranking, caps, reserves)
-            and result.is_true_to(ranking, caps, reserves))
-      }
-    }
-  }
-
-  claim every first: List<Candidate> {
-    every last: List<Candidate> {
-      if is_booked
-          and ties is :refuse
-          and are_both_pinned_sorts(first, last, items, is_better, categories, pins) {
-        (fails Tie) == not have_same_outcome(caps, reserves, first, last)
-      }
-    }
-  }
-
-  claim before Walk.over(held, _, _) {
-    not has_room(caps, reserves) or held.size <= pool_bound(caps.total, reserves) + 1
-  }
-
-  pinned = Pins.of(pins)
-  entries = pinned.entries_of(items)
-  proof entries_rank_pins_first(entries, items, is_better, categories, pinned, pins)
-  list = select_within(
-    entries,
-    (a, b) => outranks(a, b, is_better),
-    entry => categories(entry.item),
-    caps,
-    pinned,
-    reserves,
-    ties,
-  )
-
-  proof if is_booked {
-    entries_stand_for_items(list, entries, items, categories, caps, pinned)
-    pins_are_judged(list, items, is_better, categories, caps, pinned, pins, reserves, ties)
-  }
-
-  refuse_bad_pin(list, pinned)
-  list
-}
-
-// Fails unless the picks begin with the pinned items.
-fn refuse_bad_pin(list: Shortlist, pins: Pins) fails BadPin {
-  spec order = pins.indexes.keys()
-
-  claim if fails BadPin { index, .. } {
-    any place, pin in order {
-      pin == index and list.leads_with(order, place) and not list.leads_with(order, place + 1)
-    }
-  } else {
-    list.leads_with(order, order.size)
-  }
-
-  for place, index in pins.indexes.keys() {
-    invariant list.leads_with(pins.indexes.keys(), place)
-
-    if not (0 <= index < list.item_count()) { fail BadPin { index, reason: :no_such_item } }
-    if list.picks.get(place)?.index != index {
-      fail BadPin { index, reason: list.problem_with(index) }
-    }
-  }
-}
-
-// Only earlier pins are ahead of a pinned item, so any other picks in its limit are reserved.
-fn Shortlist.problem_with(self, pin: Size) -> PinProblem {
-  behind = @filled_behind(pin)
-  if behind.is_empty() and @excluded_by(pin) is some(limit) { return :over_cap(limit) }
-  :reserved_for(Set.of(behind.filter_map(pick => @needy_categories.get(pick))).keys())
-}
-
-fn select_within<T>(
-  items: [T],
-  is_better: pure fn(T, T) -> Bool,
-  categories: pure fn(T) -> List<Text>,
-  caps: Caps,
-  pins: Pins,
-  reserves: Reserves,
-  ties: Ties,
-) -> Shortlist fails Tie {
-  spec is_booked = has_room(caps, reserves)
-  spec refused = if fails Tie(tie) { some(tie) } else { none }
-
-  claim if ties is not :refuse { succeeds }
-  claim if is_booked and succeeds {
-    result.item_count() == items.size
-      and result.keeps_caps(items, categories, caps)
-      and result.accounts_for(items, categories, caps)
-  }
-
-  claim if is_booked and succeeds {
-    every ranking: List<Candidate> {
-      if is_stable_sort(ranking, items, is_better, categories, ties) {
-        result.is_true_to(ranking, caps, reserves)
-          and (not reserves.is_empty()
-            or (result.has_plain_picks(ranking, caps) and result.has_true_reasons(ranking, caps)))
-      }
-    }
-  }
-
-  claim if is_booked and ties is :refuse {
-    is_true_verdict(refused, items, is_better, categories, caps, reserves)
-  }
-
-  claim before Walk.over(held, _, _) {
-    not has_room(caps, reserves) or held.size <= pool_bound(caps.total, reserves) + 1
-  }
-
-  claim if is_booked and succeeds and ties is not :refuse {
-    every Walk.over(held, _, _) returned _ {
-      held.size <= pool_bound(result.picks.size, reserves) + 1
-    }
-  }
-
-  walk = walk_items(items, is_better, categories, caps, pins, reserves, ties)
-
-  // So the `require` clauses of the calls below can't fail.
-  prove walk.picks.all(pick => pick.index < items.size)
-    and walk.replacements.all((pick, replacement) => max(pick, replacement) < items.size)
-
-  if ties is :refuse {
-    refuse_deciding_tie(walk, items, is_better, categories, caps, pins, reserves)
-  }
-
-  found = Exclusions.find(items.size, index => categories(items[index]), walk, caps)
-  prove if is_booked { found is not none }  // So the panic can't be reached.
-  limits = found else panic("an item that fits was left out")
-
-  // So the picks that are compared with each item are all in range.
-  proof if is_booked { limits_are_in_range(limits, walk, items.size) }
-
-  ahead_counts = if reserves.is_empty() {
-    List<Size>()
-  } else {
-    ahead_counts_of(limits, items, is_better, ties)
-  }
-
-  spec final = walk
-  list = Shortlist {
-    picks: walk.picks.map(pick => {
-      Pick { index: pick.index, replacement: walk.replacements.get(pick.index) }
-    }),
-    waiting: walk.waiting,
-    shortfalls: shortfalls_of(walk, reserves),
-    needy_categories: needy_categories_of(walk, reserves),
-    exclusions: limits,
-    ahead_counts,
-  }
-
-  prove list.reports(final)
-  proof if is_booked { caps_are_kept(list, final, items, categories, caps) }
-  prove every ranking: List<Candidate> {
-    if is_booked and is_stable_sort(ranking, items, is_better, categories, ties) {
-      list.is_true_to(ranking, caps, reserves)
-        and (not reserves.is_empty()
-          or (list.has_plain_picks(ranking, caps) and list.has_true_reasons(ranking, caps)))
-    }
-  } by {
-    prove list.has_limits_of(final, ranking, caps)
-    if not reserves.is_empty() {
-      counts_are_true(list, final, ranking, items, is_better, categories, caps, reserves, ties)
-    }
-
-    answer_is_true(list, final, ranking, caps, reserves)
-  }
-
-  list
-}
-
-// This is inline so that the proof that nothing panics can use what the caller knows of the limits.
-inline fn ahead_counts_of<T>(
-  limits: Exclusions,
-  items: [T],
-  is_better: pure fn(T, T) -> Bool,
-  ties: Ties,
-) -> List<Size> {
-  claim result.size == limits.item_count() and are_splits(result, limits, items, is_better, ties)
-
-  var counts = List<Size>()
-  counts.reserve(limits.item_count())
-  for index in 0..limits.item_count() {
-    invariant counts.size == index and are_splits(counts, limits, items, is_better, ties)
-
-    if limits.limit_on(index) is some(limit) {
-      counts.push(ties.count_ahead(items, is_better, limit.filled_by, index))
-    } else {
-      counts.push(0)
-    }
-  }
-
-  counts
-}
-
-fn shortfalls_of(walk: Walk, reserves: Reserves) -> List<Shortfall> {
-  claim if walk.knows_members() { are_shortfalls(result, walk.picks, reserves) }
-
-  counts = reserves.places.map((category, reserved) => {
-    Shortfall { category, reserved, picked: walk.picks_in(category).size }
-  })
-
-  counts.filter(each => each.picked < each.reserved)
-}
-
-fn needy_categories_of(walk: Walk, reserves: Reserves) -> Map<Size, List<Text>> {
-  spec is_sound = walk.knows_members() and rules.has_no_repeats(walk.picks)
-
-  claim if is_sound {
-    are_needy_categories(result, walk.picks, walk.picks, reserves)
-  }
-
-  var needy_categories = Map<Size, List<Text>>()
-  for done, pick in walk.picks {
-    invariant if walk.knows_members() and rules.has_no_repeats(walk.picks) {
-      are_needy_categories(needy_categories, walk.picks[..done], walk.picks, reserves)
-    }
-
-    category = walk.needing(pick, reserves)
-    if not category.is_empty() { needy_categories[pick.index] = category }
-  }
-
-  needy_categories
-}
-
-// Fails if a tie decided any of this walk's picks or replacements.
-fn refuse_deciding_tie<T>(
-  walk: Walk,
-  items: [T],
-  is_better: pure fn(T, T) -> Bool,
-  categories: pure fn(T) -> List<Text>,
-  caps: Caps,
-  pins: Pins,
-  reserves: Reserves,
-) fails Tie {
-  require walk.replacements.all((pick, replacement) => max(pick, replacement) < items.size)
-
-  spec refused = if fails Tie(tie) { some(tie) } else { none }
-  spec is_true_walk = every first: List<Candidate> {
-    if is_stable_sort(first, items, is_better, categories, :earlier_wins) {
-      walk.agrees_with(first, caps, reserves)
-    }
-  }
-
-  claim before Walk.over(held, _, _) {
-    not has_room(caps, reserves) or held.size <= pool_bound(caps.total, reserves) + 1
-  }
-
-  claim if has_room(caps, reserves) and walk.knows_members() and is_true_walk {
-    is_true_verdict(refused, items, is_better, categories, caps, reserves)
-  }
-
-  other_way = walk_items(items, is_better, categories, caps, pins, reserves, :later_wins)
-  deciding = find_deciding(items, is_better, categories, reserves, walk, other_way)
-  proof if has_room(caps, reserves) and walk.knows_members() {
-    verdict_is_true(deciding, walk, other_way, items, is_better, categories, caps, reserves)
-  }
-
-  if deciding is some(found) { fail found }
-}
-
-fn walk_items<T>(
-  items: [T],
-  is_better: pure fn(T, T) -> Bool,
-  categories: pure fn(T) -> List<Text>,
-  caps: Caps,
-  pins: Pins,
-  reserves: Reserves,
-  ties: Ties,
-) -> Walk {
-  spec is_booked = has_room(caps, reserves)
-
-  claim result.is_in_range(items.size)
-  claim before Walk.over(held, _, _) {
-    not has_room(caps, reserves) or held.size <= pool_bound(caps.total, reserves) + 1
-  }
-
-  claim if is_booked {
-    every Walk.over(held, _, _) returned _ {
-      held.size <= pool_bound(result.picks.size, reserves) + 1
-    }
-  }
-
-  claim if is_booked {
-    result.is_sound(caps)
-      and rules.has_no_repeats(result.picks)
-      and result.explains(items.size, index => categories(items[index]), caps)
-      and every pick in result.picks {
-        pick.index < items.size and pick.path == categories(items[pick.index])
-      }
-  }
-
-  claim every ranking: List<Candidate> {
-    if is_booked and is_stable_sort(ranking, items, is_better, categories, ties) {
-      rules.has_no_repeats(ranking) and result.agrees_with(ranking, caps, reserves)
-    }
-  }
-
-  pool.walk_best(
-    items.size,
-    (a, b) => ties.is_ahead(items, is_better, a, b),
-    index => categories(items[index]),
-    caps,
-    reserves,
-    pins,
-  )
 }
 
 // Returns the limit that kept an item out, or none if the item was picked. If several of its
