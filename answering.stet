@@ -2,6 +2,31 @@
 
 part of shortlist
 
+fn Shortlist.of(
+  take walk: Walk,
+  reserves: Reserves,
+  take limits: Exclusions,
+  take ahead_counts: List<Size>,
+) -> Shortlist {
+  claim result.reports(walk)
+  claim identical(result.exclusions, limits) and result.ahead_counts == ahead_counts
+  claim if walk.knows_members() and rules.has_no_repeats(walk.picks) {
+    are_shortfalls(result.shortfalls, walk.picks, reserves)
+      and are_needy_categories(result.needy_categories, walk.picks, walk.picks, reserves)
+  }
+
+  Shortlist {
+    picks: walk.picks.map(pick => {
+      Pick { index: pick.index, replacement: walk.replacements.get(pick.index) }
+    }),
+    waiting: walk.waiting,
+    shortfalls: shortfalls_of(walk, reserves),
+    needy_categories: needy_categories_of(walk, reserves),
+    exclusions: limits,
+    ahead_counts,
+  }
+}
+
 // This is inline so that the proof that nothing panics can use what the caller knows of the limits.
 inline fn ahead_counts_of<T>(
   limits: Exclusions,

@@ -69,32 +69,10 @@ fn select_within<T>(
   }
 
   spec final = walk
-  list = Shortlist {
-    picks: walk.picks.map(pick => {
-      Pick { index: pick.index, replacement: walk.replacements.get(pick.index) }
-    }),
-    waiting: walk.waiting,
-    shortfalls: shortfalls_of(walk, reserves),
-    needy_categories: needy_categories_of(walk, reserves),
-    exclusions: limits,
-    ahead_counts,
-  }
-
-  prove list.reports(final)
-  proof if is_booked { caps_are_kept(list, final, items, categories, caps) }
-  prove every ranking: List<Candidate> {
-    if is_booked and is_stable_sort(ranking, items, is_better, categories, ties) {
-      list.is_true_to(ranking, caps, reserves)
-        and (not reserves.is_empty()
-          or (list.has_plain_picks(ranking, caps) and list.has_true_reasons(ranking, caps)))
-    }
-  } by {
-    prove list.has_limits_of(final, ranking, caps)
-    if not reserves.is_empty() {
-      counts_are_true(list, final, ranking, items, is_better, categories, caps, reserves, ties)
-    }
-
-    answer_is_true(list, final, ranking, caps, reserves)
+  list = Shortlist.of(walk, reserves, limits, ahead_counts)
+  proof if is_booked {
+    caps_are_kept(list, final, items, categories, caps)
+    answer_fits_every_sort(list, final, items, is_better, categories, caps, reserves, ties)
   }
 
   list

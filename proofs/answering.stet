@@ -92,6 +92,49 @@ spec fn Shortlist.has_true_counts(self, picks: [Candidate], ranking: [Candidate]
   }
 }
 
+proof fn answer_fits_every_sort<T>(
+  list: Shortlist,
+  walk: Walk,
+  items: [T],
+  is_better: pure fn(T, T) -> Bool,
+  categories: pure fn(T) -> List<Text>,
+  caps: Caps,
+  reserves: Reserves,
+  ties: Ties,
+) {
+  require has_room(caps, reserves), walk.is_sound(caps), list.reports(walk)
+  require every ranking: List<Candidate> {
+    if is_stable_sort(ranking, items, is_better, categories, ties) {
+      rules.has_no_repeats(ranking)
+        and walk.agrees_with(ranking, caps, reserves)
+        and list.has_limits_of(walk, ranking, caps)
+    }
+  }
+
+  require list.item_count() == items.size, are_shortfalls(list.shortfalls, walk.picks, reserves)
+  require are_needy_categories(list.needy_categories, walk.picks, walk.picks, reserves)
+  require if reserves.is_empty() {
+    list.ahead_counts.is_empty()
+  } else {
+    list.ahead_counts.size == items.size
+      and are_splits(list.ahead_counts, list.exclusions, items, is_better, ties)
+  }
+
+  claim every ranking: List<Candidate> {
+    if is_stable_sort(ranking, items, is_better, categories, ties) {
+      list.is_true_to(ranking, caps, reserves)
+        and (not reserves.is_empty()
+          or (list.has_plain_picks(ranking, caps) and list.has_true_reasons(ranking, caps)))
+    }
+  } by {
+    if not reserves.is_empty() {
+      counts_are_true(list, walk, ranking, items, is_better, categories, caps, reserves, ties)
+    }
+
+    answer_is_true(list, walk, ranking, caps, reserves)
+  }
+}
+
 proof fn answer_is_true(
   list: Shortlist,
   walk: Walk,
