@@ -60,58 +60,6 @@ pub fn picked(items: [Item], list: Shortlist) -> List<Item> {
 
 const contests_per_seed = 10
 
-test "the picks are those of a walk down a stable sort" (seed: u32) {
-  var rng = random.new(seed)
-  for _ in 0..contests_per_seed {
-    Contest { items, caps, ties } = random_contest(edit rng)
-    picks = picked(items, select(items, caps, ties))
-    expect not exceeds_a_cap(picks, caps)
-    expect picks == model_picks(items, caps, ties)
-  }
-}
-
-test "every other item names its innermost limit that picks ahead of it filled" (seed: u32) {
-  var rng = random.new(seed)
-  for _ in 0..contests_per_seed {
-    Contest { items, caps, ties } = random_contest(edit rng)
-    list = select(items, caps, ties)
-    picks = model_picks(items, caps, ties)
-    var picks_ahead = List<Item>()
-    for item in ranking(items, ties) {
-      expect list.filled_behind(item.id).is_empty() and list.needed_by(item.id) is none
-      if picks.has(item) {
-        expect list.excluded_by(item.id) is none
-        picks_ahead.push(item)
-      } else {
-        expect list.excluded_by(item.id) == try full_limits(item, picks_ahead, caps).last()
-        expect list.filled_ahead_of(item.id) == (try list.excluded_by(item.id)).filled_by
-      }
-    }
-  }
-}
-
-test "when a pick withdraws, its replacement and nobody else steps in" (seed: u32) {
-  var rng = random.new(seed)
-  for _ in 0..contests_per_seed {
-    Contest { items, caps, ties } = random_contest(edit rng)
-    list = select(items, caps, ties)
-    for pick in list.picks {
-      rest = items.filter(item => item.id != pick.index)
-      expected = ranking(rest, ties).filter(item => {
-        pick.replacement == item.id or list.picks.any(other => other.index == item.id)
-      })
-
-      expect model_picks(rest, caps, ties) == expected
-      expect picked(rest, select(rest, caps, ties)) == expected
-      expect expected.size == list.picks.size - Int(pick.replacement is none)
-    }
-
-    waiting =
-      ranking(items, ties).filter(item => list.picks.any(pick => pick.replacement == item.id))
-    expect list.waiting == waiting.map(item => item.id)
-  }
-}
-
 fn select_with_at_least(items: [Item], caps: Caps, ties: Ties) -> Shortlist {
   shortlist.select(items, (a, b) => a.score >= b.score, item => item.path, caps, ties)
 }

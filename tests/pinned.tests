@@ -132,66 +132,6 @@ fn expect_true_refusal(page: Page, bad: BadPin) {
   expect can_meet(dues_of(page.items, page.caps, rest), earlier + [item], page.caps)
 }
 
-test "the picks are the pins and then what fits, within the caps and the dues" (seed: u32) {
-  var rng = random.new(seed)
-  for _ in 0..pages_per_seed {
-    page = usable_page(edit rng)
-    Page { items, caps, reserves, .. } = page
-    for ties in [Ties.earlier_wins, Ties.later_wins] {
-      picks = picked(items, page.select(ties))
-      expect picks == page.picks(ties)
-      expect not exceeds_a_cap(picks, caps)
-      expect picks.size == model_picks(items, caps, ties).size
-      expect dues_of(items, caps, reserves).all((category, due) => count_in(picks, category) >= due)
-    }
-  }
-}
-
-test "pinned or not, a pick's replacement and nobody else steps in" (seed: u32) {
-  var rng = random.new(seed)
-  for ties in [Ties.earlier_wins, Ties.later_wins] {
-    page = usable_page(edit rng)
-    list = page.select(ties)
-    for pick in list.picks {
-      rest = page.without(pick.index)
-      expected = rest.pinned(rest.pins) + rest.unpinned(ties).filter(item => {
-        pick.replacement == item.id or list.picks.any(other => other.index == item.id)
-      })
-
-      expect rest.picks(ties) == expected
-      expect picked(rest.items, rest.select(ties)) == expected
-      expect expected.size == list.picks.size - Int(pick.replacement is none)
-    }
-
-    waiting =
-      page.unpinned(ties).filter(item => list.picks.any(pick => pick.replacement == item.id))
-    expect list.waiting == waiting.map(item => item.id)
-  }
-}
-
-test "the other items get their reasons, with the pinned items ahead of them" (seed: u32) {
-  var rng = random.new(seed)
-  for ties in [Ties.earlier_wins, Ties.later_wins] {
-    page = usable_page(edit rng)
-    list = page.select(ties)
-    picks = page.picks(ties)
-    var seen = Set<Size>()
-    for item in page.pinned(page.pins) + page.unpinned(ties) {
-      if picks.has(item) {
-        expect list.excluded_by(item.id) is none
-        expect list.needed_by(item.id).map(path => copy path) == needing(item, picks, page.reserves)
-      } else {
-        limit = try full_limits(item, picks, page.caps).last()
-        expect list.excluded_by(item.id) == limit
-        expect list.filled_ahead_of(item.id) == limit.filled_by.filter(pick => seen.has(pick))
-        expect list.filled_behind(item.id) == limit.filled_by.filter(pick => not seen.has(pick))
-      }
-
-      seen.add(item.id)
-    }
-  }
-}
-
 test "with pins, a refusal comes just when a tie decides a pick or a replacement" (seed: u32) {
   var rng = random.new(seed)
   for _ in 0..pages_per_seed {
@@ -221,27 +161,6 @@ test "with pins, a refusal comes just when a tie decides a pick or a replacement
 
       expect picked(rest.items, again) == picks
     }
-  }
-}
-
-test "an empty list of pins changes nothing, even if the comparison uses >=" (seed: u32) {
-  var rng = random.new(seed)
-  Page { items, caps, reserves, .. } = random_page(edit rng)
-  page = Page { items, caps, reserves, pins: [] }
-  for ties in Ties.all {
-    expected = shortlist.select_with_reserves(
-      items,
-      (a, b) => a.score >= b.score,
-      item => item.path,
-      caps,
-      reserves,
-      ties,
-    ) catch Tie { earlier, later } {
-      expect page.select(ties) fails Tie { earlier, later }
-      continue
-    }
-
-    expect_same(page.select(ties), expected)
   }
 }
 

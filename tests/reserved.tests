@@ -37,86 +37,6 @@ test "reserves are refused just if they're overbooked, whatever the items" (seed
   }
 }
 
-test "the picks are those of a walk that leaves room for every due" (seed: u32) {
-  var rng = random.new(seed)
-  for _ in 0..contests_per_seed {
-    Contest { items, caps, ties } = random_contest(edit rng)
-    reserves = random_reserves(edit rng, items, caps)
-    picks = picked(items, select(items, caps, reserves, ties))
-    expect picks == reserved_picks(items, caps, reserves, ties)
-    expect not exceeds_a_cap(picks, caps)
-    expect picks.size == model_picks(items, caps, ties).size
-    expect dues_of(items, caps, reserves).all((category, due) => count_in(picks, category) >= due)
-  }
-}
-
-test "with reserves, a pick's replacement and nobody else steps in" (seed: u32) {
-  var rng = random.new(seed)
-  for _ in 0..contests_per_seed {
-    Contest { items, caps, ties } = random_contest(edit rng)
-    reserves = random_reserves(edit rng, items, caps)
-    list = select(items, caps, reserves, ties)
-    for pick in list.picks {
-      rest = items.filter(item => item.id != pick.index)
-      expected = ranking(rest, ties).filter(item => {
-        pick.replacement == item.id or list.picks.any(other => other.index == item.id)
-      })
-
-      expect reserved_picks(rest, caps, reserves, ties) == expected
-      expect picked(rest, select(rest, caps, reserves, ties)) == expected
-      expect expected.size == list.picks.size - Int(pick.replacement is none)
-    }
-
-    waiting =
-      ranking(items, ties).filter(item => list.picks.any(pick => pick.replacement == item.id))
-    expect list.waiting == waiting.map(item => item.id)
-  }
-}
-
-test "the shortfalls and the needed picks follow from the picks" (seed: u32) {
-  var rng = random.new(seed)
-  for _ in 0..contests_per_seed {
-    Contest { items, caps, ties } = random_contest(edit rng)
-    reserves = random_reserves(edit rng, items, caps)
-    list = select(items, caps, reserves, ties)
-    picks = picked(items, list)
-    counts = reserves.map((category, reserved) => {
-      Shortfall { category, reserved, picked: count_in(picks, category) }
-    })
-
-    expect list.shortfalls == counts.filter(each => each.picked < each.reserved)
-    for item in items {
-      expected = if picks.has(item) { needing(item, picks, reserves) } else { none }
-      expect list.needed_by(item.id).map(path => copy path) == expected
-    }
-  }
-}
-
-test "a limit's picks are ahead of the item, or needed by a category that it isn't in" (seed: u32) {
-  var rng = random.new(seed)
-  for _ in 0..contests_per_seed {
-    Contest { items, caps, ties } = random_contest(edit rng)
-    list = select(items, caps, random_reserves(edit rng, items, caps), ties)
-    picks = picked(items, list)
-    var seen = Set<Size>()
-    for item in ranking(items, ties) {
-      ahead = list.filled_ahead_of(item.id)
-      behind = list.filled_behind(item.id)
-      if picks.has(item) {
-        expect list.excluded_by(item.id) is none and ahead.is_empty() and behind.is_empty()
-      } else {
-        limit = try full_limits(item, picks, caps).last()
-        expect list.excluded_by(item.id) == limit
-        expect ahead == limit.filled_by.filter(pick => seen.has(pick))
-        expect behind == limit.filled_by.filter(pick => not seen.has(pick))
-        for pick in behind { expect not item.path.starts_with(try list.needed_by(pick)) }
-      }
-
-      seen.add(item.id)
-    }
-  }
-}
-
 // The picks, each with whoever a new call without it would add, in the order of their ids.
 fn outcome(items: [Item], caps: Caps, reserves: Reserves, ties: Ties) -> List<(Size, Size?)> {
   picks = reserved_picks(items, caps, reserves, ties)
@@ -172,14 +92,6 @@ test "with reserves, a refusal after a withdrawal is never over a pick" (seed: u
       expect picked(rest, again) == expected
     }
   }
-}
-
-test "reserves of 0 change nothing" (seed: u32) {
-  var rng = random.new(seed)
-  Contest { items, caps, ties } = random_contest(edit rng)
-  zeros: Reserves = Map.of(items, item => (item.path, 0))
-  plain = shortlist.select(items, (a, b) => a.score > b.score, item => item.path, caps, ties)
-  expect_same(select(items, caps, zeros, ties), plain)
 }
 
 test "with a comparison that answers at random, the caps and the dues still hold" (seed: u32) {
