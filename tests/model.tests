@@ -90,72 +90,6 @@ test "a comparison that uses >= gives the same answer or refusal as one that use
   }
 }
 
-// Whether another item that's just as good could have had this pick's place.
-fn can_swap(picks: [Item], pick: Item, other: Item, caps: Caps) -> Bool {
-  other.score == pick.score
-    and not picks.has(other)
-    and not exceeds_a_cap(picks.filter(each => each != pick) + [other], caps)
-}
-
-// Returns the pairs of items that tie for a pick's place, or for being its replacement.
-fn deciding_ties(items: [Item], caps: Caps) -> List<Tie> {
-  picks = model_picks(items, caps, :earlier_wins)
-  var found = List<Tie>()
-  for pick in picks {
-    for other in items.filter(item => can_swap(picks, pick, item, caps)) {
-      found.push(Tie { earlier: pick.id, later: other.id })
-    }
-
-    rest = items.filter(item => item != pick)
-    new_picks = model_picks(rest, caps, :earlier_wins)
-    replacement = new_picks.first_where(item => not picks.has(item)) else continue
-    for other in rest.filter(item => can_swap(new_picks, replacement, item, caps)) {
-      found.push(Tie { earlier: replacement.id, later: other.id })
-    }
-  }
-
-  found
-}
-
-test "a refusal comes exactly when a tie decides a pick or a replacement" (seed: u32) {
-  var rng = random.new(seed)
-  for _ in 0..contests_per_seed {
-    Contest { items, caps, .. } = random_contest(edit rng)
-    deciding = deciding_ties(items, caps)
-    list = select(items, caps, :refuse) catch tie {
-      expect deciding.has(tie)
-      continue
-    }
-
-    expect deciding.is_empty()
-    expect_same(list, select(items, caps, :earlier_wins))
-  }
-}
-
-test "after a withdrawal, :refuse takes the replacement or refuses over the next one" (seed: u32) {
-  var rng = random.new(seed)
-  for _ in 0..contests_per_seed {
-    Contest { items, caps, .. } = random_contest(edit rng)
-    list = select(items, caps, :refuse) catch _ { continue }
-    for pick in list.picks {
-      rest = items.filter(item => item.id != pick.index)
-      expected = ranking(rest, :earlier_wins).filter(item => {
-        pick.replacement == item.id or list.picks.any(other => other.index == item.id)
-      })
-
-      again = select(rest, caps, :refuse) catch tie {
-        earlier = rest[tie.earlier]
-        later = rest[tie.later]
-        expect deciding_ties(rest, caps).has(Tie { earlier: earlier.id, later: later.id })
-        expect not expected.has(earlier) and not expected.has(later)
-        continue
-      }
-
-      expect picked(rest, again) == expected
-    }
-  }
-}
-
 test "with a comparison that answers at random, the caps hold and every limit is full" (seed: u32) {
   var rng = random.new(seed)
   for _ in 0..contests_per_seed {

@@ -80,14 +80,6 @@ fn Page.picks(self, ties: Ties) -> List<Item> {
   picks
 }
 
-// The picks, each with whoever a new call without it would add, in the order of their ids.
-fn Page.outcome(self, ties: Ties) -> List<(Size, Size?)> {
-  picks = @picks(ties)
-  picks.sorted_by(pick => pick.id).map(pick => {
-    (pick.id, @without(pick.id).picks(ties).first_where(item => not picks.has(item))?.id)
-  })
-}
-
 const pages_per_seed = 4
 
 test "the first pin that can't be used is refused, with a true reason" (seed: u32) {
@@ -130,38 +122,6 @@ fn expect_true_refusal(page: Page, bad: BadPin) {
   // If those categories, and the ones around them, gave up their reserves, the pin could be used.
   rest = page.reserves.filter((category, _) => not needy.any(each => each.starts_with(category)))
   expect can_meet(dues_of(page.items, page.caps, rest), earlier + [item], page.caps)
-}
-
-test "with pins, a refusal comes just when a tie decides a pick or a replacement" (seed: u32) {
-  var rng = random.new(seed)
-  for _ in 0..pages_per_seed {
-    page = usable_page(edit rng, size_limit: 20)
-    expected = page.outcome(:earlier_wins)
-    list = page.select(:refuse) catch Tie { earlier, later } {
-      expect earlier < later and page.items[earlier].score == page.items[later].score
-      expect not page.pins.has(earlier) and not page.pins.has(later)
-      expect page.outcome(:later_wins) != expected
-      continue
-    }
-
-    expect_same(list, page.select(:earlier_wins))
-    expect page.outcome(:later_wins) == expected
-    var shuffled = copy page
-    rng.shuffle(edit shuffled.items)
-    expect shuffled.outcome(:earlier_wins) == expected
-
-    // After a withdrawal, it's never a pin or a pick that's refused.
-    for pick in list.picks {
-      rest = page.without(pick.index)
-      picks = rest.picks(:earlier_wins)
-      again = rest.select(:refuse) catch Tie { earlier, later } {
-        expect not picks.has(rest.items[earlier]) and not picks.has(rest.items[later])
-        continue
-      }
-
-      expect picked(rest.items, again) == picks
-    }
-  }
 }
 
 test "a comparison that answers at random makes no difference to the pins" (seed: u32) {

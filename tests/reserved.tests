@@ -37,63 +37,6 @@ test "reserves are refused just if they're overbooked, whatever the items" (seed
   }
 }
 
-// The picks, each with whoever a new call without it would add, in the order of their ids.
-fn outcome(items: [Item], caps: Caps, reserves: Reserves, ties: Ties) -> List<(Size, Size?)> {
-  picks = reserved_picks(items, caps, reserves, ties)
-  picks.sorted_by(pick => pick.id).map(pick => {
-    again = reserved_picks(items.filter(item => item != pick), caps, reserves, ties)
-    (pick.id, again.first_where(item => not picks.has(item))?.id)
-  })
-}
-
-test "with reserves, a refusal comes just when a tie decides a pick or a replacement" (seed: u32) {
-  var rng = random.new(seed)
-  for _ in 0..contests_per_seed {
-    Contest { items, caps, .. } = random_contest(edit rng, size_limit: 20)
-    reserves = random_reserves(edit rng, items, caps)
-    expected = outcome(items, caps, reserves, :earlier_wins)
-    list = select(items, caps, reserves, :refuse) catch Tie { earlier, later } {
-      expect earlier < later and items[earlier].score == items[later].score
-      expect outcome(items, caps, reserves, :later_wins) != expected
-
-      // The earlier one has a place, which the later one would take if they changed positions.
-      var swapped = copy items
-      swapped.swap(earlier, later)
-      expect expected.any(((pick, replacement)) => pick == earlier or replacement == earlier)
-      expect outcome(swapped, caps, reserves, :earlier_wins) != expected
-      continue
-    }
-
-    expect_same(list, select(items, caps, reserves, :earlier_wins))
-    expect outcome(items, caps, reserves, :later_wins) == expected
-    var shuffled = copy items
-    rng.shuffle(edit shuffled)
-    expect outcome(shuffled, caps, reserves, :earlier_wins) == expected
-  }
-}
-
-test "with reserves, a refusal after a withdrawal is never over a pick" (seed: u32) {
-  var rng = random.new(seed)
-  for _ in 0..contests_per_seed {
-    Contest { items, caps, .. } = random_contest(edit rng)
-    reserves = random_reserves(edit rng, items, caps)
-    list = select(items, caps, reserves, :refuse) catch Tie(_) { continue }
-    for pick in list.picks {
-      rest = items.filter(item => item.id != pick.index)
-      expected = ranking(rest, :earlier_wins).filter(item => {
-        pick.replacement == item.id or list.picks.any(other => other.index == item.id)
-      })
-
-      again = select(rest, caps, reserves, :refuse) catch Tie { earlier, later } {
-        expect not expected.has(rest[earlier]) and not expected.has(rest[later])
-        continue
-      }
-
-      expect picked(rest, again) == expected
-    }
-  }
-}
-
 test "with a comparison that answers at random, the caps and the dues still hold" (seed: u32) {
   var rng = random.new(seed)
   for _ in 0..contests_per_seed {

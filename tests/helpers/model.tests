@@ -1,6 +1,6 @@
 // A slow model of the rules in NOTES.md. It shares no code with the package.
 
-import shortlist { Caps, Limit, Overbooked, Ties }
+import shortlist { Caps, Limit, Overbooked, Tie, Ties }
 
 // The id is the item's position before any withdrawal.
 pub data Item { id: Size, score: Int, path: List<Text> }
@@ -169,4 +169,29 @@ fn directly_inside(category: [Text], paths: [List<Text>]) -> List<List<Text>> {
   }
 
   found
+}
+
+// The pairs of items that tie for a pick's place, or for being its replacement, in a contest with
+// no reserves or pins.
+pub fn Contest.deciding_ties(self) -> List<Tie> {
+  picks = @plain_picks()
+  var found = picks.flat_map(pick => @ties_for(pick, picks))
+  for pick in picks {
+    rest = @without(pick.id)
+    new_picks = rest.plain_picks()
+    replacement = new_picks.first_where(item => not picks.has(item)) else continue
+    found.append(rest.ties_for(replacement, new_picks))
+  }
+
+  found
+}
+
+// Pairs a pick with each item that's just as good, and could have had its place.
+fn Contest.ties_for(self, pick: Item, picks: [Item]) -> List<Tie> {
+  others = picks.filter(each => each != pick)
+  rivals = @items.filter(item => {
+    item.score == pick.score and not picks.has(item) and not exceeds_a_cap(others + [item], @caps)
+  })
+
+  rivals.map(rival => Tie { earlier: pick.id, later: rival.id })
 }
