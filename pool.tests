@@ -1,5 +1,6 @@
 import random
-import ./tests/contests { Contest, random_contest, random_reserves }
+import ./tests/helpers/contests { random_contest }
+import ./tests/helpers/model { Contest }
 
 // Offers 2,000 items, and returns the most candidates that the pool held after any of them.
 fn most_held(
@@ -42,7 +43,7 @@ test "the pool holds nothing if nothing can be picked" {
 
 test "the pool holds at most three candidates for each pick, in any order of arrival" (seed: u32) {
   var rng = random.new(seed)
-  Contest { items, caps, .. } = random_contest(edit rng, size_limit: 600)
+  Contest { items, caps, .. } = random_contest(edit rng, :plain, size_limit: 600)
   paths = items.map(item => item.path)
   expect_few_held(paths, caps, (a, b) => (items[a].score, a) > (items[b].score, b))
   expect_few_held(paths, caps, is_later)
@@ -60,8 +61,8 @@ test "with reserves too, the pool doesn't grow with the number of items or categ
 
 test "the pool holds at most ten candidates for each pick, and one for each reserve" (seed: u32) {
   var rng = random.new(seed)
-  Contest { items, caps, .. } = random_contest(edit rng, size_limit: 600)
-  reserves = Reserves.within(caps, random_reserves(edit rng, items, caps))
+  Contest { items, caps, reserves: wanted, .. } = random_contest(edit rng, :with_reserves, 600)
+  reserves = Reserves.within(caps, wanted)
   paths = items.map(item => item.path)
   expect_few_held(paths, caps, (a, b) => (items[a].score, a) > (items[b].score, b), reserves)
   expect_few_held(paths, caps, is_later, reserves)

@@ -1,8 +1,8 @@
-// Draws random contests, and puts them to the package.
+// Draws random contests, puts them to the package, and has the checks that several tests share.
 
 import random
-import shortlist { Caps, Pick, Shortlist }
-import ./model { Call, Contest, Item, Reserves, overbooked }
+import shortlist { BadPin, Caps, Pick, Shortlist }
+import ./model { Call, Contest, Item, Reserves, innermost_full, is_allowed, overbooked }
 
 const contests_per_call: List<(Call, Int)> = [(:plain, 10), (:with_reserves, 5), (:with_pins, 8)]
 
@@ -130,4 +130,27 @@ pub fn expect_same(list: Shortlist, expected: Shortlist) {
     expect list.filled_ahead_of(index) == expected.filled_ahead_of(index)
     expect list.needed_by(index) == expected.needed_by(index)
   }
+}
+
+pub fn expect_true_bad_pin(contest: Contest, bad: BadPin) {
+  Contest { items, caps, reserves, pins, .. } = contest
+  expect contest.first_bad_pin() == bad.index
+  item = items.get(bad.index) else {
+    expect bad.reason is :no_such_item
+    return
+  }
+
+  earlier = contest.pinned(pins[..pins.find(bad.index) else panic("expected a pin")])
+  if innermost_full(item, earlier, caps) is some(limit) {
+    expect bad.reason == :over_cap(limit)
+    return
+  }
+
+  :reserved_for(needy) = bad.reason else panic("expected a reserve to be the reason")
+  expect not needy.is_empty() and Set.of(needy).size == needy.size
+  expect needy.all(category => reserves[category] > 0 and not item.path.starts_with(category))
+
+  // If those categories, and the ones around them, gave up their reserves, the pin could be used.
+  rest = reserves.filter((category, _) => not needy.any(each => each.starts_with(category)))
+  expect is_allowed(earlier + [item], caps, Contest { ..contest, reserves: rest }.dues())
 }
