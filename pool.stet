@@ -148,8 +148,11 @@ fn Pool.is_behind_runner_up(
 
 // Puts the candidates in order, and drops those that can't be needed.
 fn Pool.trim(edit self, is_ahead: fn(Size, Size) -> Bool, caps: Caps, reserves: Reserves) {
-  claim @is_trim_of(old self, caps, reserves)
+  spec was_sound = has_room(caps, reserves) and (old self).is_sound(caps)
+
+  claim if was_sound { @is_sound_trim_of(old self, caps, reserves) }
   claim before Walk.over(held, _, _) { held.size == old @candidates.size }
+  claim @holds_only(old @candidates)
   claim every ranking: List<Candidate> {
     @is_safe_trim_of(old @candidates, ranking, is_ahead, caps, reserves)
   }
@@ -187,8 +190,9 @@ fn Pool.trim(edit self, is_ahead: fn(Size, Size) -> Bool, caps: Caps, reserves: 
 fn Pool.keep_needed(edit self, is_ahead: fn(Size, Size) -> Bool, caps: Caps, reserves: Reserves) {
   spec was_sound = has_room(caps, reserves) and (old self).is_sound(caps)
 
-  claim @is_trim_of(old self, caps, reserves)
+  claim if was_sound { @is_sound_trim_of(old self, caps, reserves) }
   claim before Walk.over(held, _, _) { held.size == old @candidates.size }
+  claim @holds_only(old @candidates)
   claim if (old @candidates).sorted((a, b) => is_ahead(a.index, b.index)) {
     every ranking: List<Candidate> {
       @is_safe_trim_of(old @candidates, ranking, is_ahead, caps, reserves)

@@ -81,19 +81,21 @@ spec fn Pool.turns_away_safely(
   }
 }
 
-// What a trim keeps true with any comparison. It brings in nobody new, leaves few candidates, and
-// frees no room under the caps.
-spec fn Pool.is_trim_of(self, before: Pool, caps: Caps, reserves: Reserves) -> Bool {
-  @walk.names_only(before.candidates)
-    and (every candidate in @candidates + @walk.picks { before.candidates.has(candidate) })
-    and if has_room(caps, reserves) and before.is_sound(caps) {
-      @is_sound(caps)
-        and @candidates.size <= 2 * @walk.picks.size + reserves.places.size
-        and before.walk.picks.size <= @walk.picks.size
-        and is_complete(caps, @walk.picks, before.candidates)
-        and every path: List<Text> {
-          if is_blocked(caps, before.walk.picks, path) { is_blocked(caps, @walk.picks, path) }
-        }
+// A trim brings in nobody new. The proof that no comparison panics rests on this, so it's kept
+// apart from the larger claims.
+spec fn Pool.holds_only(self, before: [Candidate]) -> Bool {
+  @walk.names_only(before)
+    and every candidate in @candidates + @walk.picks { before.has(candidate) }
+}
+
+// With any comparison, a trim of a sound pool leaves few candidates, and frees no room.
+spec fn Pool.is_sound_trim_of(self, before: Pool, caps: Caps, reserves: Reserves) -> Bool {
+  @is_sound(caps)
+    and @candidates.size <= 2 * @walk.picks.size + reserves.places.size
+    and before.walk.picks.size <= @walk.picks.size
+    and is_complete(caps, @walk.picks, before.candidates)
+    and every path: List<Text> {
+      if is_blocked(caps, before.walk.picks, path) { is_blocked(caps, @walk.picks, path) }
     }
 }
 
