@@ -1,5 +1,11 @@
-// A generic function is proved for the types and closures that it's given. Any consistent
-// comparison ranks a list as some scores would, so the items here have any score and any path.
+// Has the package proved for every caller. No program imports this file, and none of it is run.
+//
+// Stet proves a generic function only for the types and closures that it's given, and a claim only
+// covers one call. So the functions here make real calls, with items that can stand for anyone's:
+// - `select_by_score` has any consistent comparison, since that ranks a list as some scores would.
+// - `select_twice` makes a second call after a withdrawal, to show that the replacement is chosen.
+// - `select_by_any_comparison` has any comparison at all, to show that nothing panics or hangs.
+// - `ask_about` shows that the answer's own methods don't panic either.
 
 part proofs/renumbering
 
@@ -7,10 +13,46 @@ import ./reserve_rules { after_round, after_rounds, have_same_outcome, picks_of 
 import ./reserves { Reserves }
 import ./rules { count_in, turn_in, without }
 import ./shortlist {
-  BadPin, Caps, Overbooked, Shortlist, Tie, Ties, can_pin, is_first_bad_pin, is_pinned_sort,
-  is_stable_sort,
+  BadPin, Caps, Overbooked, Shortlist, Tie, Ties, are_both_stable_sorts, can_pin, is_first_bad_pin,
+  is_pinned_sort, is_stable_sort,
 }
 import ./walk { Candidate }
+
+// Which of the three calls to make, with the arguments that only it takes.
+pub type Call = plain | with_reserves(Reserved) | with_pins(List<Int>, Reserved)
+pub type Reserved = Map<List<Text>, Size> where (it.get([]) else 0) == 0
+
+fn Call.pins(self) -> [Int] {
+  from self
+
+  if self is :with_pins(pins, _) { pins } else { [] }
+}
+
+fn Call.checked_reserves(self, caps: Caps) -> Reserves {
+  match self {
+    :plain => Reserves.empty()
+    :with_reserves(reserves) | :with_pins(_, reserves) => Reserves.within(caps, reserves)
+  }
+}
+
+inline fn Call.make<T>(
+  self,
+  items: [T],
+  is_better: pure fn(T, T) -> Bool,
+  categories: pure fn(T) -> List<Text>,
+  caps: Caps,
+  ties: Ties,
+) -> Shortlist {
+  match self {
+    :plain => shortlist.select(items, is_better, categories, caps, ties)
+    :with_reserves(reserves) => {
+      shortlist.select_with_reserves(items, is_better, categories, caps, reserves, ties)
+    }
+    :with_pins(pins, reserves) => {
+      shortlist.select_with_pins(items, is_better, categories, caps, pins, reserves, ties)
+    }
+  }
+}
 
 pub data Item { score: Int, path: List<Text> }
 
@@ -22,218 +64,124 @@ fn is_better_than(a: Item, b: Item, or_equal: Bool) -> Bool {
 
 fn path_of(item: Item) -> List<Text> { item.path }
 
-// The claims on `select` are about any ranking that's a stable sort. This shows that there always
+// The claims on the calls are about any ranking that's a stable sort. This shows that there always
 // is one, by making it with the standard library's sort. The comparison may use > or >=.
-pub fn select_by_score(items: [Item], caps: Caps, ties: Ties, or_equal: Bool) -> Shortlist {
-  claim if ties is not :refuse { succeeds }
-  claim if succeeds and sorted_by_score(items, ties) returns ranking {
-    result.has_plain_picks(ranking, caps)
-      and result.is_true_to(ranking, caps, Reserves.empty())
-      and result.has_true_reasons(ranking, caps)
-  }
-
-  claim if ties is :refuse
-      and sorted_by_score(items, :earlier_wins) returns first
-      and sorted_by_score(items, :later_wins) returns last {
-    fails == not have_same_outcome(caps, Reserves.empty(), first, last)
-  }
-
-  claim every ranking: List<Candidate> {
-    if succeeds and is_stable_sort(ranking, items, has_higher_score, path_of, ties) {
-      result.has_plain_picks(ranking, caps) and result.is_true_to(ranking, caps, Reserves.empty())
-    }
-  }
-
-  shortlist.select(items, (x, y) => is_better_than(x, y, or_equal), path_of, caps, ties)
-}
-
-pub fn select_by_score_with_reserves(
+pub fn select_by_score(
+  call: Call,
   items: [Item],
   caps: Caps,
-  reserves: Map<List<Text>, Size>,
   ties: Ties,
   or_equal: Bool,
 ) -> Shortlist {
-  require (reserves.get([]) else 0) == 0
+  spec pins = call.pins()
 
-  claim if Reserves.within(caps, reserves) returns _ and ties is not :refuse { succeeds }
-  claim if succeeds
-      and Reserves.within(caps, reserves) returns checked
-      and sorted_by_score(items, ties) returns ranking {
-    result.is_true_to(ranking, caps, checked)
-  }
-
-  claim if ties is :refuse
-      and Reserves.within(caps, reserves) returns checked
-      and sorted_by_score(items, :earlier_wins) returns first
-      and sorted_by_score(items, :later_wins) returns last {
-    fails == not have_same_outcome(caps, checked, first, last)
-  }
-
-  claim if succeeds and Reserves.within(caps, reserves) returns checked {
-    every ranking: List<Candidate> {
-      if is_stable_sort(ranking, items, has_higher_score, path_of, ties) {
-        result.is_true_to(ranking, caps, checked)
-      }
-    }
-  }
-
-  shortlist.select_with_reserves(
-    items,
-    (x, y) => is_better_than(x, y, or_equal),
-    path_of,
-    caps,
-    reserves,
-    ties,
-  )
-}
-
-pub fn select_by_score_with_pins(
-  items: [Item],
-  caps: Caps,
-  pins: [Int],
-  reserves: Map<List<Text>, Size>,
-  ties: Ties,
-  or_equal: Bool,
-) -> Shortlist {
-  require (reserves.get([]) else 0) == 0
-
-  claim if Reserves.within(caps, reserves) returns _ and ties is not :refuse {
-    succeeds or fails BadPin
+  claim if fails BadPin(_) { call is :with_pins(_, _) }
+  claim if call.checked_reserves(caps) returns _ {
+    succeeds or fails BadPin or (ties is :refuse and fails Tie)
   }
 
   claim if succeeds { result.begins_with(pins) }
-  claim if Reserves.within(caps, reserves) returns checked
+  claim if call.checked_reserves(caps) returns checked
       and sorted_with_pins(items, pins, ties) returns ranking {
     if fails BadPin { index, .. } {
       is_first_bad_pin(index, pins, ranking, caps, checked)
     } else {
-      can_pin(pins, pins.size, ranking, caps, checked)
-        and (fails or result.is_true_to(ranking, caps, checked))
+      (call is not :with_pins(_, _) or can_pin(pins, pins.size, ranking, caps, checked))
+        and (fails or is_true_answer(result, call, ranking, caps, checked))
     }
   }
 
   claim if ties is :refuse
       and not (fails BadPin)
-      and Reserves.within(caps, reserves) returns checked
+      and call.checked_reserves(caps) returns checked
       and sorted_with_pins(items, pins, :earlier_wins) returns first
       and sorted_with_pins(items, pins, :later_wins) returns last {
     fails == not have_same_outcome(caps, checked, first, last)
   }
 
-  claim if Reserves.within(caps, reserves) returns checked {
+  claim if call.checked_reserves(caps) returns checked {
     every ranking: List<Candidate> {
       if is_pinned_sort(ranking, items, has_higher_score, path_of, pins, ties) {
         if fails BadPin { index, .. } {
           is_first_bad_pin(index, pins, ranking, caps, checked)
         } else {
-          fails or result.is_true_to(ranking, caps, checked)
+          fails or is_true_answer(result, call, ranking, caps, checked)
         }
       }
     }
   }
 
-  shortlist.select_with_pins(
-    items,
-    (x, y) => is_better_than(x, y, or_equal),
-    path_of,
-    caps,
-    pins,
-    reserves,
-    ties,
-  )
+  prove if call is not :with_pins(_, _)
+      and sorted_with_pins(items, pins, :earlier_wins) returns first
+      and sorted_with_pins(items, pins, :later_wins) returns last {
+    are_both_stable_sorts(first, last, items, (x, y) => is_better_than(x, y, or_equal), path_of)
+  }
+
+  call.make(items, (x, y) => is_better_than(x, y, or_equal), path_of, caps, ties)
 }
 
-// Makes a real second call after an item withdraws, in which the later items have moved down by
-// one. If it was a pick, that call takes the other picks and its replacement, and nothing else.
-pub fn select_twice(
-  items: [Item],
+spec fn is_true_answer(
+  list: Shortlist,
+  call: Call,
+  ranking: [Candidate],
   caps: Caps,
-  ties: Ties,
-  or_equal: Bool,
-  gone: Size,
-) -> (Shortlist, Shortlist) {
-  require gone < items.size
-
-  claim if ties is not :refuse { succeeds }
-  claim if succeeds { is_handed_over(result.0, result.1, gone, items.size) }
-
-  var rest = copy items
-  rest.remove(gone)
-  before = select_by_score(items, caps, ties, or_equal)
-  after = select_by_score(rest, caps, ties, or_equal)
-
-  ranking = sorted_by_score(items, ties)
-  spec withdrawn = Candidate { index: gone, path: items[gone].path }
-  proof stays_sorted(ranking, items, rest, withdrawn, ties)
-  proof hands_over(before, after, ranking, items, withdrawn, caps, Reserves.empty())
-
-  (before, after)
+  reserves: Reserves,
+) -> Bool {
+  list.is_true_to(ranking, caps, reserves)
+    and if call is :plain {
+      list.has_plain_picks(ranking, caps) and list.has_true_reasons(ranking, caps)
+    }
 }
 
-pub fn select_twice_with_reserves(
-  items: [Item],
-  caps: Caps,
-  reserves: Map<List<Text>, Size>,
-  ties: Ties,
-  or_equal: Bool,
-  gone: Size,
-) -> (Shortlist, Shortlist) {
-  require gone < items.size, (reserves.get([]) else 0) == 0
-
-  claim if Reserves.within(caps, reserves) returns _ and ties is not :refuse { succeeds }
-  claim if succeeds { is_handed_over(result.0, result.1, gone, items.size) }
-
-  checked = Reserves.within(caps, reserves)
-  var rest = copy items
-  rest.remove(gone)
-  before = select_by_score_with_reserves(items, caps, reserves, ties, or_equal)
-  after = select_by_score_with_reserves(rest, caps, reserves, ties, or_equal)
-
-  ranking = sorted_by_score(items, ties)
-  spec withdrawn = Candidate { index: gone, path: items[gone].path }
-  proof stays_sorted(ranking, items, rest, withdrawn, ties)
-  proof hands_over(before, after, ranking, items, withdrawn, caps, checked)
-
-  (before, after)
-}
-
+// Makes a second call after an item withdraws, in which the later items have moved down by one. If
+// it was a pick, that call takes the other picks and its replacement, and nothing else.
+//
 // Returns none if the first call refuses a pin. The second never does, whichever item withdraws.
-pub fn select_twice_with_pins(
+pub fn select_twice(
+  call: Call,
   items: [Item],
   caps: Caps,
-  pins: [Int],
-  reserves: Map<List<Text>, Size>,
   ties: Ties,
   or_equal: Bool,
   gone: Size,
 ) -> (Shortlist, Shortlist)? {
-  require gone < items.size, (reserves.get([]) else 0) == 0
+  require gone < items.size
 
   claim succeeds or fails Overbooked or fails Tie
-  claim if Reserves.within(caps, reserves) returns _ and ties is not :refuse { succeeds }
-  claim if succeeds and result is some((before, after)) {
-    is_handed_over(before, after, gone, items.size)
+  claim if call.checked_reserves(caps) returns _ and ties is not :refuse { succeeds }
+  claim if succeeds {
+    if result is some((before, after)) {
+      is_handed_over(before, after, gone, items.size)
+    } else {
+      call is :with_pins(_, _)
+    }
   }
 
-  checked = Reserves.within(caps, reserves)
-  before = select_by_score_with_pins(items, caps, pins, reserves, ties, or_equal) catch BadPin(_) {
-    return none
-  }
+  checked = call.checked_reserves(caps)
+  before = select_by_score(call, items, caps, ties, or_equal) catch BadPin(_) { return none }
 
   var rest = copy items
   rest.remove(gone)
-  remaining = pins_without(pins, gone)
+  again = call.without(gone)
 
-  ranking = sorted_with_pins(items, pins, ties)
+  ranking = sorted_with_pins(items, call.pins(), ties)
   spec withdrawn = Candidate { index: gone, path: items[gone].path }
-  proof stays_pinned(ranking, items, rest, pins, remaining, withdrawn, ties)
-  proof pins_stay_usable(before, ranking, pins, remaining, withdrawn, caps, checked)
+  proof stays_pinned(ranking, items, rest, call.pins(), again.pins(), withdrawn, ties)
+  proof pins_stay_usable(before, ranking, call.pins(), again.pins(), withdrawn, caps, checked)
 
-  after = select_by_score_with_pins(rest, caps, remaining, reserves, ties, or_equal)
+  after = select_by_score(again, rest, caps, ties, or_equal)
   proof hands_over(before, after, ranking, items, withdrawn, caps, checked)
 
   (before, after)
+}
+
+// The same call, after the item at `gone` has been removed.
+fn Call.without(self, gone: Size) -> Call {
+  if self is :with_pins(pins, reserves) {
+    :with_pins(pins_without(pins, gone), reserves)
+  } else {
+    self
+  }
 }
 
 // The pins on the other items, after the one at `gone` has been removed.
@@ -299,71 +247,29 @@ pub data Rival { id: Int, beats: List<Int>, path: List<Text> }
 fn beats(a: Rival, b: Rival) -> Bool { a.beats.has(b.id) }
 fn categories_of(rival: Rival) -> List<Text> { rival.path }
 
-pub fn select_by_any_comparison(rivals: [Rival], caps: Caps, ties: Ties) -> Shortlist {
+// Whatever numbers the reserves and the pins are, they're refused or used without a panic.
+pub fn select_by_any_comparison(call: Call, rivals: [Rival], caps: Caps, ties: Ties) -> Shortlist {
   claim never panics
   claim terminates
-  claim if ties is not :refuse { succeeds }
+  claim if call is :plain and ties is not :refuse { succeeds }
   claim if succeeds {
-    result.keeps_caps(rivals, categories_of, caps)
-      and result.accounts_for(rivals, categories_of, caps)
-  }
-
-  shortlist.select(rivals, beats, categories_of, caps, ties)
-}
-
-// However large the reserves are, they're refused or used without a panic.
-pub fn select_by_any_comparison_with_reserves(
-  rivals: [Rival],
-  caps: Caps,
-  reserves: Map<List<Text>, Size>,
-  ties: Ties,
-) -> Shortlist {
-  require (reserves.get([]) else 0) == 0
-
-  claim never panics
-  claim terminates
-  claim if succeeds {
-    result.keeps_caps(rivals, categories_of, caps)
-      and result.accounts_for(rivals, categories_of, caps)
-  }
-
-  shortlist.select_with_reserves(rivals, beats, categories_of, caps, reserves, ties)
-}
-
-// Whatever numbers the pins are, they're refused or used without a panic.
-pub fn select_by_any_comparison_with_pins(
-  rivals: [Rival],
-  caps: Caps,
-  pins: [Int],
-  reserves: Map<List<Text>, Size>,
-  ties: Ties,
-) -> Shortlist {
-  require (reserves.get([]) else 0) == 0
-
-  claim never panics
-  claim terminates
-  claim if succeeds {
-    result.begins_with(pins)
+    result.begins_with(call.pins())
       and result.keeps_caps(rivals, categories_of, caps)
       and result.accounts_for(rivals, categories_of, caps)
   }
 
-  shortlist.select_with_pins(rivals, beats, categories_of, caps, pins, reserves, ties)
+  call.make(rivals, beats, categories_of, caps, ties)
 }
 
-// Asking about any of the items is safe too.
-pub fn is_excluded(list: Shortlist, index: Size) -> Bool {
+// Asks an answer all that it can be asked about an item. Only the claim matters, so the replies are
+// dropped.
+pub fn ask_about(list: Shortlist, index: Size) {
   require index < list.item_count()
 
   claim never panics
 
-  list.excluded_by(index) is not none
-}
-
-pub fn has_to_do_with_reserves(list: Shortlist, index: Size) -> Bool {
-  require index < list.item_count()
-
-  claim never panics
-
-  list.needed_by(index) is not none or not list.filled_behind(index).is_empty()
+  _ = list.excluded_by(index)
+  _ = list.needed_by(index)
+  _ = list.filled_ahead_of(index)
+  _ = list.filled_behind(index)
 }

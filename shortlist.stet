@@ -124,7 +124,7 @@ pub fn select_with_reserves<T>(
 
   spec refused = if fails Tie(tie) { some(tie) } else { none }
 
-  claim if Reserves.within(caps, reserves) returns _ and ties is not :refuse { succeeds }
+  claim if Reserves.within(caps, reserves) returns _ { succeeds or (ties is :refuse and fails Tie) }
   claim if succeeds {
     result.item_count() == items.size
       and result.keeps_caps(items, categories, caps)

@@ -117,40 +117,6 @@ proof fn counts_ignore_numbers(picks: [Candidate], gone: Size) {
   }
 }
 
-proof fn stays_sorted(
-  ranking: [Candidate],
-  items: [Item],
-  rest: [Item],
-  withdrawn: Candidate,
-  ties: Ties,
-) {
-  require is_stable_sort(ranking, items, has_higher_score, path_of, ties), ranking.has(withdrawn)
-  require withdrawn.index < items.size, rest == items.without(withdrawn.index)
-
-  spec others = without(ranking, withdrawn)
-  spec remaining = renumbered(others, withdrawn.index)
-
-  claim is_stable_sort(remaining, rest, has_higher_score, path_of, ties)
-
-  gone = withdrawn.index
-
-  prove every index in 0..rest.size {
-    any each in remaining { each.index == index }
-  } by {
-    original = if index >= gone { index + 1 } else { index }
-    prove any candidate in ranking { candidate.index == original }
-  }
-
-  prove every j in 0..others.size {
-    every i in 0..j {
-      a = others[i].index
-      b = others[j].index
-      items[a].score > items[b].score
-        or (items[a].score == items[b].score and if ties is :later_wins { a > b } else { a < b })
-    }
-  }
-}
-
 // The same items are pinned, in the same order, but for the one that's gone.
 spec fn are_renumbered(remaining: [Int], pins: [Int], gone: Int) -> Bool {
   (every pin in pins { pin == gone or remaining.has(moved(pin, gone)) })
