@@ -39,6 +39,7 @@ inline fn ahead_counts_of<T>(
   var counts = List<Size>()
   counts.reserve(limits.item_count())
   for index in 0..limits.item_count() {
+    // The proof that nothing panics is near its limit in this loop, so it isn't left to find this.
     invariant counts.size == index and are_splits(counts, limits, items, is_better, ties)
 
     if limits.limit_on(index) is some(limit) {

@@ -243,16 +243,7 @@ fn indexes_to_keep(walk: Walk, spares: [Size]) -> Set<Size> {
 
   var needed = Set.of(walk.waiting)
   needed.extend(spares)
-  for done, pick in walk.picks {
-    invariant every index: Size {
-      needed.has(index)
-        == (walk.waiting.has(index)
-          or walk.picks[..done].any(each => each.index == index)
-          or spares.has(index))
-    }
-
-    needed.add(pick.index)
-  }
+  for pick in walk.picks { needed.add(pick.index) }
 
   needed
 }

@@ -46,10 +46,6 @@ pub fn Reserves.within(caps: Caps, wanted: Map<List<Text>, Size>) -> Reserves fa
 
   var overbooked = List<Overbooked>()
   for category, needs in needed {
-    invariant every each in overbooked {
-      cap_of(caps, each.category) == each.cap and each.needs > each.cap
-    }
-
     invariant overbooked.size > 0
       or every done, total in needed { _rest.has(done) or total <= (cap_of(caps, done) else total) }
 
@@ -91,6 +87,8 @@ fn places_needed(
     }
 
     invariant every each in innermost_first[..done] { each.value <= count_in(stand_ins, each.key) }
+
+    // So the sums can't overflow, which the proof that nothing panics needs.
     invariant stand_ins.size <= done * (1 << 56)
 
     // The categories inside this one have already added theirs, so it only adds what's missing.

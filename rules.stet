@@ -78,11 +78,7 @@ pub proof fn caps_hold(caps: Caps, ranked: [Candidate], category: [Text]) {
 
   if ranked.last() is some(last) {
     rest = ranked[..ranked.size - 1]
-    picks = plain_picks(caps, rest)
     caps_hold(caps, rest, category)
-    if is_in(last, category) and fits(caps, picks, last) {
-      prove not is_full(caps, picks, last.path[..category.size])
-    }
   }
 }
 

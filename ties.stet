@@ -46,6 +46,8 @@ pub inline fn Ties.count_ahead<T>(
   claim @is_split_at(result, items, is_better, picks, index)
 
   count = picks.partition_point(pick => @is_ahead(items, is_better, pick, index))
+
+  // The search has compared the item with the pick on each side of where it stopped.
   prove count == 0 or @ranks_above(items, is_better, picks[count - 1], index)
   prove count == picks.size or not @ranks_above(items, is_better, picks[count], index)
   count

@@ -54,15 +54,12 @@ pub fn Walk.over(ranked: [Candidate], caps: Caps, reserves: Reserves) -> Walk {
   var (walk, is_picked) = choose(ranked, caps, reserves)
   walk.runners_up = walk.find_runners_up(ranked, is_picked, caps, reserves)
   pairs = walk.pair_up(reserves)
-  prove every pair in pairs { has_true_rank(pair.1, ranked) }
 
   spec unpaired = walk
   walk.replacements = Map.of(pairs, pair => (pair.0, pair.1.index))
   line = in_line(pairs)
   walk.waiting = line.map(each => each.index)
 
-  prove walk.records(pairs)
-  prove walk.names_only(ranked)
   proof if is_contest(caps, reserves, ranked) {
     reserve_rules.picks_are_fair(caps, reserves, ranked)
     reserve_rules.fair_is_complete(caps, reserves, ranked, walk.picks)
@@ -70,8 +67,6 @@ pub fn Walk.over(ranked: [Candidate], caps: Caps, reserves: Reserves) -> Walk {
     pairs_are_recorded(walk, pairs, line, ranked, caps, reserves)
     line_is_in_order(line, ranked)
     runners_up_are_blocked(walk, ranked, caps)
-    prove rules.is_within_cap(caps, walk.picks, [])
-      and rules.count_in(walk.picks, []) == walk.picks.size
   }
 
   walk
@@ -121,12 +116,6 @@ fn Walk.take_round(
   }
 
   for rank, candidate in ranked {
-    invariant if (old self).has_marked(old is_picked, ranked) { @has_marked(is_picked, ranked) }
-    invariant if (old self).has_marked(old is_picked, ranked) and has_no_repeats(ranked) {
-      @picks == after_round(caps, reserves, old @picks, ranked[..rank], depth)
-    }
-
-    prove identical(ranked[..rank + 1][..rank], ranked[..rank])
     if not is_picked[rank]
         and @is_wanted(candidate.path, depth, reserves)
         and @has_room_for(candidate.path, caps) {
@@ -150,8 +139,6 @@ fn Walk.is_wanted(self, path: [Text], depth: Size, reserves: Reserves) -> Bool {
 fn Walk.has_room_for(self, path: [Text], caps: Caps) -> Bool {
   claim if @knows_members() { result == not rules.is_blocked(caps, @picks, path) }
 
-  prove is_full(caps, @picks, path[..0]) == (@picks.size >= caps.total)
-
   // The total is the cheapest to test, and stops most candidates.
   @picks.size < caps.total and @innermost_full(path, caps) is none
 }
@@ -166,9 +153,6 @@ fn Walk.of_picks(
 
   var walk = Walk.empty()
   for rank, candidate in ranked {
-    invariant walk.knows_members() and every pick in walk.picks { ranked.has(pick) }
-    invariant if marks(is_picked, ranked, taken) { walk.picks == only(ranked[..rank], taken) }
-
     if is_picked[rank] { walk.pick(candidate) }
   }
 
@@ -278,9 +262,6 @@ fn enter(
   claim if reserves.is_empty() { found.size <= (old found).size + 1 }
 
   for depth in full..path.size + 1 {
-    invariant has_entered(old found, found, entrant, path, full, depth, reserves)
-    invariant if reserves.is_empty() { found.size <= (old found).size + Int(depth > full) }
-
     if depth == full or reserves.on(path[..depth]) > 0 {
       _ = found.get_or_insert(path[..depth], entrant)
     }
@@ -324,12 +305,7 @@ fn in_line(pairs: [(Size, RunnerUp)]) -> List<RunnerUp> {
 
   var line = List<RunnerUp>()
   for done, pair in pairs {
-    invariant line.size <= done and every earlier in pairs[..done] { line.has(earlier.1) }
     invariant every each in line { pairs[..done].any(earlier => earlier.1 == each) }
-    invariant every j in 1..line.size { line[j - 1] != line[j] }
-    invariant if pairs.sorted((a, b) => a.1.rank < b.1.rank) {
-      line.sorted((a, b) => a.rank < b.rank)
-    }
 
     if line.last() != pair.1 { line.push(pair.1) }
   }
@@ -370,8 +346,6 @@ fn Walk.replacement_for(self, pick: Candidate, reserves: Reserves) -> RunnerUp? 
     }
   }
 
-  prove if @knows_members() and best is some(found) { @stops_at(pick, 0, found, reserves) }
-
   best
 }
 
@@ -384,8 +358,6 @@ pub fn Walk.needing(self, pick: Candidate, reserves: Reserves) -> [Text] {
   spec needy = needy_category(reserves, @picks, pick)
   prove identical(pick.path[..needy.size], needy)
   for depth in reverse 1..pick.path.size + 1 {
-    invariant if @knows_members() { needy.size < depth }
-
     if @needs_its_picks(pick.path[..depth], reserves) { return pick.path[..depth] }
   }
 

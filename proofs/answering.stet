@@ -71,11 +71,6 @@ proof fn limits_are_in_range(limits: Exclusions, walk: Walk, item_count: Size) {
     if limits.limit_on(index) is some(limit) {
       every pick in limit.filled_by { pick < item_count }
     }
-  } by {
-    if limits.limit_on(index) is some(found) {
-      prove found.filled_by == indexes_in(walk.picks, found.category)
-      prove every pick in indexes_in(walk.picks, found.category) { pick < item_count }
-    }
   }
 }
 
@@ -159,29 +154,12 @@ proof fn answer_is_true(
   }
 
   reserve_rules.picks_follow_the_rules(caps, reserves, ranking)
-  prove list.has_true_picks(ranking, caps, reserves)
   replacements_are_true(list, walk, ranking, caps, reserves)
-  needed_by_is_true(list, walk.picks, ranking, reserves)
   limits_are_true(list, walk, ranking, caps, reserves)
   if reserves.is_empty() {
     reserve_rules.picks_are_plain(caps, reserves, ranking)
     reasons_are_true(list, walk, ranking, caps)
   }
-}
-
-proof fn needed_by_is_true(
-  list: Shortlist,
-  picks: [Candidate],
-  ranking: [Candidate],
-  reserves: Reserves,
-) {
-  require rules.has_no_repeats(ranking), every pick in picks { ranking.has(pick) }
-  require are_needy_categories(list.needy_categories, picks, picks, reserves),
-    every item in ranking { item.index < list.item_count() }
-
-  claim list.has_true_needed_by(ranking, picks, reserves)
-
-  prove every item in ranking { picks.has(item) or not list.needy_categories.has(item.index) }
 }
 
 // A category's picks are listed in the ranking's order.
@@ -294,15 +272,12 @@ proof fn limits_are_true(
       at = list.ahead_counts.get(item.index) else found.filled_by.size
       prove identical(item.path[..innermost.size], innermost)
         and innermost.size == found.category.size
-      prove found.category == innermost
       prove found.filled_by == members.map(pick => pick.index)
       prove every pick in members {
         not precedes(ranking, item, pick) or not is_in(item, needy_category(reserves, picks, pick))
       }
 
       prove is_split_by(item, at, members, ranking)
-      prove list.filled_ahead_of(item.index) == found.filled_by[..at]
-      prove list.filled_behind(item.index) == found.filled_by[at..]
       tail_is_behind(item, at, picks, found.category, ranking)
     }
   }

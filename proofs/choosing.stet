@@ -53,8 +53,6 @@ pub proof fn picks_are_fair(caps: Caps, reserves: Reserves, ranked: [Candidate])
 
   taken = after_rounds(caps, reserves, ranked, 0)
   rounds_stay_on_course(caps, reserves, ranked, 0)
-  prove is_fair(caps, reserves, ranked, taken)
-  filtering_keeps_order(ranked, taken)
   stays_fair(caps, reserves, ranked, taken, only(ranked, taken))
 }
 
@@ -72,15 +70,9 @@ proof fn rounds_stay_on_course(caps: Caps, reserves: Reserves, ranked: [Candidat
   )
 
   before = after_rounds(caps, reserves, ranked, depth + 1)
-  if depth < reserves.deepest {
-    rounds_stay_on_course(caps, reserves, ranked, depth + 1)
-  } else {
-    prove before.size == 0
-  }
+  if depth < reserves.deepest { rounds_stay_on_course(caps, reserves, ranked, depth + 1) }
 
-  prove is_on_course(caps, reserves, ranked, before, depth, 0)
   round_stays_on_course(caps, reserves, ranked, before, depth, ranked.size)
-  prove identical(ranked[..ranked.size], ranked)
 }
 
 proof fn round_stays_on_course(
@@ -107,15 +99,10 @@ proof fn round_stays_on_course(
   if walked > 0 {
     next = ranked[walked - 1]
     picks = after_round(caps, reserves, before, ranked[..walked - 1], depth)
-    after = after_round(caps, reserves, before, ranked[..walked], depth)
     round_stays_on_course(caps, reserves, ranked, before, depth, walked - 1)
-    ranks_are_positions(ranked)
-    prove identical(ranked[..walked][..walked - 1], ranked[..walked - 1])
     if not picks.has(next) and is_wanted(reserves, picks, next, depth) and fits(caps, picks, next) {
-      prove identical(after, picks + [next])
       taking_stays_on_course(caps, reserves, ranked, picks, next, depth)
     } else {
-      prove identical(after, picks)
       passing_stays_on_course(caps, reserves, ranked, picks, next, depth)
     }
   }
@@ -138,21 +125,9 @@ proof fn passing_stays_on_course(
   claim is_on_course(caps, reserves, ranked, picks, depth, rank_of(ranked, next) + 1)
 
   if not picks.has(next) {
-    fits_unless_limited(caps, picks, next)
     if depth > 0 and is_wanted(reserves, picks, next, depth) {
-      stays_distinct(ranked, picks, next)
       only_inner_caps_block(caps, reserves, picks, next, depth)
     }
-
-    prove every category: List<Text> {
-      if category.size == depth and is_in(next, category) and is_short(reserves, picks, category) {
-        is_wanted(reserves, picks, next, depth)
-      }
-    } by {
-      prove identical(next.path[..depth], category)
-    }
-
-    prove is_blocked_from(caps, reserves, picks, next, depth)
   }
 }
 
@@ -161,8 +136,6 @@ pub proof fn stays_distinct(ranked: [Candidate], picks: [Candidate], next: Candi
   require ranked.has(next), not picks.has(next)
 
   claim has_no_repeats(picks + [next])
-
-  prove every pick in picks { pick.index != next.index }
 }
 
 // While every pick has a reserved place, an outer cap can't be full, or it would be overbooked.
@@ -182,12 +155,10 @@ proof fn only_inner_caps_block(
 
   after = picks + [next]
   if is_full(caps, picks, limit) and limit.size < depth {
-    rules.counts_grow(picks, next)
     all_stay_needed(reserves, picks, next, depth)
     extra = rules.extra_of(after, reserves.stand_ins, limit)
     needy = needy_category(reserves, after, extra)
     prove needy.size >= depth
-    prove count_in(reserves.stand_ins, needy) < count_in(after, needy)
   }
 }
 
@@ -200,12 +171,9 @@ proof fn all_stay_needed(reserves: Reserves, picks: [Candidate], next: Candidate
 
   if depth > 0 {
     wanted = next.path[..depth]
-    rules.counts_grow(picks, next)
-    prove is_in(next, wanted) and is_tight(reserves, after, wanted)
     prove every pick in picks { needy_category(reserves, after, pick).size >= depth } by {
       needy = needy_category(reserves, picks, pick)
       nested(next, wanted, needy)
-      prove is_in(pick, wanted) or is_tight(reserves, after, needy)
     }
   }
 }
@@ -228,30 +196,8 @@ proof fn taking_stays_on_course(
 
   rules.counts_grow(picks, next)
   stays_distinct(ranked, picks, next)
-  prove every category: List<Text> { is_within_cap(caps, after, category) } by {
-    rules.full_category_blocks(caps, picks, next, category)
-  }
 
   all_stay_needed(reserves, picks, next, depth)
-  prove every other in ranked {
-    after.has(other)
-      or is_blocked_from(
-        caps,
-        reserves,
-        after,
-        other,
-        if rank_of(ranked, other) < rank_of(ranked, next) + 1 { depth } else { depth + 1 },
-      )
-  } by {
-    stays_blocked(
-      caps,
-      reserves,
-      picks,
-      next,
-      other,
-      if rank_of(ranked, other) < rank_of(ranked, next) { depth } else { depth + 1 },
-    )
-  }
 
   prove every other in ranked {
     every pick in after {
@@ -263,7 +209,6 @@ proof fn taking_stays_on_course(
     if pick == next {
       new_pick_is_safe(caps, reserves, picks, next, other, depth)
     } else {
-      prove picks.has(pick) and not can_unseat(caps, reserves, picks, other, pick)
       fits_unless_limited(caps, picks, next)
 
       // If the new pick is in the category that needs the old one, it comes behind it.
@@ -274,24 +219,6 @@ proof fn taking_stays_on_course(
       old_pick_is_safe(caps, reserves, picks, next, other, pick, depth)
     }
   }
-}
-
-proof fn stays_blocked(
-  caps: Caps,
-  reserves: Reserves,
-  picks: [Candidate],
-  next: Candidate,
-  other: Candidate,
-  depth: Int,
-) {
-  claim if is_blocked_from(caps, reserves, picks, other, depth) {
-    is_blocked_from(caps, reserves, picks + [next], other, depth)
-  }
-
-  claim limit_of(caps, picks, other).size <= limit_of(caps, picks + [next], other).size
-
-  rules.counts_grow(picks, next)
-  prove limit_of(caps, picks, other).size <= limit_of(caps, picks + [next], other).size
 }
 
 proof fn new_pick_is_safe(
@@ -310,17 +237,8 @@ proof fn new_pick_is_safe(
   claim not can_unseat(caps, reserves, after, other, next)
 
   limit = limit_of(caps, picks, other)
-  wanted = next.path[..depth]
   rules.counts_grow(picks, next)
   rules.full_category_blocks(caps, picks, next, limit)
-  stays_blocked(caps, reserves, picks, next, other, depth)
-  nested(other, limit, limit_of(caps, after, other))
-  if is_in(other, wanted) {
-    prove is_full(caps, picks, limit)
-  } else {
-    prove is_in(next, wanted) and is_tight(reserves, after, wanted)
-    nested(next, wanted, needy_category(reserves, after, next))
-  }
 }
 
 proof fn old_pick_is_safe(
@@ -345,21 +263,11 @@ proof fn old_pick_is_safe(
   limit = limit_of(caps, picks, other)
   wanted = next.path[..depth]
   rules.counts_grow(picks, next)
-  stays_blocked(caps, reserves, picks, next, other, depth)
-  nested(other, limit, limit_of(caps, after, other))
   if is_in(pick, limit) {
     prove not is_in(other, needy)
-    if not is_in(next, needy) {
-      prove is_tight(reserves, after, needy)
-      nested(pick, needy, needy_category(reserves, after, pick))
-    } else {
+    if is_in(next, needy) {
       nested(pick, limit, needy)
-      nested(pick, needy, limit)
       rules.full_category_blocks(caps, picks, next, limit)
-      prove not is_full(caps, picks, limit)
-      nested(next, wanted, needy)
-      prove not is_in(other, wanted)
-      prove is_in(pick, wanted) and is_tight(reserves, after, wanted)
       nested(pick, wanted, needy_category(reserves, after, pick))
     }
   }

@@ -21,10 +21,7 @@ proof fn stays_picked(
     withdrawal(caps, reserves, ranked, gone)
     filters_commute(ranked, kept, gone)
     rules.counts_shrink(ranked, gone)
-    prove without(ranked, gone).size < ranked.size
     stays_picked(caps, reserves, without(ranked, gone), kept, pick)
-  } else {
-    prove identical(only(ranked, kept), ranked)
   }
 }
 
@@ -64,9 +61,6 @@ pub proof fn keeps_its_place(
     filters_commute(ranked, kept, gone)
     filtering_keeps_order(ranked, kept)
     withdrawal(caps, reserves, part, gone)
-    prove picks_of(caps, reserves, without(part, gone)).has(candidate)
-    prove picks_of(caps, reserves, part).has(candidate)
-      or (part.has(gone) and replacement_of(caps, reserves, part, gone) == candidate)
   }
 }
 
@@ -91,8 +85,6 @@ pub proof fn places_are_enough(
 
   picks_are_fair(caps, reserves, ranked)
   filtering_keeps_order(ranked, kept)
-  prove every each in picks { part.has(each) }
-  prove passes_nobody(caps, reserves, part, picks)
   only_one_is_fair(caps, reserves, part, picks)
   prove every each in part {
     after_rounds(caps, reserves, part, 0).has(each)
@@ -112,7 +104,6 @@ pub proof fn places_are_enough(
     prove has_a_place(caps, reserves, ranked, first) and part.has(first)
     found = replacement_of(caps, reserves, part, pick) else never
     prove not precedes(part, first, found) and not precedes(ranked, found, first)
-    prove found == first
   }
 }
 
@@ -151,10 +142,8 @@ pub proof fn is_outdone(
   filtering_keeps_order(ranked, kept)
   filtering_keeps_order(ranked, kept + [next])
   picks_are_fair(caps, reserves, part)
-  prove is_shut_out(caps, reserves, picks, ahead)
   does_no_better(caps, reserves, picks, ahead, next, category)
   prove if picks.has(next) { part.has(next) and precedes(part, ahead, next) }
-  prove not picks.has(next)
   prove every each in part { wider.has(each) }
   prove every other in wider {
     every pick in picks {
@@ -166,10 +155,8 @@ pub proof fn is_outdone(
     prove part.has(pick) and precedes(ranked, other, pick)
     if other == next {
       prove precedes(part, ahead, pick)
-      prove not can_unseat(caps, reserves, picks, ahead, pick)
     } else {
       prove part.has(other) and precedes(part, other, pick)
-      prove not can_unseat(caps, reserves, picks, other, pick)
     }
   }
 
@@ -179,8 +166,6 @@ pub proof fn is_outdone(
   prove every pick in wider { replacement_of(caps, reserves, wider, pick) != next } by {
     if replacement_of(caps, reserves, wider, pick) == next {
       prove is_rival(caps, picks, next, pick)
-      prove is_rival(caps, picks_of(caps, reserves, wider), ahead, pick)
-      prove kinship(reserves, picks, next, pick) <= kinship(reserves, picks, ahead, pick)
       prove precedes(wider, ahead, next)
     }
   }
@@ -211,17 +196,7 @@ proof fn does_no_better(
       and kinship(reserves, picks, next, pick) <= kinship(reserves, picks, ahead, pick)
   }
 
-  nested(ahead, limit, category)
-  prove is_in(next, limit)
-  nested(next, limit, limit_of(caps, picks, next))
   prove every reserved: List<Text> {
     if is_in(next, reserved) and reserve_of(reserves, reserved) > 0 { is_in(ahead, reserved) }
-  } by {
-    prove identical(next.path[..reserved.size], reserved)
-    nested(next, reserved, category)
-  }
-
-  prove every pick in picks {
-    is_in(ahead, shared_needy_category(reserves, picks, pick, next))
   }
 }

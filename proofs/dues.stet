@@ -177,7 +177,6 @@ proof fn fair_picks_agree(
   if size > 0 {
     next = ranked[size - 1]
     fair_picks_agree(caps, reserves, ranked, one, two, size - 1)
-    ranks_are_positions(ranked)
     if two.has(next) and not one.has(next) {
       due_is_given(
         caps,
@@ -197,8 +196,6 @@ proof fn fair_picks_agree(
         lost_due(caps, reserves, ranked, two, one, next),
       )
     }
-
-    prove one.has(next) == two.has(next)
   }
 }
 
@@ -218,8 +215,4 @@ pub proof fn picks_are_plain(caps: Caps, reserves: Reserves, ranked: [Candidate]
   }
 
   prove identical(after_rounds(caps, reserves, ranked, 1), [])
-  prove identical(
-    after_rounds(caps, reserves, ranked, 0),
-    after_round(caps, reserves, [], ranked, 0),
-  )
 }

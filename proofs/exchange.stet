@@ -16,7 +16,6 @@ pub proof fn exchange(more: [Candidate], fewer: [Candidate], category: [Text]) {
     if is_in(last, category) {
       // Pair it off with the most similar candidate in the other list.
       partner = if more.has(last) { last } else { closest(more, last.path, last.path.size) }
-      prove is_in(partner, last.path[..category.size])
       counts_shrink(more, partner)
       exchange(without(more, partner), rest, category)
       prove every extra in without(more, partner) {
@@ -26,8 +25,6 @@ pub proof fn exchange(more: [Candidate], fewer: [Candidate], category: [Text]) {
       } by {
         prove every depth in category.size..=extra.path.size {
           if is_in(last, extra.path[..depth]) { is_in(partner, extra.path[..depth]) }
-        } by {
-          prove extra.path[..depth] == last.path[..depth]
         }
       }
     } else {
@@ -154,6 +151,7 @@ pub proof fn no_room_is_freed(caps: Caps, before: [Candidate], after: [Candidate
       if is_full(caps, before, path[..depth]) { is_blocked(caps, after, path) }
     }
   } by {
+    // This is the same argument as for the whole shortlist.
     category_is_refilled(caps, before, after, path[..depth])
   }
 }

@@ -13,8 +13,6 @@ pub proof fn nested(shared: Candidate, outer: [Text], inner: [Text]) {
 
 pub proof fn fits_unless_limited(caps: Caps, picks: [Candidate], candidate: Candidate) {
   claim fits(caps, picks, candidate) == not is_full(caps, picks, limit_of(caps, picks, candidate))
-
-  rules.full_category_blocks(caps, picks, candidate, limit_of(caps, picks, candidate))
 }
 
 pub proof fn ranks_are_positions(ranked: [Candidate]) {
@@ -32,13 +30,6 @@ pub proof fn filtering_keeps_order(ranked: [Candidate], kept: [Candidate]) {
   claim every a in part {
     every b in part { precedes(part, a, b) == precedes(ranked, a, b) }
   }
-
-  prove has_no_repeats(part)
-  ranks_are_positions(ranked)
-  ranks_are_positions(part)
-  prove every j in 0..part.size {
-    every i in 0..j { rank_of(ranked, part[i]) < rank_of(ranked, part[j]) }
-  }
 }
 
 pub proof fn picks_are_in_order(caps: Caps, reserves: Reserves, ranked: [Candidate]) {
@@ -51,7 +42,6 @@ pub proof fn picks_are_in_order(caps: Caps, reserves: Reserves, ranked: [Candida
   }
 
   filtering_keeps_order(ranked, after_rounds(caps, reserves, ranked, 0))
-  ranks_are_positions(picks)
 }
 
 pub spec fn are_alike(one: [Candidate], two: [Candidate]) -> Bool {
@@ -81,30 +71,6 @@ pub proof fn order_is_ignored(caps: Caps, reserves: Reserves, one: [Candidate], 
   prove every category: List<Text> { count_in(one, category) == count_in(two, category) } by {
     rules.part_counts_no_more(one, two, category)
     rules.part_counts_no_more(two, one, category)
-  }
-
-  prove every each: Candidate {
-    identical(limit_of(caps, one, each), limit_of(caps, two, each))
-  } by {
-    prove limit_of(caps, one, each).size == limit_of(caps, two, each).size
-    nested(each, limit_of(caps, one, each), limit_of(caps, two, each))
-  }
-
-  prove every a: Candidate {
-    every b: Candidate {
-      identical(
-        shared_needy_category(reserves, one, a, b),
-        shared_needy_category(reserves, two, a, b),
-      )
-    }
-  } by {
-    prove shared_needy_category(reserves, one, a, b).size
-      == shared_needy_category(reserves, two, a, b).size
-    nested(
-      a,
-      shared_needy_category(reserves, one, a, b),
-      shared_needy_category(reserves, two, a, b),
-    )
   }
 }
 

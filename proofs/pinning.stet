@@ -100,11 +100,8 @@ proof fn pins_are_judged<T>(
       list.leads_where_it_can(ranking, caps, order, pins, reserves)
     }
   } by {
-    prove rules.has_no_repeats(ranking)
     leads_just_if_usable(list, ranking, caps, pinned, pins, reserves)
   }
-
-  turns_agree(pinned, pins)
 }
 
 spec fn Shortlist.leads_where_it_can(
@@ -151,7 +148,6 @@ proof fn leads_just_if_usable(
   claim list.leads_where_it_can(ranking, caps, order, pins, reserves)
 
   picks = picks_of(caps, reserves, ranking)
-  turns_agree(pinned, pins)
   prove if list.leads_with(order, order.size) {
     can_pin(pins, pins.size, ranking, caps, reserves)
   } by {
@@ -170,9 +166,7 @@ proof fn leads_just_if_usable(
         or picks[turn_in(order, earlier)].index == earlier
     }
 
-    picked_pins_are_usable(pins, turn_in(pins, pin), ranking, caps, reserves)
     picked_pin_is_in_place(place, ranking, caps, pinned, pins, reserves)
-    prove not picks.any(each => each.index == pin)
     unpicked_pin_is_unusable(pin, pins, ranking, caps, reserves)
   }
 }
@@ -195,9 +189,6 @@ internal proof fn picked_pins_are_usable(
 
   reserve_rules.picks_are_fair(caps, reserves, ranking)
   reserve_rules.picks_follow_the_rules(caps, reserves, ranking)
-  prove picks.size <= ranking.size
-  prove reserve_rules.is_allowed(caps, ranking, picks)
-    and reserve_rules.gives_dues(caps, reserves, ranking, picks)
 }
 
 proof fn picked_pin_is_in_place(
@@ -221,7 +212,6 @@ proof fn picked_pin_is_in_place(
 
   turns_agree(pinned, pins)
   reserve_rules.picks_are_fair(caps, reserves, ranking)
-  reserve_rules.picks_are_in_order(caps, reserves, ranking)
   prove every at, pick in picks { pick.index != order[place] or at <= place } by {
     if pick.index == order[place] and at > place {
       // Whatever has its place would be an earlier pin, and those are all in their own.
@@ -258,13 +248,6 @@ proof fn unpicked_pin_is_unusable(
   } by {
     next = with_index(way, pin)
     prove ranking.has(next) and not picks.has(next)
-    prove every pick in picks { way.has(pick) or not precedes(ranking, pick, next) } by {
-      if precedes(ranking, pick, next) {
-        prove turn_in(pins, pick.index) < turn_in(pins, pin) and pins.has(pick.index)
-        prove with_index(way, pick.index) == pick
-      }
-    }
-
-    prove not reserve_rules.can_join(caps, reserves, ranking, picks, next)
+    prove every pick in picks { way.has(pick) or not precedes(ranking, pick, next) }
   }
 }

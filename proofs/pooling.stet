@@ -182,10 +182,6 @@ proof fn all_needed_are_kept(
   }
 
   claim has_all_needed(kept, ranked, caps, reserves)
-
-  prove every pick in ranked {
-    if replacement_of(caps, reserves, ranked, pick) is some(found) { walk.waiting.has(found.index) }
-  }
 }
 
 // `ranked` is what the sort made of the candidates in `before`.

@@ -246,11 +246,6 @@ proof fn stable_sorts_differ_in_ties<T>(
           == (is_above(a.index, b.index, items, is_better) or (is_tied and a.index > b.index))
     }
   }
-
-  prove rules.is_reordering(first, last)
-
-  reserve_rules.ranks_are_positions(first)
-  reserve_rules.ranks_are_positions(last)
 }
 
 proof fn any_sort_keeps_leads<T>(
@@ -269,8 +264,4 @@ proof fn any_sort_keeps_leads<T>(
       if is_above(a.index, b.index, items, is_better) { precedes(order, a, b) }
     }
   }
-
-  prove rules.is_reordering(first, order)
-
-  reserve_rules.ranks_are_positions(order)
 }

@@ -153,7 +153,6 @@ proof fn stays_pinned(
   claim rules.has_no_repeats(ranking)
 
   gone = withdrawn.index
-  prove rules.has_no_repeats(ranking)
   prove every other in others { other.index != gone }
 
   prove every index in 0..rest.size {
@@ -230,10 +229,8 @@ proof fn pins_stay_usable(
   } by {
     original = if pin >= gone { pin + 1 } else { pin }
     prove moved(original, gone) == pin and pins.has(original)
-    prove picks.any(each => each.index == original)
     pick = picks.first_where(each => each.index == original) else never
     prove picks_of(caps, reserves, others).has(pick)
-    prove picks_of(caps, reserves, after).has(renumber(pick, gone))
   }
 }
 
@@ -260,7 +257,6 @@ proof fn hands_over(
 
   gone = withdrawn.index
   others = without(ranking, withdrawn)
-  prove every other in others { other.index != gone }
   picks_ignore_numbers(caps, reserves, others, gone)
   prove after.picks.size == picks_of(caps, reserves, others).size
     and every place, pick in picks_of(caps, reserves, others) {
@@ -275,10 +271,6 @@ proof fn hands_over(
   prove every other in others {
     after.picks.any(pick => pick.index == moved(other.index, gone))
       == picks_of(caps, reserves, others).has(other)
-  } by {
-    prove every pick in picks_of(caps, reserves, others) {
-      (moved(pick.index, gone) == moved(other.index, gone)) == (pick == other)
-    }
   }
 
   prove every pick in before.picks {

@@ -27,7 +27,6 @@ pub proof fn compare_orders(
   }
 
   picks_are_fair(caps, reserves, ranked)
-  picks_are_fair(caps, reserves, order)
   if passes_nobody(caps, reserves, order, picks) { only_one_is_fair(caps, reserves, order, picks) }
   if have_same_picks(caps, reserves, ranked, order) {
     order_is_ignored(caps, reserves, picks, others)
@@ -47,8 +46,6 @@ pub proof fn unseating_is_closest(
 
   claim kinship(reserves, picks, other, pick) <= needy.size
   claim is_in(other, needy) == (kinship(reserves, picks, other, pick) == needy.size)
-
-  nested(pick, needy, shared_needy_category(reserves, picks, pick, other))
 }
 
 // With the same picks, a pick has a replacement in both orders or in neither, and each order has
@@ -114,12 +111,10 @@ pub proof fn orders_between_agree(
       }
     }
   } by {
-    prove one.has(other) and two.has(other) and one.has(pick) and two.has(pick)
     prove precedes(one, pick, other) and precedes(two, pick, other)
   }
 
   compare_orders(caps, reserves, one, between)
-  prove have_same_picks(caps, reserves, one, between)
   prove every pick in one {
     replacement_of(caps, reserves, one, pick) == replacement_of(caps, reserves, between, pick)
   } by {
@@ -128,7 +123,6 @@ pub proof fn orders_between_agree(
         and replacement_of(caps, reserves, between, pick) is some(found)
         and found != first {
       prove replacement_of(caps, reserves, two, pick) == first
-      prove two.has(found) and is_rival(caps, picks_of(caps, reserves, two), found, pick)
       prove precedes(two, first, found)
     }
   }

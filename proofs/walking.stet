@@ -223,21 +223,7 @@ proof fn rival_is_covered(
     and walk.runners_up.get(pick.path[..depth]) is some(runner_up)
     and runner_up.rank <= reserve_rules.rank_of(ranked, rival)
 
-  limit = limit_of(caps, walk.picks, rival)
-  shared = reserve_rules.shared_needy_category(reserves, walk.picks, pick, rival)
-  category = if shared.size > limit.size { shared } else { limit }
   reserve_rules.picks_are_fair(caps, reserves, ranked)
-  prove is_full(caps, walk.picks, limit)
-  prove is_covered(
-    walk.runners_up,
-    ranked,
-    reserve_rules.rank_of(ranked, rival),
-    walk.picks,
-    caps,
-    reserves,
-  )
-  prove is_contender(caps, walk.picks, rival, category)
-  prove identical(pick.path[..depth], category)
 }
 
 proof fn choice_is_true(
@@ -264,19 +250,15 @@ proof fn choice_is_true(
   reserve_rules.ranks_are_positions(ranked)
   reserve_rules.nested(chosen, limit_of(caps, picks, chosen), category)
   reserve_rules.nested(pick, pick.path[..stop], category)
-  prove reserve_rules.is_rival(caps, picks, chosen, pick)
-  prove reserve_rules.kinship(reserves, picks, chosen, pick) >= stop
 
   // The first rival is no closer, or the search would have stopped sooner, and it's no better.
   first = replacement_of(caps, reserves, ranked, pick) else never
   shared = reserve_rules.shared_needy_category(reserves, picks, pick, first)
   rival_is_covered(walk, pick, first, ranked, caps, reserves)
-  prove identical(pick.path[..shared.size], shared)
-  prove shared.size >= stop
   prove not walk.has_no_runner_up(pick, shared.size)
-  prove shared.size == stop
-  prove best.rank <= reserve_rules.rank_of(ranked, first)
-  prove first == chosen
+
+  // So the search found the first rival.
+  prove shared.size == stop and first == chosen
 }
 
 proof fn pairs_are_recorded(
@@ -301,9 +283,6 @@ proof fn pairs_are_recorded(
       }
     }
   }
-
-  prove walk.knows_replacements(ranked, caps, reserves)
-  prove every pair in pairs { walk.replacements.get(pair.0) == pair.1.index }
 }
 
 proof fn line_is_in_order(line: [RunnerUp], ranked: [Candidate]) {
@@ -311,11 +290,6 @@ proof fn line_is_in_order(line: [RunnerUp], ranked: [Candidate]) {
   require line.sorted((a, b) => a.rank < b.rank), every j in 1..line.size { line[j - 1] != line[j] }
 
   claim follows_order(line.map(each => each.index), ranked)
-
-  prove every j in 1..line.size { line[j - 1].rank < line[j].rank }
-  prove every j in 0..line.size {
-    every i in 0..j { line[i].rank < line[j].rank }
-  }
 }
 
 proof fn runners_up_are_blocked(walk: Walk, ranked: [Candidate], caps: Caps) {

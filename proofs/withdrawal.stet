@@ -16,14 +16,12 @@ pub proof fn withdrawal(caps: Caps, reserves: Reserves, ranked: [Candidate], gon
   }
 
   picks_are_fair(caps, reserves, ranked)
-  rules.counts_shrink(ranked, gone)
   rules.counts_shrink(picks, gone)
   if not picks.has(gone) {
     fair_without(caps, reserves, ranked, picks, gone)
   } else if replacement_of(caps, reserves, ranked, gone) is some(added) {
     after = without(picks, gone) + [added]
     stays_distinct(ranked, without(picks, gone), added)
-    rules.counts_grow(without(picks, gone), added)
     swap_is_fair(caps, reserves, ranked, picks, after, gone, added)
     prove every other in rest { after.has(other) or not picks.has(other) }
     fair_without(caps, reserves, ranked, after, gone)
@@ -64,9 +62,6 @@ proof fn fair_without(
   claim are_alike(picks, picks_of(caps, reserves, rest))
 
   rules.counts_shrink(ranked, gone)
-  withdrawal_keeps_order(ranked, gone)
-  prove every pick in picks { rest.has(pick) }
-  prove passes_nobody(caps, reserves, rest, picks)
   only_one_is_fair(caps, reserves, rest, picks)
 }
 
@@ -94,32 +89,13 @@ proof fn gap_is_fair(
         is_in(other, needy_category(reserves, before, pick))
       }
     }
-  } by {
-    prove needy_category(reserves, before, pick).size <= needy_category(reserves, after, pick).size
-    nested(pick, needy_category(reserves, before, pick), needy_category(reserves, after, pick))
   }
 
   prove every other in ranked {
     before.has(other) or is_fair_to(caps, reserves, ranked, after, other)
   } by {
-    if not before.has(other) {
-      prove not is_rival(caps, before, other, gone)
-      stays_out_of_gap(caps, reserves, before, after, gone, other)
-    }
+    if not before.has(other) { stays_out_of_gap(caps, reserves, before, after, gone, other) }
   }
-}
-
-proof fn withdrawal_keeps_order(ranked: [Candidate], gone: Candidate) {
-  require has_no_repeats(ranked)
-
-  spec rest = without(ranked, gone)
-
-  claim every a in rest {
-    every b in rest { precedes(rest, a, b) == precedes(ranked, a, b) }
-  }
-
-  filtering_keeps_order(ranked, rest)
-  prove identical(only(ranked, rest), rest)
 }
 
 proof fn stays_out_of_gap(
@@ -137,17 +113,6 @@ proof fn stays_out_of_gap(
 
   claim identical(limit_of(caps, after, other), limit)
   claim is_shut_out(caps, reserves, after, other)
-
-  prove is_full(caps, after, limit)
-  prove limit_of(caps, after, other).size == limit.size
-  nested(other, limit, limit_of(caps, after, other))
-  prove every category: List<Text> {
-    if is_in(other, category) and is_short(reserves, after, category) {
-      category.size <= limit.size
-    }
-  } by {
-    nested(other, limit, category)
-  }
 }
 
 // The picks in `after` count as those in `before` do, with one exchanged for another.
@@ -179,11 +144,6 @@ proof fn swap_is_fair(
   claim every category: List<Text> { is_within_cap(caps, after, category) }
   claim every other in ranked {
     before.has(other) or is_fair_to(caps, reserves, ranked, after, other)
-  }
-
-  prove every category: List<Text> { is_within_cap(caps, after, category) } by {
-    nested(added, category, limit_of(caps, before, added))
-    prove is_within_cap(caps, before, category)
   }
 
   prove every other in ranked {
@@ -233,13 +193,7 @@ proof fn limit_after_swap(
     limit.size <= new_limit.size
   }
 
-  if is_in(gone, limit) and not is_in(added, limit) {
-    nested(gone, limit, sealed)
-    nested(gone, sealed, limit)
-    prove is_in(other, sealed) and is_full(caps, after, sealed)
-  } else {
-    prove is_full(caps, after, limit)
-  }
+  if is_in(gone, limit) and not is_in(added, limit) { nested(gone, sealed, limit) }
 }
 
 proof fn stays_out_of_swap(
@@ -272,11 +226,6 @@ proof fn stays_out_of_swap(
       prove is_tight(reserves, before, category)
       nested(gone, category, shared_needy_category(reserves, before, gone, added))
       prove is_in(added, category) and is_short(reserves, before, category)
-    } else if is_in(gone, category) {
-      nested(other, limit, category)
-    } else {
-      prove is_short(reserves, before, category)
-      nested(other, category, limit)
     }
   }
 }
@@ -304,12 +253,8 @@ proof fn replacement_is_safe(
   if is_in(gone, limit) {
     shared = shared_needy_category(reserves, before, gone, added)
     prove is_tight(reserves, after, shared) and not is_in(other, shared)
-    nested(added, shared, needy_category(reserves, after, added))
   } else {
     nested(added, limit, sealed)
-    prove not is_in(added, limit)
-    limit_after_swap(caps, before, after, gone, added, other)
-    nested(other, limit, limit_of(caps, after, other))
   }
 }
 
@@ -336,7 +281,6 @@ proof fn other_pick_is_safe(
   needy = needy_category(reserves, before, pick)
   new_needy = needy_category(reserves, after, pick)
   shared = shared_needy_category(reserves, before, gone, added)
-  prove is_full(caps, before, limit) and is_full(caps, before, sealed)
   prove not can_unseat(caps, reserves, before, other, pick)
   limit_after_swap(caps, before, after, gone, added, other)
   if is_in(pick, limit) {
@@ -344,43 +288,27 @@ proof fn other_pick_is_safe(
     if is_in(added, needy) and not is_in(gone, needy) {
       // The replacement gives that category a pick to spare, but it was chosen for one further out.
       nested(added, needy, sealed)
-      nested(added, sealed, needy)
       prove can_unseat(caps, reserves, before, added, pick)
       prove precedes(ranked, other, added)
       nested(pick, needy, limit)
       nested(pick, limit, needy)
-      prove is_in(added, limit)
       nested(added, limit, sealed)
-      prove is_rival(caps, before, other, gone)
       prove kinship(reserves, before, other, gone) < shared.size
       prove is_tight(reserves, after, shared) and not is_in(other, shared)
-      nested(added, needy, shared)
-      nested(added, shared, needy)
-      prove is_in(pick, shared)
       nested(pick, shared, new_needy)
     } else {
       prove is_tight(reserves, after, needy)
-      nested(pick, needy, new_needy)
     }
   } else if is_in(gone, limit) and not is_in(added, limit) {
     // Its limit has opened up, but the replacement was ahead of it, and couldn't unseat this pick.
     nested(other, sealed, new_limit)
     if is_in(pick, sealed) {
-      prove is_rival(caps, before, other, gone)
-      nested(gone, limit, shared)
-      nested(gone, shared, limit)
       prove is_in(other, shared)
-      prove kinship(reserves, before, other, gone) == shared.size
       prove precedes(ranked, added, pick)
       prove not is_in(added, needy) and is_tight(reserves, before, needy)
       prove is_tight(reserves, after, needy)
-      nested(other, limit, needy)
       nested(other, needy, limit)
-      nested(gone, needy, shared)
       prove not is_in(other, needy)
-      nested(pick, needy, new_needy)
     }
-  } else {
-    nested(other, limit, new_limit)
   }
 }
