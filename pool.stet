@@ -10,8 +10,8 @@
 part proofs/pooling
 
 import ./caps { Caps }
-import ./reserve_rules { has_a_place, has_room, pool_bound, replacement_of }
 import ./pins { Pins }
+import ./reserve_rules { has_a_place, has_room, pool_bound, replacement_of }
 import ./reserves { Reserves }
 import ./rules { has_no_repeats, is_blocked, is_complete, is_in, is_ranking, is_sorted_by, only }
 import ./walk { Candidate, Walk }

@@ -1,8 +1,8 @@
 // Places that are set aside for categories, which are named as they are for caps.
 
 import ./caps { Caps }
-import ./reserve_rules { has_room, reserve_of }
 import ./refusals { Overbooked }
+import ./reserve_rules { has_room, reserve_of }
 import ./rules { cap_of, count_in }
 import ./walk { Candidate }
 

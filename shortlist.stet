@@ -10,13 +10,13 @@ part proofs/answering, proofs/refusing, proofs/pinning
 
 import ./caps as caps_module
 import ./exclusions { Exclusions }
+import ./pins as pins_module { Pins, outranks }
+import ./pool
+import ./refusals
 import ./reserve_rules {
   has_room, have_same_outcome, is_rival, kinship, limit_of, needy_category, picks_of, pool_bound,
   precedes, replacement_of, reserve_of,
 }
-import ./pins as pins_module { Pins, outranks }
-import ./pool
-import ./refusals
 import ./reserves { Reserves }
 import ./rules {
   cap_of, count_in, follows_order, indexes_in, is_above, is_full, is_in, plain_picks, turn_in,

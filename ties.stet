@@ -1,7 +1,7 @@
 // Turns the caller's comparison into a ranking, and finds the ties that matter.
 
-import ./reserve_rules { needy_category }
 import ./refusals { Tie }
+import ./reserve_rules { needy_category }
 import ./reserves { Reserves }
 import ./rules { is_above }
 import ./walk { Candidate, Walk }
